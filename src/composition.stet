@@ -1,0 +1,113 @@
+// What a drop is made of, as a sparse vector of integers.
+
+// Shares are counted in units of 2^-60 of a drop. That's finer than any tolerance that an order can
+// give, apart from 0, and still leaves room to add two shares.
+pub const max_depth = 60
+pub const whole = 1 << max_depth
+
+// A stock dye's position in the order.
+pub type Dye = Size
+
+// How many bits a binary fraction has after its point, and so how many mixes deep its tree is.
+pub type Depth = Int where 0 <= it <= max_depth
+pub type Share = Int where 0 < it <= whole
+pub data Part { dye: Dye, share: Share }
+
+// The dyes are in order, and those that are absent are left out, so `==` compares what's in a drop.
+pub data Composition { parts: List<Part> }
+  where every i in 1..parts.size { parts[i - 1].dye < parts[i].dye },
+    parts.sum(part => part.share) == whole
+
+pub fn pure(dye: Dye) -> Composition { Composition { parts: [Part { dye, share: whole }] } }
+
+// The dye's share, or 0 if it's absent.
+pub spec fn share_in(parts: [Part], dye: Int) -> Int {
+  parts.sum(part => if part.dye == dye { part.share } else { 0 })
+}
+
+pub fn Composition.share(self, dye: Dye) -> Int {
+  claim result == share_in(@parts, dye)
+
+  at = @parts.partition_point(part => part.dye < dye)
+  if @parts.get(at) is some(part) and part.dye == dye { part.share } else { 0 }
+}
+
+pub fn Composition.pure_dye(self) -> Dye? {
+  [only] = @parts else return none
+  only.dye
+}
+
+pub fn Composition.depth(self) -> Depth {
+  var bits = u64(0)
+  for part in @parts { bits |= u64(part.share) }
+  max_depth - bits.trailing_zeros()
+}
+
+// What one drop of each becomes when they're merged and split in half.
+pub fn mix(left: Composition, right: Composition) -> Composition {
+  // Nothing is rounded, so the two drops that come out hold just what went in.
+  claim every dye: Int {
+    2 * share_in(result.parts, dye) == share_in(left.parts, dye) + share_in(right.parts, dye)
+  }
+
+  var parts = List<Part>(), i = 0, j = 0
+  while i < left.parts.size or j < right.parts.size {
+    invariant i <= left.parts.size and j <= right.parts.size
+    invariant every dye: Int {
+      2 * share_in(parts, dye) == share_in(left.parts[..i], dye) + share_in(right.parts[..j], dye)
+    }
+
+    dye = min(dye_at(left.parts, i), dye_at(right.parts, j))
+    var sum = 0
+    if dye_at(left.parts, i) == dye {
+      sum += left.parts[i].share
+      i += 1
+    }
+
+    if dye_at(right.parts, j) == dye {
+      sum += right.parts[j].share
+      j += 1
+    }
+
+    if sum % 2 != 0 { panic("a mix is deeper than a share can hold") }
+    parts.push(Part { dye, share: sum / 2 })
+  }
+
+  Composition { parts }
+}
+
+// Past the end, this is a number that comes after every dye.
+fn dye_at(parts: [Part], at: Size) -> Int {
+  if at < parts.size { parts[at].dye } else { Int.max_value() }
+}
+
+// Returns the two compositions that this one is mixed from, in the tree that its bits describe.
+//
+// A bit that's worth 2^-n of a drop stands for a drop of stock that goes in n mixes before the end.
+// So any bits that are worth half a drop make up one side of the last mix, and the rest the other.
+// Taking the largest bits first always reaches a half exactly, and never has to break one up.
+pub fn Composition.halves(self) -> (Composition, Composition) {
+  require @parts.size > 1
+
+  var taken = List.filled(@parts.size, 0), missing = whole / 2, bit = whole / 2
+  while missing > 0 {
+    for i, part in @parts {
+      if missing > 0 and (part.share & bit) != 0 {
+        taken[i] += bit
+        missing -= bit
+      }
+    }
+
+    bit /= 2
+  }
+
+  var left = List<Part>(), right = List<Part>()
+  for i, part in @parts {
+    if taken[i] > 0 { left.push(Part { ..part, share: 2 * taken[i] }) }
+    if taken[i] < part.share {
+      right.push(Part { ..part, share: 2 * (part.share - taken[i]) })
+    }
+  }
+
+  (Composition { parts: left }, Composition { parts: right })
+}

@@ -1,0 +1,20 @@
+// Short ways to write and generate values, for the other tests.
+import ./composition { Composition, Part, whole }
+
+// Has one number for each dye. They have to add up to a power of two.
+pub fn ratio(numbers: [Int]) -> Composition {
+  var parts = List<Part>()
+  for dye, number in numbers {
+    if number > 0 {
+      parts.push(Part { dye, share: number * (whole / numbers.sum()) })
+    }
+  }
+
+  Composition { parts }
+}
+
+// Cuts `total` into one more piece than there are cuts. Some of the pieces may be 0.
+pub fn pieces(total: Int, cuts: [u64]) -> List<Int> {
+  ends = [0] + cuts.map(cut => Int(cut % u64(total + 1))).sorted() + [total]
+  List.filled_by(cuts.size + 1, i => ends[i + 1] - ends[i])
+}
