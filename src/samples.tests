@@ -1,4 +1,5 @@
 // Short ways to write and generate values, for the other tests.
+import ./blend { Ingredient, Target, hundred_percent }
 import ./composition { Composition, Part, whole }
 
 // Has one number for each dye. They have to add up to a power of two.
@@ -17,4 +18,16 @@ pub fn ratio(numbers: [Int]) -> Composition {
 pub fn pieces(total: Int, cuts: [u64]) -> List<Int> {
   ends = [0] + cuts.map(cut => Int(cut % u64(total + 1))).sorted() + [total]
   List.filled_by(cuts.size + 1, i => ends[i + 1] - ends[i])
+}
+
+pub const percent = hundred_percent / 100
+
+// Has one weight for each dye, which is 0 if the target leaves it out.
+pub fn target(weights: [Int], tolerance: Int) -> Target {
+  var ingredients = List<Ingredient>()
+  for dye, weight in weights {
+    if weight > 0 { ingredients.push(Ingredient { dye, weight }) }
+  }
+
+  Target { ingredients, total: weights.sum(), tolerance }
 }

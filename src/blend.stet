@@ -1,0 +1,65 @@
+// A blend that the user wants, and the rule for which drops are close enough to it.
+import ./composition { Composition, Dye, share_in, whole }
+
+// Percentages are counted in units of 10^-16 %, the finest for which 100% fits in an Int.
+pub const hundred_percent = 1_000_000_000_000_000_000
+
+// Leaves room in an Int for the spare drops that come on top of an order.
+pub const max_drops = 1_000_000_000_000_000_000
+
+pub type Quantity = Int where 1 <= it <= max_drops
+pub type Weight = Int where 1 <= it <= hundred_percent
+pub type Tolerance = Int where 0 <= it <= hundred_percent
+pub data Ingredient { dye: Dye, weight: Weight }
+
+// Each ingredient should make up `weight / total` of the blend, give or take the tolerance.
+pub data Target { ingredients: List<Ingredient>, total: Weight, tolerance: Tolerance }
+  where every i in 1..ingredients.size { ingredients[i - 1].dye < ingredients[i].dye },
+    ingredients.sum(ingredient => ingredient.weight) == total
+
+pub data Blend { name: Text, drops: Quantity, target: Target }
+
+// |share / whole - weight / total| <= tolerance / 100%, multiplied out.
+pub spec fn is_close(share: Int, weight: Int, target: Target) -> Bool {
+  error = (share * target.total - weight * whole) * hundred_percent
+  allowed = target.tolerance * target.total * whole
+  -allowed <= error <= allowed
+}
+
+// Each dye of the target is within the tolerance, and the drop has no other dye.
+pub spec fn is_within_tolerance(drop: Composition, target: Target) -> Bool {
+  (every wanted in target.ingredients {
+    is_close(share_in(drop.parts, wanted.dye), wanted.weight, target)
+  })
+    and (every part in drop.parts {
+      any wanted in target.ingredients { wanted.dye == part.dye }
+    })
+}
+
+pub fn Target.accepts(self, drop: Composition) -> Bool {
+  claim result == is_within_tolerance(drop, self)
+
+  slack = @slack()
+  for wanted in @ingredients {
+    error = i128(drop.share(wanted.dye)) * @total - i128(wanted.weight) * whole
+    if error.abs() > slack { return false }
+  }
+
+  drop.parts.all(part => @lists(part.dye))
+}
+
+// The most that `share * total` may differ from `weight * whole`.
+pub fn Target.slack(self) -> i128 {
+  claim result == @tolerance * @total * whole / hundred_percent
+
+  // The product of all three needs 180 bits, so it's divided in two steps.
+  product = i128(@tolerance) * @total
+  product / hundred_percent * whole + product % hundred_percent * whole / hundred_percent
+}
+
+fn Target.lists(self, dye: Dye) -> Bool {
+  claim result == any wanted in @ingredients { wanted.dye == dye }
+
+  at = @ingredients.partition_point(wanted => wanted.dye < dye)
+  @ingredients.get(at) is some(wanted) and wanted.dye == dye
+}

@@ -1,0 +1,22 @@
+import ./samples { percent, ratio, target }
+
+test "the tolerance includes its ends, and nothing past them" {
+  for weights in [[30, 70], [20, 80], [30 * percent, 70 * percent]] {
+    expect target(weights, 5 * percent).accepts(ratio([1, 3]))
+    expect not target(weights, 5 * percent - 1).accepts(ratio([1, 3]))
+  }
+}
+
+test "a tolerance of 0 asks for the exact blend" {
+  expect target([1, 3], 0).accepts(ratio([1, 3]))
+  expect not target([1, 3], 0).accepts(ratio([whole / 4 + 1, whole / 4 * 3 - 1]))
+}
+
+test "every dye has to be close, and not just the first" {
+  expect not target([2, 1, 1], 10 * percent).accepts(ratio([4, 1, 3]))
+}
+
+test "a dye that's left out is never allowed, but a faint one may be missing" {
+  expect not target([1, 0, 1], 100 * percent).accepts(ratio([511, 1, 512]))
+  expect target([1, 99], 2 * percent).accepts(ratio([0, 1]))
+}
