@@ -1,0 +1,67 @@
+import ./blend { Tolerance, hundred_percent }
+import ./samples { percent, pieces, ratio, target }
+
+test "a tighter tolerance takes more bits" {
+  expect shortest(target([30, 70], 30 * percent)) == ratio([0, 1])
+  expect shortest(target([30, 70], 5 * percent)) == ratio([1, 3])
+  expect shortest(target([30, 70], 5 * percent - 1)) == ratio([5, 11])
+  expect shortest(target([30, 70], percent)) == ratio([19, 45])
+}
+
+test "in a tie, the dye that comes first in the stock is rounded up" {
+  expect shortest(target([1, 1, 1], 5 * percent)) == ratio([6, 5, 5])
+}
+
+test "a tolerance of 0 is met only by binary fractions" {
+  expect shortest(target([3, 9, 12], 0)) == ratio([1, 3, 4])
+  expect shortest(target([1, (1 << 59) - 1], 0)) == ratio([1, (1 << 59) - 1])
+  expect shortest(target([1, 2], 0)) is none
+}
+
+test "any other tolerance can be met" (cuts: List<u64>, tolerance: Tolerance) {
+  for total in [hundred_percent, hundred_percent - 11, 7] {
+    weights = pieces(total, cuts)
+    for wanted in [target(weights, 1), target(weights, max(tolerance, 1))] {
+      expect shortest(wanted) is some(drop) and wanted.accepts(drop)
+    }
+  }
+}
+
+// The largest error of any dye, in units of 1 / (the sum of the numerators × that of the weights).
+fn worst_error(numerators: [Int], weights: [Int]) -> Int {
+  var worst = 0
+  for dye, weight in weights {
+    worst = max(worst, (numerators[dye] * weights.sum() - weight * numerators.sum()).abs())
+  }
+
+  worst
+}
+
+// Tries every way to divide `size` among three dyes.
+fn least_error(size: Int, weights: [Int]) -> Int {
+  var least = Int.max_value()
+  for a in 0..=size {
+    for b in 0..=size - a {
+      least = min(least, worst_error([a, b, size - a - b], weights))
+    }
+  }
+
+  least
+}
+
+type SmallWeight = Int where 1 <= it <= 100
+type WholePercent = Int where 2 <= it <= 70
+
+test "a search of every fraction finds none that's shorter, or as short and nearer" (
+  weights: [SmallWeight; 3],
+  tolerance: WholePercent,
+) {
+  wanted = [Int(weights[0]), weights[1], weights[2]]
+  var size = 1
+  while least_error(size, wanted) * 100 > tolerance * size * wanted.sum() { size *= 2 }
+
+  drop = shortest(target(wanted, tolerance * percent)) else panic("the search found one")
+  expect 1 << drop.depth() == size
+  numerators = List.filled_by(3, dye => drop.share(dye) / (whole / size))
+  expect worst_error(numerators, wanted) == least_error(size, wanted)
+}
