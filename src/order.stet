@@ -1,0 +1,134 @@
+// Reads an order, in which `#` starts a comment and each line is one of:
+//
+//   stock DYE...
+//   blend NAME COUNT drops DYE AMOUNT [DYE AMOUNT]... within TOLERANCE%
+//
+// A blend's amounts are either all percentages or all whole numbers of parts.
+import ./blend { Blend, Ingredient, Quantity, Target, hundred_percent, max_drops }
+import ./composition { Dye }
+import ./numbers
+
+pub data Order { dyes: List<Text>, blends: List<Blend> }
+pub data Mistake { line: Int, message: Text }
+
+type Problem { message: Text }
+
+type Parser {
+  dyes: Map<Text, Dye> = Map(),
+  blends: List<Blend> = [],
+  blend_names: Set<Text> = Set(),
+  total_drops: Int = 0,
+}
+
+pub fn parse(text: Str) -> Order {
+  var parser = Parser {}
+  for index, line in text.lines() {
+    parser.read_line(line) catch problem {
+      fail Mistake { line: index + 1, message: problem.message }
+    }
+  }
+
+  Order { dyes: parser.dyes.keys(), blends: take parser.blends }
+}
+
+fn Parser.read_line(edit self, line: Str) {
+  words = line.cut('#').0.words().list()
+  match words {
+    [] => {}
+    ["stock", _, ..] => for name in words[1..] { @add_dye(name) }
+    ["blend", name, count, "drop" | "drops", _, _, .., "within", tolerance] => {
+      @add_blend(name, count, words[4..words.size - 2], tolerance)
+    }
+    ["stock"] => fail Problem { message: "expected the names of some dyes" }
+    ["blend", ..] => fail Problem {
+      message: "expected a line like: blend pink 4 drops red 30% water 70% within 1%",
+    }
+    else => fail Problem { message: "a line has to begin with stock or blend" }
+  }
+}
+
+fn Parser.add_dye(edit self, name: Str) {
+  check_name(name)
+  if @dyes.has(name) { fail Problem { message: "{name} is already in the stock" } }
+  @dyes[name] = @dyes.size
+}
+
+fn Parser.add_blend(edit self, name: Str, count: Str, amounts: [Str], tolerance: Str) {
+  check_name(name)
+  if not @blend_names.add(name) {
+    fail Problem { message: "there's already a blend named {name}" }
+  }
+
+  drops = read_count(count, "drops")
+  if drops > max_drops - @total_drops {
+    fail Problem { message: "the order comes to more than 10^18 drops" }
+  }
+
+  @total_drops += drops
+  @blends.push(Blend { name, drops, target: @read_target(amounts, tolerance) })
+}
+
+// `amounts` has each dye's name, followed by its amount.
+fn Parser.read_target(self, amounts: [Str], tolerance: Str) -> Target {
+  if amounts.size % 2 != 0 { fail Problem { message: "each dye needs one amount" } }
+
+  in_percent = amounts[1].ends_with("%")
+  var ingredients = List<Ingredient>(), total = 0
+  for at in 0..amounts.size by 2 {
+    name = amounts[at]
+    dye = @dyes.get(name) else fail Problem { message: "{name} isn't in the stock above" }
+    weight = read_weight(amounts[at + 1], in_percent)
+    ingredients.push(Ingredient { dye, weight })
+    total += weight
+    if total > hundred_percent {
+      limit = if in_percent { "100%" } else { "10^18 parts" }
+      fail Problem { message: "the amounts add up to more than {limit}" }
+    }
+  }
+
+  if in_percent and total < hundred_percent {
+    fail Problem { message: "the amounts add up to only {numbers.percent_text(total)}" }
+  }
+
+  ingredients.sort_by(ingredient => ingredient.dye)
+  for i in 1..ingredients.size {
+    dye = ingredients[i].dye
+    if dye == ingredients[i - 1].dye {
+      fail Problem { message: "{@dyes.key_at(dye)} is in this blend twice" }
+    }
+  }
+
+  Target { ingredients, total, tolerance: read_percent(tolerance) }
+}
+
+fn read_weight(word: Str, in_percent: Bool) -> Int {
+  if word.ends_with("%") != in_percent {
+    fail Problem { message: "a blend can't have both percentages and parts" }
+  }
+
+  if not in_percent { return read_count(word, "parts") }
+  weight = read_percent(word)
+  if weight == 0 {
+    fail Problem { message: "leave a dye out instead of asking for 0% of it" }
+  }
+
+  weight
+}
+
+fn read_count(word: Str, unit: Str) -> Quantity {
+  if word.parse_digits(10) is some(number) and Quantity.of(number) is some(count) { return count }
+  fail Problem { message: "expected a whole number of {unit} from 1 to 10^18, but found {word}" }
+}
+
+fn read_percent(word: Str) -> Int {
+  numbers.read_percent(word) else fail Problem {
+    message: "expected 0% to 100%, with at most 16 decimal places, but found {word}",
+  }
+}
+
+// Names are printed in the plan, where they mustn't be able to control the terminal.
+fn check_name(name: Str) {
+  if name.chars.any(c => c.is_unsafe_to_print()) {
+    fail Problem { message: "a name can't have a control character" }
+  }
+}

@@ -1,0 +1,77 @@
+import ./samples { percent, target }
+
+test "an order with every kind of line" {
+  order = parse("""
+    # A comment.
+    stock red blue
+
+    stock wäter  # It may be named in any language.
+    blend pink 1 drop wäter 87.5% red 12.5% within 0.25%
+    blend grey 30 drops red 1 blue 1 wäter 1 within 0%
+    """)
+
+  expect order.dyes == ["red", "blue", "wäter"]
+  expect order.blends == [
+    Blend {
+      name: "pink",
+      drops: 1,
+      target: target([percent / 2 * 25, 0, percent / 2 * 175], percent / 4),
+    },
+    Blend { name: "grey", drops: 30, target: target([1, 1, 1], 0) },
+  ]
+}
+
+test "an order may be empty" { expect parse("") == Order { dyes: [], blends: [] } }
+
+test "a dye may have the name of a keyword" {
+  expect parse("stock within\nblend blend 1 drop within 1 within 1%").blends.size == 1
+}
+
+fn mistake_in(line: Str) -> Text {
+  _ = parse("stock a b\r\nblend first 1 drop a 1 within 0%\r\n{line}") catch mistake {
+    expect mistake.line == 3
+    return mistake.message
+  }
+
+  "no mistake"
+}
+
+test "a line with the wrong shape is refused" {
+  expect mistake_in("mix a b") == "a line has to begin with stock or blend"
+  expect mistake_in("stock") == "expected the names of some dyes"
+  expect mistake_in("blend x 1 drop a 1").starts_with("expected a line like")
+  expect mistake_in("blend x 1 drop within 1%").starts_with("expected a line like")
+  expect mistake_in("blend x 1 drop a 1 b within 1%") == "each dye needs one amount"
+}
+
+test "a wrong name is refused" {
+  expect mistake_in("stock c a") == "a is already in the stock"
+  expect mistake_in("stock \u{1b}[2J") == "a name can't have a control character"
+  expect mistake_in("blend first 1 drop a 1 within 1%") == "there's already a blend named first"
+  expect mistake_in("blend x 1 drop c 1 within 1%") == "c isn't in the stock above"
+  expect mistake_in("blend x 1 drop a 1 b 1 a 1 within 1%") == "a is in this blend twice"
+}
+
+test "a wrong number is refused" {
+  expect mistake_in("blend x 0 drops a 1 within 1%")
+    == "expected a whole number of drops from 1 to 10^18, but found 0"
+  expect mistake_in("blend x {max_drops} drops a 1 within 1%")
+    == "the order comes to more than 10^18 drops"
+  expect mistake_in("blend x {max_drops - 1} drops a 1 within 1%") == "no mistake"
+  expect mistake_in("blend x 1 drop a 1 within 1")
+    == "expected 0% to 100%, with at most 16 decimal places, but found 1"
+  expect mistake_in("blend x 1 drop a 1.5 within 1%")
+    == "expected a whole number of parts from 1 to 10^18, but found 1.5"
+}
+
+test "amounts that don't make a whole are refused" {
+  expect mistake_in("blend x 1 drop a 30% b 69.9% within 1%") == "the amounts add up to only 99.9%"
+  expect mistake_in("blend x 1 drop a 30% b 71% within 1%")
+    == "the amounts add up to more than 100%"
+  expect mistake_in("blend x 1 drop a {hundred_percent} b 1 within 1%")
+    == "the amounts add up to more than 10^18 parts"
+  expect mistake_in("blend x 1 drop a 30% b 7 within 1%")
+    == "a blend can't have both percentages and parts"
+  expect mistake_in("blend x 1 drop a 100% b 0% within 1%")
+    == "leave a dye out instead of asking for 0% of it"
+}
