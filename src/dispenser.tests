@@ -1,0 +1,55 @@
+import ./samples { ratio }
+
+const red = Source.stock(0)
+const water = Source.stock(1)
+
+fn mix_step(left: Source, right: Source, times: Int, into: Well) -> Step {
+  :mix(Mix { left, right, times, into })
+}
+
+fn deliver_step(blend: Size, from: Source, drops: Int) -> Step {
+  :deliver(Delivery { blend, from, drops })
+}
+
+fn make_pink(steps: [Step]) -> Dispenser {
+  run(order.parse("stock red water\nblend pink 3 drops red 1 water 3 within 1%"), steps)
+}
+
+const half = mix_step(red, water, 1, 0)
+const quarter = mix_step(:well(0), water, 2, 1)
+const pink = deliver_step(0, :well(1), 3)
+
+test "a good plan leaves the blend, the waste and a count of the stock" {
+  end = make_pink([half, quarter, pink])
+  expect end.stock_used == [1, 3]
+  expect end.delivered == [Drops { contents: ratio([1, 3]), count: 3 }]
+  expect end.wells.map(drops => drops.count) == [0, 1]
+  expect amounts(end.delivered, 2) == [i128(whole) * 3 / 4, i128(whole) * 9 / 4]
+  expect amounts(end.wells, 2) == [i128(whole) / 4, i128(whole) * 3 / 4]
+}
+
+test "a drop can't be used before it exists" {
+  expect make_pink([quarter, half, pink]) fails :no_such_source
+  expect make_pink([mix_step(red, :stock(2), 1, 0)]) fails :no_such_source
+  expect make_pink([half, mix_step(:well(0), :well(0), 2, 0)]) fails :too_few_drops
+}
+
+test "a drop can't be used twice" {
+  expect make_pink([half, quarter, quarter, pink]) fails :too_few_drops
+  expect make_pink([half, mix_step(:well(0), water, 1, 1), pink]) fails :too_few_drops
+}
+
+test "a well can be topped up, but only with what it holds" {
+  once = mix_step(water, :well(0), 1, 1)
+  expect make_pink([half, once, once, pink]).stock_used == [1, 3]
+  expect make_pink([half, mix_step(water, :well(0), 1, 0)]) fails :wrong_well
+  expect make_pink([mix_step(red, water, 1, 1)]) fails :wrong_well
+}
+
+test "each blend has to be delivered once, in full and within its tolerance" {
+  expect make_pink([half, quarter]) fails :undelivered
+  expect make_pink([half, quarter, pink, pink]) fails :wrong_blend
+  expect make_pink([half, quarter, pink, deliver_step(1, red, 1)]) fails :wrong_blend
+  expect make_pink([half, quarter, deliver_step(0, :well(1), 4)]) fails :wrong_quantity
+  expect make_pink([half, half, deliver_step(0, :well(0), 3)]) fails :out_of_tolerance
+}

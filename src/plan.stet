@@ -1,0 +1,35 @@
+// The steps that the dispenser can take. A plan is a list of them.
+import ./blend { Quantity }
+import ./composition { Dye }
+
+// A well holds drops of one composition. Wells are numbered in the order that they're first filled.
+pub type Well = Size
+pub type Source = stock(Dye) | well(Well)
+
+// Each time, this merges one drop from each side, and splits the result into two drops.
+pub data Mix { left: Source, right: Source, times: Quantity, into: Well }
+
+// `blend` is a position in the order.
+pub data Delivery { blend: Size, from: Source, drops: Quantity }
+
+pub type Step = mix(Mix) | deliver(Delivery)
+
+// How many drops a step takes from a source.
+pub spec fn taken_by(step: Step, source: Source) -> Int {
+  match step {
+    :mix(mix) => (if mix.left == source { mix.times } else { 0 })
+      + (if mix.right == source { mix.times } else { 0 })
+    :deliver(delivery) => if delivery.from == source { delivery.drops } else { 0 }
+  }
+}
+
+// How many drops a step puts in a well.
+pub spec fn made_by(step: Step, well: Well) -> Int {
+  if step is :mix(mix) and mix.into == well { 2 * mix.times } else { 0 }
+}
+
+pub spec fn taken(steps: [Step], source: Source) -> Int {
+  steps.sum(step => taken_by(step, source))
+}
+
+pub spec fn made(steps: [Step], well: Well) -> Int { steps.sum(step => made_by(step, well)) }
