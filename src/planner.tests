@@ -1,0 +1,100 @@
+import ./blend { Blend }
+import ./composition { whole }
+import ./dispenser { Dispenser }
+import ./order { Order }
+import ./samples { pieces, ratio, target }
+
+const dye_count = 4
+
+fn request(numbers: [Int], drops: Int) -> Request { Request { contents: ratio(numbers), drops } }
+
+// Runs a plan against an order that asks for exactly these compositions.
+fn carry_out(requests: [Request], steps: [Step]) -> Dispenser {
+  blends = requests.map(wanted => {
+    weights = List.filled_by(dye_count, dye => {
+      wanted.contents.share(dye) >> (composition.max_depth - wanted.contents.depth())
+    })
+
+    Blend { name: "blend", drops: wanted.drops, target: target(weights, 0) }
+  })
+
+  dispenser.run(Order { dyes: List.filled(dye_count, "dye"), blends }, steps)
+}
+
+fn stock_alone(requests: [Request]) -> List<Int> {
+  carry_out(requests, separate(requests)).stock_used.map(count => Int(count))
+}
+
+fn stock_shared(requests: [Request]) -> List<Int> {
+  carry_out(requests, shared(requests)).stock_used.map(count => Int(count))
+}
+
+test "a tree, worked by hand" {
+  // 5/16 is 0.0101 in binary, and 11/16 is 0.1011.
+  expect separate([request([5, 11], 1)]) == [
+    :mix(Mix { left: :stock(0), right: :stock(1), times: 1, into: 0 }),
+    :mix(Mix { left: :stock(1), right: :well(0), times: 1, into: 1 }),
+    :mix(Mix { left: :stock(0), right: :well(1), times: 1, into: 2 }),
+    :mix(Mix { left: :stock(1), right: :well(2), times: 1, into: 3 }),
+    :deliver(Delivery { blend: 0, from: :well(3), drops: 1 }),
+  ]
+}
+
+test "a pure dye comes straight from the stock" {
+  expect shared([request([0, 1], 9)])
+    == [:deliver(Delivery { blend: 0, from: :stock(1), drops: 9 })]
+}
+
+test "a large quantity takes no more steps, and a round one wastes nothing" {
+  requests = [request([5, 11], 16_000_000_000)]
+  expect separate(requests).size == 5
+  expect stock_alone(requests) == [5_000_000_000, 11_000_000_000, 0, 0]
+}
+
+test "only a shared plan uses another blend's spare drops" {
+  requests = [request([1, 3], 1), request([3, 1], 1), request([1, 3], 1)]
+  expect stock_alone(requests) == [4, 5, 0, 0]
+  expect stock_shared(requests) == [2, 2, 0, 0]
+}
+
+test "a spare drop counts toward a larger quantity" {
+  expect stock_shared([request([1, 1], 1), request([1, 1], 3)]) == [2, 2, 0, 0]
+}
+
+// These are shallow and few, so that requests often have a composition in common.
+type SmallDepth = Int where 0 <= it <= 6
+type FewDrops = Int where 1 <= it <= 9
+data Sample { depth: SmallDepth, cuts: [u64; 3], drops: FewDrops }
+
+fn requests_of(samples: [Sample]) -> List<Request> {
+  samples.map(sample => request(pieces(1 << sample.depth, sample.cuts), sample.drops))
+}
+
+// What the plain trees take, with no reuse at all: a bit that's worth 2^-n of a drop goes into a
+// mix that's n before the end, which is done 2^-n times for each drop, rounded up.
+fn stock_of_plain_trees(requests: [Request], dye: Size) -> Int {
+  var total = 0
+  for wanted in requests {
+    for n in 0..=composition.max_depth {
+      if (wanted.contents.share(dye) & (whole >> n)) != 0 { total += wanted.drops.ceil_div(1 << n) }
+    }
+  }
+
+  total
+}
+
+test "both plans can be carried out, and take no more than the plain trees" (
+  samples: List<Sample>,
+) {
+  requests = requests_of(samples)
+  for stock in [stock_alone(requests), stock_shared(requests)] {
+    for dye, used in stock { expect used <= stock_of_plain_trees(requests, dye) }
+  }
+}
+
+test "the separate plan takes what each request takes by itself" (samples: List<Sample>) {
+  requests = requests_of(samples)
+  for dye, used in stock_alone(requests) {
+    expect used == requests.sum(wanted => stock_shared([wanted])[dye])
+  }
+}
