@@ -1,5 +1,6 @@
 // Reads and writes numbers, none of which is ever rounded.
 import ./blend { Tolerance }
+import ./composition { whole }
 
 // Its units are those of `blend.hundred_percent`.
 type Percent = Decimal(16)
@@ -12,4 +13,40 @@ pub fn read_percent(word: Str) -> Tolerance? {
 
 pub fn percent_text(units: Int) -> Text {
   "{Percent.units(units).text().without_trailing_zeros()}%"
+}
+
+// Appends a share as a fraction in its lowest terms, such as 5/16.
+pub fn add_fraction(edit out: Text, share: Int) {
+  require 0 <= share <= whole
+
+  if share == 0 or share == whole { return out.add_int(share / whole) }
+  zeros = u64(share).trailing_zeros()
+  out.add("{share >> zeros}/{whole >> zeros}")
+}
+
+// Appends a share as a percentage, with all of its digits. A binary fraction's digits always end.
+pub fn add_share_percent(edit out: Text, share: Int) {
+  require 0 <= share <= whole
+
+  hundredfold = i128(share) * 100
+  out.add_int(Int(hundredfold / whole))
+  var rest = u64(hundredfold % whole)
+  if rest > 0 { out.push('.') }
+  while rest > 0 {
+    out.add_int(Int(rest * 10 / whole))
+    rest = rest * 10 % whole
+  }
+
+  out.push('%')
+}
+
+// Writes a number of shares as drops, such as 3 5/16.
+pub fn drops_text(shares: i128) -> Text {
+  full_drops = shares / whole
+  rest = Int(shares % whole)
+  if rest == 0 { return "{full_drops}" }
+
+  var text = if full_drops == 0 { "" } else { "{full_drops} " }
+  add_fraction(edit text, rest)
+  text
 }

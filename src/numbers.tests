@@ -11,3 +11,24 @@ test "a percentage is read exactly, or not at all" {
 test "a percentage reads back as it was written" (units: Tolerance) {
   expect read_percent(percent_text(units)) == units
 }
+
+fn share_text(share: Int) -> Text {
+  var text = ""
+  add_fraction(edit text, share)
+  text.add(" = ")
+  add_share_percent(edit text, share)
+  text
+}
+
+test "a share is written exactly" {
+  expect share_text(0) == "0 = 0%" and share_text(whole) == "1 = 100%"
+  expect share_text(whole / 2) == "1/2 = 50%"
+  expect share_text(whole / 256 * 77) == "77/256 = 30.078125%"
+  expect share_text(1)
+    == "1/1152921504606846976 = 0.0000000000000000867361737988403547205962240695953369140625%"
+}
+
+test "an amount is written as a mixed number" {
+  expect drops_text(0) == "0" and drops_text(whole / 8) == "1/8" and drops_text(whole * 3) == "3"
+  expect drops_text(i128(whole) * 1000 + whole / 4 * 3) == "1000 3/4"
+}

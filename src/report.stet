@@ -1,0 +1,144 @@
+// Writes a schedule out for the user.
+import unicode
+import ./blend { Blend, Target, hundred_percent }
+import ./composition { Composition, whole }
+import ./dispenser { Drops }
+import ./numbers
+import ./order { Order }
+import ./plan { Source, Step }
+import ./schedule { Schedule }
+
+// Passes the report to `print` a piece at a time, since it can be far longer than the order.
+pub fn write<E>(order: Order, schedule: Schedule, print: fn([u8]) fails E) {
+  outcome = schedule.outcome
+  write_section("Steps", schedule.steps.size, print, (edit out, at) => {
+    out.add("  {at + 1}. ")
+    add_step(edit out, schedule.steps[at], order, outcome.wells)
+  })
+
+  write_section("\nDelivered", order.blends.size, print, (edit out, at) => {
+    add_blend(edit out, order.blends[at], outcome.delivered[at], order.dyes)
+  })
+
+  write_section("\nWaste", outcome.wells.size, print, (edit out, well) => {
+    add_waste(edit out, well, outcome.wells[well], order.dyes)
+  })
+
+  print("\nStock, in drops\n{stock_table(order.dyes, schedule)}\n{verdict(schedule)}\n")
+}
+
+// Prints a heading, and then the lines that `add_item` adds for each item, if there are any.
+fn write_section<E>(
+  heading: Str,
+  item_count: Size,
+  print: fn([u8]) fails E,
+  add_item: fn(edit Text, Size),
+) {
+  print("{heading}\n")
+  var lines = "", is_empty = true
+  for at in 0..item_count {
+    lines.clear()
+    add_item(edit lines, at)
+    if not lines.is_empty() { is_empty = false }
+    print(lines)
+  }
+
+  if is_empty { print("  none\n") }
+}
+
+fn add_step(edit out: Text, step: Step, order: Order, wells: [Drops]) {
+  match step {
+    :mix(mix) => {
+      out.add("mix {mix.times} x (")
+      add_source(edit out, mix.left, order.dyes)
+      out.add(" + ")
+      add_source(edit out, mix.right, order.dyes)
+      out.add(") -> {2 * mix.times} in #{mix.into + 1}: ")
+      add_composition(edit out, wells[mix.into].contents, order.dyes)
+    }
+    :deliver(delivery) => {
+      out.add("deliver {delivery.drops} from ")
+      add_source(edit out, delivery.from, order.dyes)
+      out.add(" as {order.blends[delivery.blend].name}")
+    }
+  }
+
+  out.push('\n')
+}
+
+// A well can't be mistaken for a dye, since no name has a #.
+fn add_source(edit out: Text, source: Source, dyes: [Text]) {
+  match source {
+    :stock(dye) => out.add(dyes[dye])
+    :well(well) => out.add("#{well + 1}")
+  }
+}
+
+fn add_composition(edit out: Text, contents: Composition, dyes: [Text]) {
+  for i, part in contents.parts {
+    if i > 0 { out.add(", ") }
+    out.add("{dyes[part.dye]} ")
+    numbers.add_fraction(edit out, part.share)
+  }
+}
+
+fn add_blend(edit out: Text, blend: Blend, drops: Drops, dyes: [Text]) {
+  tolerance = numbers.percent_text(blend.target.tolerance)
+  out.add("  {blend.name}: {count_text(drops.count)}, within {tolerance}\n")
+  for wanted in blend.target.ingredients {
+    share = drops.contents.share(wanted.dye)
+    out.add("    {dyes[wanted.dye]} ")
+    numbers.add_fraction(edit out, share)
+    out.add(" = ")
+    numbers.add_share_percent(edit out, share)
+    out.add(" (wanted {weight_text(wanted.weight, blend.target)})\n")
+  }
+}
+
+fn weight_text(weight: Int, target: Target) -> Text {
+  if target.total == hundred_percent { return numbers.percent_text(weight) }
+  "{weight} in {target.total}"
+}
+
+fn add_waste(edit out: Text, well: Size, drops: Drops, dyes: [Text]) {
+  if drops.count == 0 { return }
+  out.add("  {drops.count} in #{well + 1}: ")
+  add_composition(edit out, drops.contents, dyes)
+  out.push('\n')
+}
+
+fn stock_table(dyes: [Text], schedule: Schedule) -> Text {
+  outcome = schedule.outcome
+  delivered = dispenser.amounts(outcome.delivered, dyes.size)
+  wasted = dispenser.amounts(outcome.wells, dyes.size)
+
+  var rows: List<List<Text>> = [["  dye", "used", "delivered", "wasted", "if separate"]]
+  for dye, name in dyes {
+    rows.push([
+      "  {name}",
+      "{outcome.stock_used[dye]}",
+      numbers.drops_text(delivered[dye]),
+      numbers.drops_text(wasted[dye]),
+      "{schedule.stock_if_separate[dye]}",
+    ])
+  }
+
+  unicode.format_table(rows, [:left, :right, :right, :right, :right])
+}
+
+fn verdict(schedule: Schedule) -> Text {
+  outcome = schedule.outcome
+  used = outcome.stock_used.sum()
+  delivered = outcome.delivered.sum(drops => drops.count)
+  wasted = outcome.wells.sum(drops => drops.count)
+  totals = "Used {count_text(used)} of stock: {delivered} delivered and {wasted} wasted."
+  if not schedule.is_shared {
+    return "{totals}\nThe blends are made separately, since sharing would take more of some dye."
+  }
+
+  "{totals}\nSharing saves {count_text(schedule.stock_if_separate.sum() - used)}."
+}
+
+fn count_text(drops: Int) -> Text {
+  if drops == 1 { "1 drop" } else { "{drops} drops" }
+}

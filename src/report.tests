@@ -1,0 +1,56 @@
+fn report_for(text: Str) -> Text {
+  wanted = order.parse(text)
+  var bytes = List<u8>()
+  write(wanted, schedule.make(wanted), piece => bytes.extend(piece))
+  bytes.into_text() else panic("a report is text")
+}
+
+test "a report, worked by hand" {
+  expect report_for("""
+    stock red blue water
+    blend pink 3 drops red 30% water 70% within 5%
+    blend wine 1 drop red 7 water 2 within 3%
+    blend rinse 2 drops water 99% blue 1% within 1%
+    """)
+    == """
+      Steps
+        1. mix 1 x (red + water) -> 2 in #1: red 1/2, water 1/2
+        2. mix 2 x (water + #1) -> 4 in #2: red 1/4, water 3/4
+        3. deliver 3 from #2 as pink
+        4. mix 1 x (red + water) -> 2 in #3: red 1/2, water 1/2
+        5. mix 1 x (red + #3) -> 2 in #4: red 3/4, water 1/4
+        6. deliver 1 from #4 as wine
+        7. deliver 2 from water as rinse
+
+      Delivered
+        pink: 3 drops, within 5%
+          red 1/4 = 25% (wanted 30%)
+          water 3/4 = 75% (wanted 70%)
+        wine: 1 drop, within 3%
+          red 3/4 = 75% (wanted 7 in 9)
+          water 1/4 = 25% (wanted 2 in 9)
+        rinse: 2 drops, within 1%
+          blue 0 = 0% (wanted 1%)
+          water 1 = 100% (wanted 99%)
+
+      Waste
+        1 in #2: red 1/4, water 3/4
+        1 in #3: red 1/2, water 1/2
+        1 in #4: red 3/4, water 1/4
+
+      Stock, in drops
+        dye    used  delivered  wasted  if separate
+        red       3      1 1/2   1 1/2            3
+        blue      0          0       0            0
+        water     6      4 1/2   1 1/2            6
+
+      Used 9 drops of stock: 6 delivered and 3 wasted.
+      Sharing saves 0 drops.
+
+      """
+}
+
+test "a section with nothing in it says so" {
+  expect report_for("").starts_with("Steps\n  none\n\nDelivered\n  none\n\nWaste\n  none\n")
+  expect report_for("stock a b\nblend x 2 drops a 1 b 1 within 0%").contains("Waste\n  none\n")
+}
