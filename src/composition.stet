@@ -111,3 +111,23 @@ pub fn Composition.halves(self) -> (Composition, Composition) {
 
   (Composition { parts: left }, Composition { parts: right })
 }
+
+// Returns what `other` has to be mixed with to give this, or none if it has too much of some dye.
+pub fn Composition.complement(self, other: Composition) -> Composition? {
+  tested claim if result is some(rest) { mix(other, rest) == self }
+
+  var parts = List<Part>(), j = 0
+  for part in @parts {
+    var share = 2 * part.share
+    if dye_at(other.parts, j) == part.dye {
+      share -= other.parts[j].share
+      j += 1
+    }
+
+    if share < 0 or share > whole { return none }
+    if share > 0 { parts.push(Part { ..part, share }) }
+  }
+
+  if j < other.parts.size { return none }
+  Composition { parts }
+}

@@ -30,3 +30,16 @@ test "the halves are shallower, share out the bits, and mix back" (depth: Depth,
   expect max(left.depth(), right.depth()) == drop.depth() - 1
   for part in drop.parts { expect (left.share(part.dye) & right.share(part.dye)) == 0 }
 }
+
+test "a complement undoes a mix" (left_cuts: [u64; 3], right_cuts: [u64; 3]) {
+  left = ratio(pieces(16, left_cuts))
+  right = ratio(pieces(16, right_cuts))
+  expect mix(left, right).complement(left) == right
+}
+
+test "there's no complement of a drop that has too much of a dye, or another dye" {
+  expect ratio([1, 3]).complement(ratio([5, 3])) is none
+  expect ratio([3, 1]).complement(ratio([1, 3])) is none
+  expect ratio([1, 0, 1]).complement(ratio([3, 1, 4])) is none
+  expect ratio([1, 1]).complement(ratio([3, 4, 1])) is none
+}

@@ -33,7 +33,8 @@ fn Planner.deliver(edit self, blend: Size, request: Request) {
 }
 
 // Adds the steps that make `count` drops, and returns where they are. They're set aside for the
-// caller. Each call asks only for shallower compositions, so the recursion ends within 60 levels.
+// caller. Each call asks only for a spare or for shallower compositions, so the recursion ends
+// within about 60 levels.
 fn Planner.obtain(edit self, wanted: Composition, count: Quantity) -> Source {
   if wanted.pure_dye() is some(dye) { return :stock(dye) }
 
@@ -50,6 +51,11 @@ fn Planner.obtain(edit self, wanted: Composition, count: Quantity) -> Source {
 }
 
 fn Planner.obtain_inputs(edit self, wanted: Composition, times: Quantity) -> (Source, Source) {
+  // A spare is a single drop, so it can only replace the tree if there's a single mix to do.
+  if times == 1 and @spares.remove_best_side(wanted) is some(shortcut) {
+    return (:well(shortcut.well), @obtain(shortcut.rest, 1))
+  }
+
   (left, right) = wanted.halves()
   left_source = @obtain(left, times)
   (left_source, @obtain(right, times))

@@ -61,6 +61,18 @@ test "a spare drop counts toward a larger quantity" {
   expect stock_shared([request([1, 1], 1), request([1, 1], 3)]) == [2, 2, 0, 0]
 }
 
+test "two spare drops make a new blend with no stock" {
+  // 5/16 leaves 1/2, 1/4 and 5/8, and 7/16 is halfway between the last two.
+  first = request([5, 11], 2)
+  expect stock_shared([first, request([7, 9], 2)]) == stock_shared([first])
+}
+
+test "a spare drop replaces part of a tree" {
+  // The first leaves a 1:1:0 and a 1:1:2. That and a new 0:1:0:1 give the second.
+  requests = [request([1, 1, 2], 1), request([1, 3, 2, 2], 1)]
+  expect stock_shared(requests) == [1, 2, 1, 1] and stock_alone(requests) == [2, 3, 2, 1]
+}
+
 // These are shallow and few, so that requests often have a composition in common.
 type SmallDepth = Int where 0 <= it <= 6
 type FewDrops = Int where 1 <= it <= 9
