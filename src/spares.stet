@@ -2,6 +2,7 @@
 // composition, since it's used before any more are mixed.
 import ./composition { Composition }
 import ./plan { Well }
+import ./summary { Fingerprint, Summary }
 
 // A search for one side of a mix tries only this many of the latest spares, so that planning takes
 // time in proportion to the order. A spare that's an exact match is found however old it is.
@@ -10,48 +11,77 @@ const search_window = 256
 // Mixing the spare drop in `well` with a drop of `rest` gives what was wanted.
 pub data Shortcut { well: Well, rest: Composition }
 
-pub type Spares { wells: Map<Composition, Well> }
+data Spare { summary: Summary, contents: Composition, well: Well }
 
-pub fn Spares.new() -> Spares { Spares { wells: Map() } }
+// A fingerprint only finds a spare, and its contents are always compared too. If two compositions
+// do have the same fingerprint, the older drop is forgotten, and ends up as waste.
+pub type Spares { by_fingerprint: Map<Fingerprint, Spare> }
 
-pub fn Spares.clear(edit self) { @wells.clear() }
+pub fn Spares.new() -> Spares { Spares { by_fingerprint: Map() } }
 
-pub fn Spares.add(edit self, contents: Composition, well: Well) { @wells[contents] = well }
+pub fn Spares.clear(edit self) { @by_fingerprint.clear() }
+
+pub fn Spares.add(edit self, take contents: Composition, well: Well) {
+  summary = Summary(contents)
+  @by_fingerprint.put(summary.fingerprint, Spare { summary, contents, well })
+}
 
 // If there's a spare drop with these contents, returns its well, and it's no longer spare.
-pub fn Spares.remove(edit self, contents: Composition) -> Well? { @wells.swap_remove(contents) }
+pub fn Spares.remove(edit self, contents: Composition) -> Well? {
+  fingerprint = Summary(contents).fingerprint
+  if (try @by_fingerprint.get(fingerprint)).contents != contents { return none }
+  @by_fingerprint.swap_remove(fingerprint)?.well
+}
 
 // Looks for the spare drop that saves the most stock as one side of a mix that gives `wanted`. If
 // any saves some, it's no longer spare.
 pub fn Spares.remove_best_side(edit self, wanted: Composition) -> Shortcut? {
-  var best: Size? = none, best_cost = tree_cost(wanted)
-  for at in reverse max(@wells.size - search_window, 0)..@wells.size {
-    rest = wanted.complement(@wells.key_at(at)) else continue
-    if @wells.has(rest) {
-      best = at
-      break
+  best = try @find_best_side(wanted)
+  spare = @by_fingerprint.swap_remove(best) else panic("it's one of the spares")
+  rest = wanted.complement(spare.contents) else panic("the search found that it has a complement")
+  Shortcut { well: spare.well, rest }
+}
+
+fn Spares.find_best_side(self, wanted: Composition) -> Fingerprint? {
+  goal = Summary(wanted)
+  var best: Fingerprint? = none, best_saving = 0
+  for at in reverse max(@by_fingerprint.size - search_window, 0)..@by_fingerprint.size {
+    spare = @by_fingerprint.value_at(at)
+    if not goal.may_have_complement(spare.summary) { continue }
+
+    // Nothing beats a spare on each side, which takes no stock at all.
+    if @by_fingerprint.get(goal.complement_fingerprint(spare.summary)) is some(other)
+        and wanted.complement(spare.contents) == other.contents {
+      return spare.summary.fingerprint
     }
 
-    if is_simpler(rest, wanted) and tree_cost(rest) < best_cost {
-      best = at
-      best_cost = tree_cost(rest)
+    // The other side has to be mixed, so it must be shallower, which it is just if this one is.
+    if spare.summary.depth >= goal.depth { continue }
+    saving = stock_saved(wanted, spare.contents) else continue
+    if saving > best_saving {
+      best = spare.summary.fingerprint
+      best_saving = saving
     }
   }
 
-  spare = @wells.key_at(try best)
-  rest = wanted.complement(spare) else panic("the search found that it has a complement")
-  well = @remove(spare) else panic("it's one of the spares")
-  Shortcut { well, rest }
+  best
 }
 
-// A tree that makes one or two drops takes a drop of stock for each bit that's set.
-fn tree_cost(contents: Composition) -> Int {
-  contents.parts.sum(part => u64(part.share).count_ones())
-}
+// How much less stock the tree of the complement takes than that of `wanted`. It's none if there's
+// no complement, or if that would take more of any dye.
+//
+// A tree that makes one or two drops takes a drop of stock for each bit that's set. The share of a
+// dye that isn't in `side` is only doubled, so that takes as much as before.
+fn stock_saved(wanted: Composition, side: Composition) -> Int? {
+  var total = 0
+  for part in side.parts {
+    share = wanted.share(part.dye)
+    rest = 2 * share - part.share
+    if rest < 0 { return none }
+    saved = u64(share).count_ones() - u64(rest).count_ones()
+    if saved < 0 { return none }
+    total += saved
+  }
 
-// Whether the tree of `rest` is shallower, and takes no more of any dye.
-fn is_simpler(rest: Composition, wanted: Composition) -> Bool {
-  rest.depth() < wanted.depth() and rest.parts.all(part => {
-    u64(part.share).count_ones() <= u64(wanted.share(part.dye)).count_ones()
-  })
+  total
 }

@@ -1,0 +1,81 @@
+import random
+import ./samples { pieces, ratio }
+
+// The plain version builds every complement, and counts the bits of its whole tree.
+type PlainSpares { drops: List<(Composition, Well)> = [] }
+
+fn PlainSpares.position(self, contents: Composition) -> Int? {
+  @drops.find_where(drop => drop.0 == contents)
+}
+
+fn PlainSpares.remove(edit self, contents: Composition) -> Well? {
+  @drops.swap_remove(try @position(contents)).1
+}
+
+fn PlainSpares.remove_best_side(edit self, wanted: Composition) -> Shortcut? {
+  var best: (Int, Shortcut)? = none, best_cost = tree_cost(wanted)
+  for at in reverse max(@drops.size - search_window, 0)..@drops.size {
+    rest = wanted.complement(@drops[at].0) else continue
+    is_spare = @position(rest) is not none
+    cost = if is_spare { 0 } else { tree_cost(rest) }
+    if (is_spare or is_simpler(rest, wanted)) and cost < best_cost {
+      best = (at, Shortcut { well: @drops[at].1, rest })
+      best_cost = cost
+    }
+  }
+
+  (position, shortcut) = try best
+  _ = @drops.swap_remove(position)
+  shortcut
+}
+
+fn bits(share: Int) -> Int { u64(share).count_ones() }
+
+fn tree_cost(contents: Composition) -> Int { contents.parts.sum(part => bits(part.share)) }
+
+fn is_simpler(rest: Composition, wanted: Composition) -> Bool {
+  rest.depth() < wanted.depth()
+    and rest.parts.all(part => bits(part.share) <= bits(wanted.share(part.dye)))
+}
+
+// Asks both versions for random drops, as the planner would, and returns how many are left spare.
+fn compare(seed: Int, dye_count: Int, max_bits: Int, rounds: Int) -> Int {
+  var rng = random.new(seed), fast = Spares.new(), plain = PlainSpares {}
+  for well in 0..rounds {
+    cuts = List.filled_by(dye_count - 1, _ => rng.next())
+    wanted = ratio(pieces(2 << rng.below(max_bits), cuts))
+    if wanted.parts.size == 1 { continue }
+    found = plain.remove(wanted)
+    expect fast.remove(wanted) == found
+    if found is not none { continue }
+
+    if rng.below(3) == 0 {
+      expect fast.remove_best_side(wanted) == plain.remove_best_side(wanted)
+    }
+
+    fast.add(wanted, well)
+    plain.drops.push((wanted, well))
+  }
+
+  plain.drops.size
+}
+
+test "the search agrees with a plain version" (seed: u32) {
+  _ = compare(seed, dye_count: 2 + seed % 10, max_bits: 6, rounds: 60)
+}
+
+test "it also agrees when there are more spares than it tries" {
+  expect compare(1, dye_count: each(3, 5, 70), max_bits: 9, rounds: 1000) > search_window
+}
+
+test "a spare isn't taken for another drop with the same fingerprint" {
+  (spare, other) = (ratio([1, 3]), ratio([3, 1]))
+  var spares = Spares.new()
+  spares.by_fingerprint[Summary(other).fingerprint] = Spare {
+    summary: Summary(other),
+    contents: spare,
+    well: 0,
+  }
+
+  expect spares.remove(other) is none
+}
