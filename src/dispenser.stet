@@ -1,9 +1,11 @@
 // The simulated dispenser. It trusts nothing in a plan: it counts every drop, and works out for
 // itself what's in each. All that the command reports comes from here.
+part dispenser_rules
+
 import ./blend { Blend, is_within_tolerance }
 import ./composition { Composition, Dye, share_in, whole }
 import ./order { Order }
-import ./plan { Delivery, Mix, Source, Step, Well, made, made_by, taken, taken_by }
+import ./plan { Delivery, Mix, Source, Step, Well, made, made_by, never_overdraws, taken, taken_by }
 
 pub type Count = Int where it >= 0
 pub data Drops { contents: Composition, count: Count }
@@ -26,13 +28,23 @@ pub type Fault =
 
 // Carries out a plan, and returns the dispenser as the plan leaves it.
 pub fn run(order: Order, steps: [Step]) -> Dispenser {
+  claim if succeeds { result.fulfills(order) and result.conserves_every_dye() }
+  claim if succeeds { never_overdraws(steps) and result.is_record_of(steps) }
+
   var dispenser = Dispenser {
     stock_used: List.filled(order.dyes.size, 0),
     wells: [],
     delivered: [],
   }
 
-  for step in steps {
+  for at, step in steps {
+    invariant dispenser.stock_used.size == order.dyes.size
+    invariant are_first_of(dispenser.delivered, order.blends)
+    invariant every dye in 0..order.dyes.size { dispenser.unaccounted(dye) == 0 }
+    invariant dispenser.has_counted(steps[..at])
+    invariant every i in 0..at { dispenser.explains(steps[i]) }
+    invariant never_overdraws(steps[..at])
+
     match step {
       :mix(mix) => dispenser.mix(mix)
       :deliver(delivery) => dispenser.deliver(delivery, order.blends)
@@ -44,6 +56,13 @@ pub fn run(order: Order, steps: [Step]) -> Dispenser {
 }
 
 fn Dispenser.mix(edit self, mix: Mix) {
+  claim if succeeds { @follows(old self, :mix(mix)) }
+  claim if succeeds {
+    every dye: Dye { @unaccounted(dye) == (old self).unaccounted(dye) }
+  }
+
+  claim @delivered == old @delivered
+
   @draw(mix.left, mix.times)
   @draw(mix.right, mix.times)
   contents = composition.mix(@contents(mix.left), @contents(mix.right))
@@ -51,6 +70,13 @@ fn Dispenser.mix(edit self, mix: Mix) {
 }
 
 fn Dispenser.deliver(edit self, delivery: Delivery, blends: [Blend]) {
+  claim if succeeds { @follows(old self, :deliver(delivery)) }
+  claim if succeeds {
+    every dye: Dye { @unaccounted(dye) == (old self).unaccounted(dye) }
+  }
+
+  claim if succeeds and are_first_of(old @delivered, blends) { are_first_of(@delivered, blends) }
+
   if delivery.blend != @delivered.size { fail Fault.wrong_blend }
   blend = blends.get(delivery.blend) else fail Fault.wrong_blend
   if delivery.drops != blend.drops { fail Fault.wrong_quantity }
@@ -62,6 +88,14 @@ fn Dispenser.deliver(edit self, delivery: Delivery, blends: [Blend]) {
 }
 
 fn Dispenser.draw(edit self, source: Source, count: Count) {
+  claim if succeeds {
+    every dye: Dye {
+      @unaccounted(dye) == (old self).unaccounted(dye) + count * @share_at(source, dye)
+    }
+  }
+
+  claim @keeps_contents_of(old self)
+
   match source {
     :stock(dye) => {
       edit used = @stock_used.get(dye) else fail Fault.no_such_source
@@ -77,6 +111,14 @@ fn Dispenser.draw(edit self, source: Source, count: Count) {
 
 // Fills the next new well, or tops up one that has the same contents.
 fn Dispenser.pour(edit self, well: Well, take drops: Drops) {
+  claim if succeeds {
+    every dye: Dye {
+      @unaccounted(dye) == (old self).unaccounted(dye) - amount([old drops], dye)
+    }
+  }
+
+  claim @keeps_contents_of(old self)
+
   if well == @wells.size {
     @wells.push(drops)
   } else {
@@ -93,13 +135,10 @@ fn Dispenser.contents(self, source: Source) -> Composition {
   }
 }
 
-// How much of a dye is in these drops, in shares.
-pub spec fn amount(all: [Drops], dye: Int) -> Int {
-  all.sum(drops => drops.count * share_in(drops.contents.parts, dye))
-}
-
 // How much of each dye is in these drops, in shares.
 pub fn amounts(all: [Drops], dye_count: Size) -> List<i128> {
+  claim result.size == dye_count and every dye in 0..dye_count { result[dye] == amount(all, dye) }
+
   var totals = List.filled(dye_count, i128(0))
   for drops in all {
     for part in drops.contents.parts { totals[part.dye] += i128(drops.count) * part.share }

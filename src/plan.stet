@@ -33,3 +33,13 @@ pub spec fn taken(steps: [Step], source: Source) -> Int {
 }
 
 pub spec fn made(steps: [Step], well: Well) -> Int { steps.sum(step => made_by(step, well)) }
+
+// No drop is used twice or before it exists: up to and including any step, no more drops have been
+// taken from a well than the steps before that one put there.
+pub spec fn never_overdraws(steps: [Step]) -> Bool {
+  every at in 0..steps.size {
+    every well: Well {
+      taken(steps[..at + 1], :well(well)) <= made(steps[..at], well)
+    }
+  }
+}

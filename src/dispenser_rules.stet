@@ -1,0 +1,96 @@
+// The terms that the dispenser's claims are written in. None of this runs.
+part of dispenser
+
+// Every blend is delivered in full, and within its tolerance.
+pub spec fn Dispenser.fulfills(self, order: Order) -> Bool {
+  @stock_used.size == order.dyes.size
+    and @delivered.size == order.blends.size
+    and are_first_of(@delivered, order.blends)
+}
+
+pub spec fn are_first_of(delivered: [Drops], blends: [Blend]) -> Bool {
+  delivered.size <= blends.size and every i, drops in delivered {
+    drops.count == blends[i].drops and is_within_tolerance(drops.contents, blends[i].target)
+  }
+}
+
+pub spec fn Dispenser.conserves_every_dye(self) -> Bool {
+  every dye in 0..@stock_used.size { @unaccounted(dye) == 0 }
+}
+
+// How much of a dye has left the stock, and is neither in a well nor delivered.
+pub spec fn Dispenser.unaccounted(self, dye: Dye) -> Int {
+  @used(dye) * whole - amount(@wells, dye) - amount(@delivered, dye)
+}
+
+// How much of a dye is in these drops, in shares.
+pub spec fn amount(all: [Drops], dye: Int) -> Int {
+  all.sum(drops => drops.count * share_in(drops.contents.parts, dye))
+}
+
+// All the counts and compositions here are those that the steps really give.
+pub spec fn Dispenser.is_record_of(self, steps: [Step]) -> Bool {
+  @has_counted(steps) and every step in steps { @explains(step) }
+}
+
+pub spec fn Dispenser.has_counted(self, steps: [Step]) -> Bool {
+  (every dye: Dye { @used(dye) == taken(steps, :stock(dye)) })
+    and (every well: Well { @held(well) == made(steps, well) - taken(steps, :well(well)) })
+}
+
+// A mix's well holds the average of its two sides, and a delivery holds what its source does.
+pub spec fn Dispenser.explains(self, step: Step) -> Bool {
+  match step {
+    :mix(mix) => @has(mix.left) and @has(mix.right) and @has(:well(mix.into)) and every dye: Dye {
+      2 * @share_at(:well(mix.into), dye) == @share_at(mix.left, dye) + @share_at(mix.right, dye)
+    }
+    :deliver(delivery) => {
+      if not @has(delivery.from) or delivery.blend >= @delivered.size { return false }
+      drops = @delivered[delivery.blend]
+      drops.count == delivery.drops and every dye: Dye {
+        share_in(drops.contents.parts, dye) == @share_at(delivery.from, dye)
+      }
+    }
+  }
+}
+
+pub spec fn Dispenser.has(self, source: Source) -> Bool {
+  match source {
+    :stock(dye) => dye < @stock_used.size
+    :well(well) => well < @wells.size
+  }
+}
+
+pub spec fn Dispenser.used(self, dye: Dye) -> Int {
+  if dye < @stock_used.size { @stock_used[dye] } else { 0 }
+}
+
+pub spec fn Dispenser.held(self, well: Well) -> Int {
+  if well < @wells.size { @wells[well].count } else { 0 }
+}
+
+// The dye's share in a drop from this source.
+pub spec fn Dispenser.share_at(self, source: Source, dye: Dye) -> Int {
+  match source {
+    :stock(stocked) => if stocked == dye { whole } else { 0 }
+    :well(well) => if well < @wells.size { share_in(@wells[well].contents.parts, dye) } else { 0 }
+  }
+}
+
+// This is `before`, changed by one step, in which no well gave more than it had.
+spec fn Dispenser.follows(self, before: Dispenser, step: Step) -> Bool {
+  @keeps_contents_of(before)
+    and @explains(step)
+    and (every dye: Dye { @used(dye) == before.used(dye) + taken_by(step, :stock(dye)) })
+    and (every well: Well {
+      taken_by(step, :well(well)) <= before.held(well)
+        and @held(well) == before.held(well) + made_by(step, well) - taken_by(step, :well(well))
+    })
+}
+
+spec fn Dispenser.keeps_contents_of(self, before: Dispenser) -> Bool {
+  @stock_used.size == before.stock_used.size
+    and before.delivered.is_prefix_of(@delivered)
+    and @wells.size >= before.wells.size
+    and every well, drops in before.wells { @wells[well].contents == drops.contents }
+}
