@@ -41,7 +41,7 @@ fn main() -> u8 {
     )
   }
 
-  io.with_stdout(print => report.write(wanted, planned, print)) catch e {
+  io.with_stdout(print => report.write(planned, print)) catch e {
     return give_up(exit_output_lost, "the output is incomplete: {e}")
   }
 

@@ -30,7 +30,7 @@ fn report_for(wishes: [Wish]) -> Text {
 
   wanted = order.parse(text)
   var bytes = List<u8>()
-  report.write(wanted, schedule.make(wanted), piece => bytes.extend(piece))
+  report.write(schedule.make(wanted), piece => bytes.extend(piece))
   bytes.into_text() else panic("a report is text")
 }
 

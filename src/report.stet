@@ -9,7 +9,8 @@ import ./plan { Source, Step }
 import ./schedule { Schedule }
 
 // Passes the report to `print` a piece at a time, since it can be far longer than the order.
-pub fn write<E>(order: Order, schedule: Schedule, print: fn([u8]) fails E) {
+pub fn write<E>(schedule: Schedule, print: fn([u8]) fails E) {
+  order = schedule.order
   outcome = schedule.outcome
   write_section("Steps", schedule.steps.size, print, (edit out, at) => {
     out.add("  {at + 1}. ")
@@ -24,7 +25,7 @@ pub fn write<E>(order: Order, schedule: Schedule, print: fn([u8]) fails E) {
     add_waste(edit out, well, outcome.wells[well], order.dyes)
   })
 
-  print("\nStock, in drops\n{stock_table(order.dyes, schedule)}\n{verdict(schedule)}\n")
+  print("\nStock, in drops\n{stock_table(schedule)}\n{verdict(schedule)}\n")
 }
 
 // Prints a heading, and then the lines that `add_item` adds for each item, if there are any.
@@ -107,7 +108,8 @@ fn add_waste(edit out: Text, well: Size, drops: Drops, dyes: [Text]) {
   out.push('\n')
 }
 
-fn stock_table(dyes: [Text], schedule: Schedule) -> Text {
+fn stock_table(schedule: Schedule) -> Text {
+  dyes = schedule.order.dyes
   outcome = schedule.outcome
   delivered = dispenser.amounts(outcome.delivered, dyes.size)
   wasted = dispenser.amounts(outcome.wells, dyes.size)

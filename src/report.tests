@@ -1,7 +1,7 @@
 fn report_for(text: Str) -> Text {
   wanted = order.parse(text)
   var bytes = List<u8>()
-  write(wanted, schedule.make(wanted), piece => bytes.extend(piece))
+  write(schedule.make(wanted), piece => bytes.extend(piece))
   bytes.into_text() else panic("a report is text")
 }
 

@@ -2,20 +2,28 @@
 import ./dispenser { Count, Dispenser }
 import ./fractions
 import ./order { Order }
-import ./plan { Step }
+import ./plan { Step, never_overdraws, taken }
 import ./planner { Request }
 
+// The report is written from one of these, so it can only show a plan that keeps the rules.
 pub type Schedule {
+  pub readonly order: Order,
   pub readonly steps: List<Step>,
   pub readonly outcome: Dispenser,
   pub readonly is_shared: Bool,
   pub readonly stock_if_separate: List<Count>,
 }
+  claim @outcome.fulfills(@order) and @outcome.conserves_every_dye()
+  claim never_overdraws(@steps) and @outcome.is_record_of(@steps)
+  claim @stock_if_separate.size == @order.dyes.size
+  claim every dye, limit in @stock_if_separate { @outcome.used(dye) <= limit }
 
 // The blend has a tolerance of 0, and no mixes give exactly its concentrations.
 pub data Impossible { blend: Text }
 
-pub fn make(order: Order) -> Schedule {
+pub fn make(take order: Order) -> Schedule {
+  claim if succeeds { result.order == old order }
+
   var requests = List<Request>()
   for blend in order.blends {
     contents = fractions.shortest(blend.target) else fail Impossible { blend: blend.name }
@@ -29,14 +37,36 @@ pub fn make(order: Order) -> Schedule {
 
 // Tries both plans. Sharing is greedy, so a blend may take a spare drop that leads it away from a
 // cheaper tree, and the shared plan isn't always the better one.
-fn choose(order: Order, take separate: List<Step>, take shared: List<Step>) -> Schedule {
+fn choose(take order: Order, take separate: List<Step>, take shared: List<Step>) -> Schedule {
+  claim if succeeds { result.order == old order }
+  claim if succeeds {
+    result.steps == if result.is_shared { old shared } else { old separate }
+  }
+
+  claim if succeeds {
+    every dye, limit in result.stock_if_separate { limit == taken(old separate, :stock(dye)) }
+  }
+
+  // Sharing is chosen exactly when it takes no more of any dye.
+  claim if succeeds {
+    result.is_shared == every dye in 0..result.order.dyes.size {
+      taken(old shared, :stock(dye)) <= taken(old separate, :stock(dye))
+    }
+  }
+
   stock_if_separate = dispenser.run(order, separate).stock_used
   outcome = dispenser.run(order, shared)
   if order.dyes.size.all_below(dye => outcome.stock_used[dye] <= stock_if_separate[dye]) {
-    return Schedule { steps: shared, outcome, is_shared: true, stock_if_separate }
+    return Schedule { order, steps: shared, outcome, is_shared: true, stock_if_separate }
   }
 
   // This is rare, so it's better to run the plan again than to have kept all of its wells.
   separate_outcome = dispenser.run(order, separate)
-  Schedule { steps: separate, outcome: separate_outcome, is_shared: false, stock_if_separate }
+  Schedule {
+    order,
+    steps: separate,
+    outcome: separate_outcome,
+    is_shared: false,
+    stock_if_separate,
+  }
 }
