@@ -1,0 +1,41 @@
+#!/bin/sh
+# Runs the built program, $PROGRAM, on orders that are large in each of the ways that one can be.
+set -eu
+
+# Prints the stock, and then some blends of 1 to 6 drops. Its arguments are the number of dyes in
+# stock, the number of blends, the dyes in each blend and the tolerance.
+generate() {
+  awk -v dyes="$1" -v blends="$2" -v each="$3" -v tolerance="$4" '
+    function below(n) { seed = seed * 16807 % 2147483647; return seed % n }
+    BEGIN {
+      seed = 1
+      for (d = 0; d < dyes; d++) print "stock d" d
+      for (b = 0; b < blends; b++) {
+        printf "blend b%d %d drops", b, b % 6 + 1
+        first = below(dyes)
+        for (d = 0; d < each; d++) printf " d%d %d", (first + d) % dyes, below(1000) + 1
+        print " within " tolerance
+      }
+    }'
+}
+
+# Plans the order on standard input, and checks the last lines. A run that fails doesn't print them.
+expect_totals() {
+  "$PROGRAM" | tail -n 2 > totals
+  for pattern in "$@"; do
+    grep -q -- "$pattern" totals || { echo "expected '$pattern', but got: $(cat totals)"; exit 1; }
+  done
+}
+
+# Many blends.
+generate 4 120000 4 0.1% | expect_totals ': 420000 delivered' '^Sharing saves [1-9]'
+
+# Many dyes in each blend, at the finest tolerance.
+generate 2000 3 2000 1e-16% | expect_totals ': 6 delivered'
+
+# The most drops, at the finest tolerance.
+expect_totals ': 1000000000000000000 delivered' <<END
+stock a b c
+blend most 999999999999999999 drops a 1 b 1 c 999999999999999997 within 1e-16%
+blend third 1 drop a 1 b 2 within 1e-16%
+END
