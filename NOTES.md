@@ -16,3 +16,17 @@
 5. A shared plan never takes more of any dye than making the blends separately would.
 6. A blend's fractions are the shortest that its tolerance allows, and it's refused only if there
    are none.
+
+## Other rules
+- Blends are made in the order that they're listed, and each may use the spares of those before it.
+- Making a blend "separately" gives the plan that an order for just that blend would, so it still
+  reuses its own spare drops.
+- The whole order is shared or the whole order is separate. If both take the same, it's shared.
+- If two dyes have an equal claim to be rounded up, the one that's first in the stock gets it.
+- A spare drop of just the right composition is used whenever it was made. One that has to be mixed
+  with something else is only looked for among 256 spares, mostly the latest.
+- Spare drops are waste, even if they're of a blend that was ordered.
+- One mistake, or one blend that can't be made, refuses the whole order, and no plan is printed.
+- Names are case-sensitive words with no control characters. No two dyes or two blends may have the
+  same name, and a blend may not list a dye twice or ask for none of it.
+- An order with no blends gives an empty plan.
