@@ -1,5 +1,6 @@
 // Checks the rules on the printed report, as a user with a real dispenser would: it follows the
 // steps one drop at a time, in its own arithmetic, and uses nothing of the planner or dispenser.
+import random
 import ./order
 import ./report
 import ./samples { pieces }
@@ -143,13 +144,48 @@ fn Bench.check_stock(self, rows: [List<Text>]) {
 
 fn stock_rows(printed: Str) -> List<List<Text>> { copy section(printed, "Stock, in drops")[1..] }
 
-test "following the printed steps gives the printed results" (wishes: List<Wish>) {
+fn drops_phrase(count: Int) -> Text {
+  if count == 1 { "1 drop" } else { "{count} drops" }
+}
+
+// The last two lines have to agree with the drops on the bench, and with the table's last column.
+fn Bench.check_verdict(self, printed: Str) {
+  used = @stock_used.sum()
+  delivered = @cups.values().sum(drops => drops.size)
+  wasted = @wells.values().sum(drops => drops.size)
+  saved = stock_rows(printed).sum(row => number(row[row.size - 1])) - used
+  [.., totals, sharing] = printed.lines() else panic("a report has more lines than that")
+
+  expect used == delivered + wasted
+  expect totals == "Used {drops_phrase(used)} of stock: {delivered} delivered and {wasted} wasted."
+  if sharing == "The blends are made separately, since sharing would take more of some dye." {
+    expect saved == 0
+  } else {
+    expect sharing == "Sharing saves {drops_phrase(saved)}."
+  }
+}
+
+fn check_report(wishes: [Wish]) {
   printed = report_for(wishes)
   var bench = Bench {}
   for step in section(printed, "Steps") { bench.follow(step) }
   bench.check_deliveries(wishes, section(printed, "Delivered"))
   bench.check_waste(section(printed, "Waste"))
   bench.check_stock(stock_rows(printed))
+  bench.check_verdict(printed)
+}
+
+test "following the printed steps gives the printed results" (wishes: List<Wish>) {
+  check_report(wishes)
+}
+
+test "it also does for a long order, which wastes and saves hundreds of drops" {
+  var rng = random.new(1)
+  check_report(List.filled_by(150, i => Wish {
+    cuts: [rng.next(), rng.next(), rng.next()],
+    drops: 1 + i % 3,
+    tolerance: 5,
+  }))
 }
 
 test "the last column is what an order for each blend would use" (wishes: List<Wish>) {

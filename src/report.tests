@@ -68,3 +68,18 @@ test "an order for which sharing would take more of a dye is made separately" {
 
     """)
 }
+
+test "the totals, worked by hand" {
+  expect report_for("stock a\nblend x 1 drop a 1 within 0%")
+    .ends_with("Used 1 drop of stock: 1 delivered and 0 wasted.\nSharing saves 0 drops.\n")
+
+  // Each of the ten mixes of 1/1024 leaves a spare, and the last of them is the second blend.
+  faint = "1 drop a 1 b 1023 within 0%"
+  expect report_for("stock a b\nblend x {faint}\nblend y {faint}")
+    .ends_with("Used 11 drops of stock: 2 delivered and 9 wasted.\nSharing saves 11 drops.\n")
+
+  // The three drops of y take one new mix and the spare of x, where they'd take two mixes alone.
+  expect report_for(
+    "stock a b\nblend x 1 drop a 1 b 1 within 0%\nblend y 3 drops a 1 b 1 within 0%"
+  ).ends_with("Used 4 drops of stock: 4 delivered and 0 wasted.\nSharing saves 2 drops.\n")
+}
