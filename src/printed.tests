@@ -1,32 +1,75 @@
 // Checks the rules on the printed report, as a user with a real dispenser would: it follows the
 // steps one drop at a time, in its own arithmetic, and uses nothing of the planner or dispenser.
+import big { Integer }
 import random
 import ./order
 import ./report
 import ./samples { pieces }
 import ./schedule
 
-const dyes: List<Text> = ["red", "blue", "gold", "water"]
+const dyes: List<Text> = ["red", "blue", "gold", "black", "white", "water"]
 
 // A drop is its amount of each dye, in units of 1 / full.
-const full = 1 << 20
+const full = 1 << 60
 type Drop = List<Int>
 
 type FewDrops = Int where 1 <= it <= 20
-type Permille = Int where 1 <= it <= 200
-data Wish { cuts: [u64; 3], drops: FewDrops, tolerance: Permille }
+type Places = Int where 0 <= it <= 16
+type Digits = Int where 1 <= it <= 100
 
-fn Wish.percents(self) -> List<Int> { pieces(100, @cuts) }
+// A blend of 10^18 parts is reported in percentages, and has a test of its own in report.tests.
+type Parts = Int where 1 <= it < 1_000_000_000_000_000_000
+type Unit = percent(Places) | parts(Parts)
+type Cuts = List<u64> where it.size <= 5
+
+// Its tolerance is `tolerance / 10^places` percent.
+data Wish { unit: Unit, cuts: Cuts, drops: FewDrops, tolerance: Digits, places: Places }
+
+// Writes `digits / 10^places` percent, with no zeros to spare.
+fn percent_word(digits: Int, places: Int) -> Text {
+  if places == 0 { return "{digits}%" }
+  if digits % 10 == 0 { return percent_word(digits / 10, places - 1) }
+  "{digits / 10.pow(places)}.{(digits % 10.pow(places)).zero_pad(places)}%"
+}
+
+fn Wish.total(self) -> Int {
+  match @unit {
+    :percent(places) => 100 * 10.pow(places)
+    :parts(total) => total
+  }
+}
+
+fn Wish.weights(self) -> List<Int> {
+  weights = pieces(@total(), @cuts)
+  List.filled(dyes.size - weights.size, 0) + weights
+}
+
+fn Wish.tolerance_word(self) -> Text { percent_word(@tolerance, @places) }
+
+fn Wish.amount_word(self, weight: Int) -> Text {
+  if @unit is :percent(places) { percent_word(weight, places) } else { "{weight}" }
+}
+
+fn product(factors: [Int]) -> Integer {
+  var total = Integer.from_int(1)
+  for factor in factors { total = total.mul_int(factor) }
+  total
+}
+
+fn Wish.allows(self, amount: Int, weight: Int) -> Bool {
+  error = product([amount, @total()]).sub(product([weight, full])).abs()
+  error.mul_int(100 * 10.pow(@places)).compare(product([@tolerance, @total(), full])) <= 0
+}
 
 fn report_for(wishes: [Wish]) -> Text {
   var text = "stock {dyes.join(" ")}\n"
   for i, wish in wishes {
     text.add("blend {i} {wish.drops} drops")
-    for dye, percent in wish.percents() {
-      if percent > 0 { text.add(" {dyes[dye]} {percent}%") }
+    for dye, weight in reverse wish.weights() {
+      if weight > 0 { text.add(" {dyes[dye]} {wish.amount_word(weight)}") }
     }
 
-    text.add(" within {wish.tolerance / 10}.{wish.tolerance % 10}%\n")
+    text.add(" within {wish.tolerance_word()}\n")
   }
 
   wanted = order.parse(text)
@@ -48,7 +91,16 @@ fn number(word: Str) -> Int { word.to_int() else panic("{word} isn't a number") 
 
 fn fraction(word: Str) -> Int {
   (top, bottom) = word.cut('/')
-  number(top) * full / number(bottom else "1")
+  parts = number(bottom else "1")
+  expect full % parts == 0 and number(top).gcd(parts) == 1
+  number(top) * (full / parts)
+}
+
+// Whether a word such as 31.25% is this amount, to its last digit.
+fn is_percent_of(word: Str, amount: Int) -> Bool {
+  (units, decimals) = (word.strip_suffix("%") else return false).cut('.')
+  digits = Integer.parse_decimal("{units}{decimals else ""}") else return false
+  digits.mul_int(full) == product([amount, 100] + List.filled((decimals else "").size, 10))
 }
 
 fn dye_named(name: Str) -> Int {
@@ -64,7 +116,7 @@ fn drop_of(words: [Text]) -> Drop {
 
 type Bench {
   wells: Map<Text, List<Drop>> = Map(),
-  stock_used: List<Int> = [0, 0, 0, 0],
+  stock_used: List<Int> = List.filled(dyes.size, 0),
   cups: Map<Int, List<Drop>> = Map(),
 }
 
@@ -102,20 +154,25 @@ fn Bench.check_deliveries(self, wishes: [Wish], lines: [List<Text>]) {
   for i, wish in wishes {
     drop = @cups[i][0]
     expect @cups[i] == List.filled(wish.drops, drop)
-    expect lines[at][..2] == ["{i}", "{wish.drops}"]
+    expect lines[at].join(" ") == "{i} {drops_phrase(wish.drops)} within {wish.tolerance_word()}"
     at += 1
-    for dye, percent in wish.percents() {
-      if percent == 0 {
+    for dye, weight in wish.weights() {
+      if weight == 0 {
         expect drop[dye] == 0
         continue
       }
 
-      expect (drop[dye] * 1000 - percent * 10 * full).abs() <= wish.tolerance * full
-      expect lines[at][0] == dyes[dye] and fraction(lines[at][1]) == drop[dye]
-      expect lines[at][3].trim_suffix("%").to_float() == F64(drop[dye] * 100) / F64(full)
+      expect wish.allows(drop[dye], weight)
+      [name, strength, "=", percent, "wanted", _, ..] = lines[at] else panic("{lines[at]}")
+      expect name == dyes[dye] and fraction(strength) == drop[dye]
+      expect is_percent_of(percent, drop[dye])
+      out_of = if wish.unit is :parts(total) { " in {total}" } else { "" }
+      expect lines[at][5..].join(" ") == "{wish.amount_word(weight)}{out_of}"
       at += 1
     }
   }
+
+  expect at == lines.size
 }
 
 fn Bench.check_waste(self, lines: [List<Text>]) {
@@ -125,14 +182,19 @@ fn Bench.check_waste(self, lines: [List<Text>]) {
 
 // Writes the total of one dye as the stock table does, in one or two words.
 fn total_words(groups: [List<Drop>], dye: Int) -> List<Text> {
-  total = groups.sum(drops => drops.sum(drop => drop[dye]))
+  var total = i128(0)
+  for drops in groups {
+    for drop in drops { total += drop[dye] }
+  }
+
   if total % full == 0 { return ["{total / full}"] }
-  divisor = total.gcd(full)
+  divisor = Int(total % full).gcd(full)
   rest = "{total % full / divisor}/{full / divisor}"
   if total < full { [rest] } else { ["{total / full}", rest] }
 }
 
 fn Bench.check_stock(self, rows: [List<Text>]) {
+  expect rows.size == dyes.size
   for dye, row in rows {
     used = @stock_used[dye]
     before_last: List<Text> = [dyes[dye], "{used}"]
@@ -168,7 +230,11 @@ fn Bench.check_verdict(self, printed: Str) {
 fn check_report(wishes: [Wish]) {
   printed = report_for(wishes)
   var bench = Bench {}
-  for step in section(printed, "Steps") { bench.follow(step) }
+  for at, step in section(printed, "Steps") {
+    expect step[0] == "{at + 1}."
+    bench.follow(step)
+  }
+
   bench.check_deliveries(wishes, section(printed, "Delivered"))
   bench.check_waste(section(printed, "Waste"))
   bench.check_stock(stock_rows(printed))
@@ -182,9 +248,22 @@ test "following the printed steps gives the printed results" (wishes: List<Wish>
 test "it also does for a long order, which wastes and saves hundreds of drops" {
   var rng = random.new(1)
   check_report(List.filled_by(150, i => Wish {
+    unit: if i % 2 == 0 { :percent(i % 3) } else { :parts(i) },
     cuts: [rng.next(), rng.next(), rng.next()],
     drops: 1 + i % 3,
     tolerance: 5,
+    places: 1,
+  }))
+}
+
+test "it also does with every dye, the longest amounts and the finest tolerance" {
+  var rng = random.new(2)
+  check_report(List.filled_by(4, i => Wish {
+    unit: if i % 2 == 0 { :percent(16) } else { :parts(10.pow(18) - 1) },
+    cuts: List.filled_by(dyes.size - 1, _ => rng.next()),
+    drops: 1 + i,
+    tolerance: 1,
+    places: 16,
   }))
 }
 

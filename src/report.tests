@@ -83,3 +83,8 @@ test "the totals, worked by hand" {
     "stock a b\nblend x 1 drop a 1 b 1 within 0%\nblend y 3 drops a 1 b 1 within 0%"
   ).ends_with("Used 4 drops of stock: 4 delivered and 0 wasted.\nSharing saves 2 drops.\n")
 }
+
+test "10^18 parts are shown as percentages, which say the same" {
+  expect report_for("stock a b\nblend x 1 drop a 1 b 999999999999999999 within 1%")
+    .contains("a 0 = 0% (wanted 0.0000000000000001%)\n    b 1 = 100% (wanted 99.9999999999999999%)")
+}
