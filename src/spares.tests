@@ -1,6 +1,9 @@
 import random
 import ./samples { pieces, ratio }
 
+// NOTES.md gives this number. It's written again here so that the code's can't change unnoticed.
+const promised_window = 256
+
 // The plain version builds every complement, and counts the bits of its whole tree.
 type PlainSpares { drops: List<(Composition, Well)> = [] }
 
@@ -14,7 +17,7 @@ fn PlainSpares.remove(edit self, contents: Composition) -> Well? {
 
 fn PlainSpares.remove_best_side(edit self, wanted: Composition) -> Shortcut? {
   var best: (Int, Shortcut)? = none, best_cost = tree_cost(wanted)
-  for at in reverse max(@drops.size - search_window, 0)..@drops.size {
+  for at in reverse max(@drops.size - promised_window, 0)..@drops.size {
     rest = wanted.complement(@drops[at].0) else continue
     is_spare = @position(rest) is not none
     cost = if is_spare { 0 } else { tree_cost(rest) }
@@ -65,7 +68,28 @@ test "the search agrees with a plain version" (seed: u32) {
 }
 
 test "it also agrees when there are more spares than it tries" {
-  expect compare(1, dye_count: each(3, 5, 70), max_bits: 9, rounds: 1000) > search_window
+  expect compare(1, dye_count: each(3, 5, 70), max_bits: 9, rounds: 1000) > promised_window
+}
+
+// One spare that's half of `ratio([1, 3, 4])`, and then others of dyes that it doesn't have.
+fn useful_spare_before(others: Int) -> Spares {
+  var spares = Spares.new()
+  spares.add(ratio([1, 3]), 0)
+  for well in 1..=others { spares.add(ratio([0, 0, 0, well, 4096 - well]), well) }
+  spares
+}
+
+test "one side of a mix is looked for among the latest 256 spares, and no more" {
+  var within_reach = useful_spare_before(255), too_old = useful_spare_before(256)
+  expect within_reach.remove_best_side(ratio([1, 3, 4]))
+    == Shortcut { well: 0, rest: ratio([0, 0, 1]) }
+  expect too_old.remove_best_side(ratio([1, 3, 4])) is none
+}
+
+test "an exact match is found however old it is" {
+  var spares = useful_spare_before(4000)
+  expect spares.remove(ratio([1, 3])) == 0
+  expect spares.remove(ratio([1, 3])) is none
 }
 
 test "a spare isn't taken for another drop with the same fingerprint" {
