@@ -1,4 +1,5 @@
-import ./blend { Tolerance, hundred_percent }
+import big { Integer }
+import ./blend { Tolerance, Weight, hundred_percent }
 import ./samples { percent, pieces, ratio, target }
 
 test "a tighter tolerance takes more bits" {
@@ -64,4 +65,54 @@ test "a search of every fraction finds none that's shorter, or as short and near
   expect 1 << drop.depth() == size
   numerators = List.filled_by(3, dye => drop.share(dye) / (whole / size))
   expect worst_error(numerators, wanted) == least_error(size, wanted)
+}
+
+// The largest error of any dye, in units of 1 / (size × the sum of the weights).
+fn wide_error(numerators: [Int], size: Int, weights: [Int]) -> i128 {
+  var worst = i128(0)
+  for dye, weight in weights {
+    worst = max(worst, (i128(numerators[dye]) * weights.sum() - i128(weight) * size).abs())
+  }
+
+  worst
+}
+
+// Tries every way to round each dye up or down. There are too many fractions to try them all, but
+// one of these is off by less than 1 / size in every dye, which no other is.
+fn least_rounding_error(size: Int, weights: [Int]) -> i128 {
+  floors = weights.map(weight => Int(i128(weight) * size / weights.sum()))
+  var least = i128(weights.sum())
+  for ups in 0..1 << weights.size {
+    if floors.sum() + u64(ups).count_ones() != size { continue }
+    numerators = List.filled_by(weights.size, dye => floors[dye] + ((ups >> dye) & 1))
+    least = min(least, wide_error(numerators, size, weights))
+  }
+
+  least
+}
+
+// The tightest tolerance that some fractions of this depth are within.
+fn tightest_tolerance(depth: Int, weights: [Int]) -> Int {
+  error = Integer.from_i128(least_rounding_error(1 << depth, weights)).mul_int(hundred_percent)
+  scale = Integer.from_int(weights.sum()).shl(depth)
+  error.div_rounded(scale, :up)?.to_int() else panic("it's at most 100%")
+}
+
+type Cuts = List<u64> where it.size <= 7
+
+test "with up to eight dyes, each depth is used down to its tightest tolerance, and no further" (
+  total: Weight,
+  cuts: Cuts,
+) {
+  weights = pieces(total, cuts)
+  tightest = List.filled_by(max_depth + 1, depth => tightest_tolerance(depth, weights))
+  for tolerance in Set.of(tightest.flat_map(limit => [limit, max(limit - 1, 0)])) {
+    found = shortest(target(weights, tolerance))
+    expect found?.depth() == tightest.find_where(limit => limit <= tolerance)
+
+    drop = found else continue
+    size = 1 << drop.depth()
+    numerators = List.filled_by(weights.size, dye => drop.share(dye) / (whole / size))
+    expect wide_error(numerators, size, weights) == least_rounding_error(size, weights)
+  }
 }
