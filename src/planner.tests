@@ -2,7 +2,7 @@ import ./blend { Blend }
 import ./composition { whole }
 import ./dispenser { Dispenser }
 import ./order { Order }
-import ./samples { pieces, ratio, target }
+import ./samples { pieces, ratio, target, twins }
 
 const dye_count = 4
 
@@ -71,6 +71,15 @@ test "a spare drop replaces part of a tree" {
   // The first leaves a 1:1:0 and a 1:1:2. That and a new 0:1:0:1 give the second.
   requests = [request([1, 1, 2], 1), request([1, 3, 2, 2], 1)]
   expect stock_shared(requests) == [1, 2, 1, 1] and stock_alone(requests) == [2, 3, 2, 1]
+}
+
+test "a spare drop is still used after another has been made with the same fingerprint" {
+  first = Request { contents: twins.0, drops: 1 }
+  second = Request { contents: twins.1, drops: 1 }
+
+  // Each leaves a spare of itself, so making both again takes only the two deliveries.
+  expect shared([first, second, first, second]).size == shared([first, second]).size + 2
+  expect stock_shared([first, second, second, first]) == stock_shared([first, second])
 }
 
 // These are shallow and few, so that requests often have a composition in common.

@@ -14,6 +14,13 @@ pub fn ratio(numbers: [Int]) -> Composition {
   Composition { parts }
 }
 
+// These have the same fingerprint. Their difference is a short vector of the lattice that the first
+// three dyes' keys give, so other keys would need another pair.
+pub const twins = (
+  ratio([1_000_000_001, 2_000_000_000, 1_294_967_295]),
+  ratio([1_927_793_083, 1_038_525_397, 1_328_648_816]),
+)
+
 // Cuts `total` into one more piece than there are cuts. Some of the pieces may be 0.
 pub fn pieces(total: Int, cuts: [u64]) -> List<Int> {
   ends = [0] + cuts.map(cut => Int(cut % u64(total + 1))).sorted() + [total]

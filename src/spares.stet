@@ -14,23 +14,33 @@ pub data Shortcut { well: Well, rest: Composition }
 data Spare { summary: Summary, contents: Composition, well: Well }
 
 // A fingerprint only finds a spare, and its contents are always compared too. If two compositions
-// do have the same fingerprint, the older drop is forgotten, and ends up as waste.
-pub type Spares { by_fingerprint: Map<Fingerprint, Spare> }
+// do have the same fingerprint, the older drop is displaced, and only an exact match finds it.
+pub type Spares { by_fingerprint: Map<Fingerprint, Spare>, displaced: Map<Composition, Well> }
 
-pub fn Spares.new() -> Spares { Spares { by_fingerprint: Map() } }
+pub fn Spares.new() -> Spares { Spares { by_fingerprint: Map(), displaced: Map() } }
 
-pub fn Spares.clear(edit self) { @by_fingerprint.clear() }
+pub fn Spares.clear(edit self) {
+  @by_fingerprint.clear()
+  @displaced.clear()
+}
 
 pub fn Spares.add(edit self, take contents: Composition, well: Well) {
   summary = Summary(contents)
+  if @by_fingerprint.get(summary.fingerprint) is some(older) {
+    @displaced.put(older.contents, older.well)
+  }
+
   @by_fingerprint.put(summary.fingerprint, Spare { summary, contents, well })
 }
 
 // If there's a spare drop with these contents, returns its well, and it's no longer spare.
 pub fn Spares.remove(edit self, contents: Composition) -> Well? {
   fingerprint = Summary(contents).fingerprint
-  if (try @by_fingerprint.get(fingerprint)).contents != contents { return none }
-  @by_fingerprint.swap_remove(fingerprint)?.well
+  if @by_fingerprint.get(fingerprint) is some(spare) and spare.contents == contents {
+    return @by_fingerprint.swap_remove(fingerprint)?.well
+  }
+
+  if @displaced.is_empty() { none } else { @displaced.swap_remove(contents) }
 }
 
 // Looks for the spare drop that saves the most stock as one side of a mix that gives `wanted`. If

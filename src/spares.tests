@@ -1,5 +1,5 @@
 import random
-import ./samples { pieces, ratio }
+import ./samples { pieces, ratio, twins }
 
 // NOTES.md gives this number. It's written again here so that the code's can't change unnoticed.
 const promised_window = 256
@@ -93,13 +93,19 @@ test "an exact match is found however old it is" {
 }
 
 test "a spare isn't taken for another drop with the same fingerprint" {
-  (spare, other) = (ratio([1, 3]), ratio([3, 1]))
   var spares = Spares.new()
-  spares.by_fingerprint[Summary(other).fingerprint] = Spare {
-    summary: Summary(other),
-    contents: spare,
-    well: 0,
-  }
+  spares.add(twins.0, 0)
+  expect spares.remove(twins.1) is none
 
-  expect spares.remove(other) is none
+  spares.add(twins.1, 1)
+  expect spares.remove(twins.0) == 0 and spares.remove(twins.0) is none
+  expect spares.remove(twins.1) == 1 and spares.remove(twins.1) is none
+}
+
+test "clearing forgets a displaced spare too" {
+  var spares = Spares.new()
+  spares.add(twins.0, 0)
+  spares.add(twins.1, 1)
+  spares.clear()
+  expect spares.remove(twins.0) is none and spares.remove(twins.1) is none
 }

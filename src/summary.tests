@@ -1,5 +1,5 @@
 import ./composition { mix }
-import ./samples { pieces, ratio }
+import ./samples { pieces, ratio, twins }
 
 type InputDepth = Int where 0 <= it < max_depth
 
@@ -33,6 +33,10 @@ test "similar compositions have different fingerprints" {
       expect seen.add(Summary(ratio([a, b, 32 - a - b])).fingerprint)
     }
   }
+}
+
+test "the twins that other tests use do have the same fingerprint" {
+  expect Summary(twins.0).fingerprint == Summary(twins.1).fingerprint
 }
 
 test "no dye's key is twice another's, which would give many drops the same fingerprint" {
