@@ -1,4 +1,5 @@
 // What a drop is made of, as a sparse vector of integers.
+part proofs/composition
 
 // Shares are counted in units of 2^-60 of a drop. That's finer than any tolerance that an order can
 // give, apart from 0, and still leaves room to add two shares.
@@ -37,27 +38,67 @@ pub fn Composition.pure_dye(self) -> Dye? {
   only.dye
 }
 
+// Each of these shares is a fraction with at most `depth` bits after its point.
+pub spec fn fits(parts: [Part], depth: Depth) -> Bool {
+  every part in parts { part.share % (1 << (max_depth - depth)) == 0 }
+}
+
 pub fn Composition.depth(self) -> Depth {
+  claim never panics
+  claim every depth in 0..=max_depth { fits(@parts, depth) == (result <= depth) }
+
   var bits = u64(0)
-  for part in @parts { bits |= u64(part.share) }
+  for at, part in @parts {
+    invariant bits < 2 * whole and (at == 0 or bits > 0)
+    invariant every depth in 0..=max_depth {
+      fits(@parts[..at], depth) == (bits % (1 << (max_depth - depth)) == 0)
+    }
+
+    bits |= u64(part.share)
+  }
+
   max_depth - bits.trailing_zeros()
+}
+
+// Nothing is rounded, so the two drops that come out hold just what went in.
+pub spec fn is_mix_of(mixed: Composition, left: Composition, right: Composition) -> Bool {
+  every dye: Int {
+    2 * share_in(mixed.parts, dye) == share_in(left.parts, dye) + share_in(right.parts, dye)
+  }
+}
+
+// A mix would be deeper than a share can hold.
+pub data TooDeep {}
+
+pub spec fn can_mix(left: Composition, right: Composition) -> Bool {
+  every dye: Int {
+    (share_in(left.parts, dye) + share_in(right.parts, dye)) % 2 == 0
+  }
 }
 
 // What one drop of each becomes when they're merged and split in half.
 pub fn mix(left: Composition, right: Composition) -> Composition {
-  // Nothing is rounded, so the two drops that come out hold just what went in.
-  claim every dye: Int {
-    2 * share_in(result.parts, dye) == share_in(left.parts, dye) + share_in(right.parts, dye)
-  }
+  claim never panics
+  claim terminates
+  claim succeeds == can_mix(left, right)
+  claim if succeeds { is_mix_of(result, left, right) }
 
   var parts = List<Part>(), i = 0, j = 0
   while i < left.parts.size or j < right.parts.size {
     invariant i <= left.parts.size and j <= right.parts.size
+    invariant are_in_order(parts)
+    invariant every part in left.parts[..i] + right.parts[..j] + parts {
+      part.dye < min(dye_at(left.parts, i), dye_at(right.parts, j))
+    }
+
+    invariant 2 * total(parts) == total(left.parts[..i]) + total(right.parts[..j])
     invariant every dye: Int {
       2 * share_in(parts, dye) == share_in(left.parts[..i], dye) + share_in(right.parts[..j], dye)
     }
 
     dye = min(dye_at(left.parts, i), dye_at(right.parts, j))
+    proof next_share(left.parts, i, dye)
+    proof next_share(right.parts, j, dye)
     var sum = 0
     if dye_at(left.parts, i) == dye {
       sum += left.parts[i].share
@@ -69,7 +110,8 @@ pub fn mix(left: Composition, right: Composition) -> Composition {
       j += 1
     }
 
-    if sum % 2 != 0 { panic("a mix is deeper than a share can hold") }
+    prove sum == share_in(left.parts, dye) + share_in(right.parts, dye)
+    if sum % 2 != 0 { fail TooDeep {} }
     parts.push(Part { dye, share: sum / 2 })
   }
 
@@ -112,12 +154,32 @@ pub fn Composition.halves(self) -> (Composition, Composition) {
   (Composition { parts: left }, Composition { parts: right })
 }
 
+// Two drops of this hold as much of each dye as one of `other` does.
+pub spec fn Composition.has_room_for(self, other: Composition) -> Bool {
+  every part in other.parts { part.share <= 2 * share_in(@parts, part.dye) }
+}
+
 // Returns what `other` has to be mixed with to give this, or none if it has too much of some dye.
 pub fn Composition.complement(self, other: Composition) -> Composition? {
-  tested claim if result is some(rest) { mix(other, rest) == self }
+  claim never panics
+  claim (result is not none) == @has_room_for(other)
+  claim if result is some(rest) { is_mix_of(self, other, rest) }
 
+  proof rest_fits(self, other)
   var parts = List<Part>(), j = 0
-  for part in @parts {
+  for at, part in @parts {
+    invariant j <= other.parts.size and are_in_order(parts)
+    invariant every done in parts { done.dye < dye_at(@parts, at) }
+    invariant every done in other.parts[..j] { done.dye < dye_at(@parts, at) }
+    invariant every done in other.parts[..j] { done.share <= 2 * share_in(@parts, done.dye) }
+    invariant if @has_room_for(other) { dye_at(other.parts, j) >= dye_at(@parts, at) }
+    invariant total(parts) == 2 * total(@parts[..at]) - total(other.parts[..j])
+    invariant every dye: Int {
+      share_in(parts, dye) == 2 * share_in(@parts[..at], dye) - share_in(other.parts[..j], dye)
+    }
+
+    proof next_share(@parts, at, part.dye)
+    proof if dye_at(other.parts, j) >= part.dye { next_share(other.parts, j, part.dye) }
     var share = 2 * part.share
     if dye_at(other.parts, j) == part.dye {
       share -= other.parts[j].share

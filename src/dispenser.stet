@@ -20,6 +20,7 @@ pub type Dispenser {
 pub type Fault =
   | no_such_source
   | too_few_drops
+  | too_deep
   | wrong_well
   | wrong_blend
   | wrong_quantity
@@ -65,7 +66,10 @@ fn Dispenser.mix(edit self, mix: Mix) {
 
   @draw(mix.left, mix.times)
   @draw(mix.right, mix.times)
-  contents = composition.mix(@contents(mix.left), @contents(mix.right))
+  contents = composition.mix(@contents(mix.left), @contents(mix.right)) catch _ {
+    fail Fault.too_deep
+  }
+
   @pour(mix.into, Drops { contents, count: 2 * mix.times })
 }
 

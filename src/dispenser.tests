@@ -53,3 +53,9 @@ test "each blend has to be delivered once, in full and within its tolerance" {
   expect make_pink([half, quarter, deliver_step(0, :well(1), 4)]) fails :wrong_quantity
   expect make_pink([half, half, deliver_step(0, :well(0), 3)]) fails :out_of_tolerance
 }
+
+test "a mix can be 60 deep, and no deeper" {
+  dilutions = List.filled_by(60, at => mix_step(:well(at), water, 1, at + 1))
+  expect make_pink([half] + dilutions[..59]) fails :undelivered
+  expect make_pink([half] + dilutions) fails :too_deep
+}
