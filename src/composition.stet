@@ -127,24 +127,30 @@ fn dye_at(parts: [Part], at: Size) -> Int {
 //
 // A bit that's worth 2^-n of a drop stands for a drop of stock that goes in n mixes before the end.
 // So any bits that are worth half a drop make up one side of the last mix, and the rest the other.
-// Taking the largest bits first always reaches a half exactly, and never has to break one up.
 pub fn Composition.halves(self) -> (Composition, Composition) {
   require @parts.size > 1
+  claim never panics
+  claim terminates
+  claim is_mix_of(self, result.0, result.1)
+  claim result.0.depth() < @depth() and result.1.depth() < @depth()
 
-  var taken = List.filled(@parts.size, 0), missing = whole / 2, bit = whole / 2
-  while missing > 0 {
-    for i, part in @parts {
-      if missing > 0 and (part.share & bit) != 0 {
-        taken[i] += bit
-        missing -= bit
-      }
-    }
-
-    bit /= 2
-  }
-
+  taken = @half_of_the_bits()
+  spec depth = @depth()
+  proof none_is_whole(self)
+  prove depth > 0 and fits(@parts, depth)
   var left = List<Part>(), right = List<Part>()
   for i, part in @parts {
+    invariant are_in_order(left) and are_in_order(right)
+    invariant every done in left + right { done.dye < dye_at(@parts, i) }
+    invariant total(left) == 2 * taken[..i].sum()
+    invariant total(left) + total(right) == 2 * total(@parts[..i])
+    invariant fits(left, depth - 1) and fits(right, depth - 1)
+    invariant every dye: Int {
+      2 * share_in(@parts[..i], dye) == share_in(left, dye) + share_in(right, dye)
+    }
+
+    proof split_is_shallower(part.share, taken[i], depth)
+    proof halves_fit(@parts, taken, i)
     if taken[i] > 0 { left.push(Part { ..part, share: 2 * taken[i] }) }
     if taken[i] < part.share {
       right.push(Part { ..part, share: 2 * (part.share - taken[i]) })
@@ -152,6 +158,44 @@ pub fn Composition.halves(self) -> (Composition, Composition) {
   }
 
   (Composition { parts: left }, Composition { parts: right })
+}
+
+// Returns some of each part's bits, which are worth half a drop in all. Taking the largest bits
+// first always reaches a half exactly, and never has to break one up.
+fn Composition.half_of_the_bits(self) -> List<Int> {
+  require @parts.size > 1
+  claim never panics
+  claim result.size == @parts.size and result.sum() == whole / 2
+  claim every i, part in @parts { has_only_bits_of(result[i], part.share) }
+
+  proof none_is_whole(self)
+  var taken = List.filled(@parts.size, 0), missing = whole / 2
+  for level in reverse 0..max_depth {
+    invariant taken.size == @parts.size and taken.sum() + missing == whole / 2
+    invariant 0 <= missing <= low_bits(@parts, level) and 2 * missing % (1 << level) == 0
+    invariant every i, part in @parts {
+      has_only_bits_of(taken[i], part.share) and taken[i] % (1 << level) == 0
+    }
+
+    if missing == 0 { break }
+    bit = 1 << level
+    for i, part in @parts {
+      invariant taken.size == @parts.size and taken.sum() + missing == whole / 2
+      invariant 0 <= missing <= whole / 2 and missing % bit == 0
+      invariant missing <= low_bits(@parts[..i], level) + low_bits(@parts[i..], level + 1)
+      invariant every k in 0..@parts.size { has_only_bits_of(taken[k], @parts[k].share) }
+      invariant every k in 0..@parts.size { taken[k] % bit == 0 }
+      invariant every k in i..@parts.size { taken[k] % (1 << (level + 1)) == 0 }
+
+      proof take_bit(part.share, taken[i], missing, level)
+      if missing > 0 and (part.share & bit) != 0 {
+        taken[i] += bit
+        missing -= bit
+      }
+    }
+  }
+
+  taken
 }
 
 // Two drops of this hold as much of each dye as one of `other` does.

@@ -84,3 +84,50 @@ pub proof fn same_shares(a: [Part], b: [Part]) {
 
   same_members_sorted(a, b, (x, y) => x.dye < y.dye)
 }
+
+spec fn has_only_bits_of(some_bits: Int, share: Share) -> Bool {
+  0 <= some_bits <= share and (u64(some_bits) & u64(share)) == some_bits
+}
+
+// What the bits below this level are worth.
+spec fn low_bits(parts: [Part], level: Depth) -> Int {
+  claim result >= 0
+
+  parts.sum(part => part.share % (1 << level))
+}
+
+proof fn none_is_whole(drop: Composition) {
+  require drop.parts.size > 1
+  claim every part in drop.parts { part.share < whole }
+  claim low_bits(drop.parts, max_depth) == whole
+}
+
+proof fn take_bit(share: Share, taken: Int, missing: Int, level: Int) {
+  require 0 <= level < max_depth, 0 <= missing <= whole, missing % (1 << level) == 0
+  require has_only_bits_of(taken, share), taken % (1 << (level + 1)) == 0
+
+  spec bit = 1 << level
+  claim share % (1 << (level + 1)) == share % bit + if (share & bit) != 0 { bit } else { 0 }
+  claim if (share & bit) != 0 {
+    has_only_bits_of(taken + bit, share) and (taken + bit) % bit == 0
+  }
+
+  claim if missing > 0 { missing >= bit and (missing - bit) % bit == 0 }
+}
+
+proof fn split_is_shallower(share: Share, taken: Int, depth: Depth) {
+  require depth > 0, has_only_bits_of(taken, share), share % (1 << (max_depth - depth)) == 0
+  claim 2 * taken % (1 << (max_depth - (depth - 1))) == 0
+  claim 2 * (share - taken) % (1 << (max_depth - (depth - 1))) == 0
+}
+
+// Each side gets half a drop in all, so it gets no more than that of one part.
+proof fn halves_fit(parts: [Part], taken: [Int], at: Int) {
+  require taken.size == parts.size, 0 <= at < parts.size
+  require total(parts) == whole, taken.sum() == whole / 2
+  require every i, part in parts { 0 <= taken[i] <= part.share }
+  claim taken[at] <= whole / 2 and parts[at].share - taken[at] <= whole / 2
+
+  prove taken[..at].sum() <= total(parts[..at])
+  prove taken[at + 1..].sum() <= total(parts[at + 1..])
+}
