@@ -1,45 +1,101 @@
 // Turns a target's concentrations into binary fractions.
-part proofs/fractions
+part proofs/nearest, proofs/shortest
 
-import ./blend { Ingredient, Target, is_within_tolerance }
+import ./blend { Ingredient, Target, hundred_percent, is_close, is_within_tolerance }
 import ./composition {
   Composition, Depth, Part, are_in_order, fits, max_depth, share_in, total, whole,
 }
 
 // The shares of one dye that are within the tolerance, including both ends.
-data Allowed { low: Int, high: Int }
+data Allowed { low: Int, high: Int } where 0 <= low <= whole, 0 <= high <= 2 * whole
 
 // Returns the shallowest composition that's within the tolerance, and the nearest of those. There's
 // none only if the tolerance is 0 and the target isn't made of binary fractions.
 pub fn shortest(target: Target) -> Composition? {
-  tested claim if result is some(drop) { target.accepts(drop) } else { target.tolerance == 0 }
+  claim never panics
+  claim terminates
+  claim if result is some(drop) { is_shortest(drop, target) } else { is_impossible(target) }
 
   allowed = allowed_shares(target)
-  for depth in 0..=max_depth {
-    if can_fill_a_drop(allowed, depth) { return nearest(target, depth) }
+  for depth in 0..max_depth + 1 {
+    invariant every other: Composition {
+      if is_within_tolerance(other, target) { other.depth() >= depth }
+    }
+
+    if can_fill_a_drop(allowed, depth) {
+      drop = nearest(target, depth)
+      proof filling_is_enough(drop, allowed, target, depth)
+      prove is_within_tolerance(drop, target) and drop.depth() == depth
+      return drop
+    }
+
+    prove every other: Composition {
+      if is_within_tolerance(other, target) and fits(other.parts, depth) { false }
+    } by {
+      filling_is_needed(other, allowed, target, depth)
+    }
   }
 
+  proof deepest_is_enough(nearest(target, max_depth), target)
   none
 }
 
+// The drop is within the tolerance, no shallower one is, and none as shallow is nearer.
+pub spec fn is_shortest(drop: Composition, target: Target) -> Bool {
+  is_within_tolerance(drop, target)
+    and (every other: Composition {
+      if is_within_tolerance(other, target) { drop.depth() <= other.depth() }
+    })
+    and is_nearest(drop, target, drop.depth())
+}
+
+// The target has to be met exactly, and no number of bits will do, even past `max_depth`.
+pub spec fn is_impossible(target: Target) -> Bool {
+  target.tolerance == 0 and every bits: Size { not is_exact(target, bits) }
+}
+
+// Each dye's concentration is a binary fraction with at most this many bits after its point.
+pub spec fn is_exact(target: Target, bits: Size) -> Bool {
+  every wanted in target.ingredients { wanted.weight * (1 << bits) % target.total == 0 }
+}
+
 fn allowed_shares(target: Target) -> List<Allowed> {
+  claim never panics
+  claim are_allowed(result, target)
+
   slack = target.slack()
-  target.ingredients.map(wanted => {
-    exact = i128(wanted.weight) * whole
-    Allowed {
-      low: Int((max(exact - slack, 0) + target.total - 1) / target.total),
-      high: Int((exact + slack) / target.total),
-    }
-  })
+  prove 0 <= slack <= target.total * whole
+  target.ingredients.map(wanted => allowed_share(wanted, target, slack))
+}
+
+fn allowed_share(wanted: Ingredient, target: Target, slack: i128) -> Allowed {
+  proved require wanted.weight <= target.total and 0 <= slack <= target.total * whole
+  claim never panics
+  claim is_allowed(result, wanted, target, slack)
+
+  exact = i128(wanted.weight) * whole
+  Allowed {
+    low: Int((max(exact - slack, 0) + target.total - 1) / target.total),
+    high: Int((exact + slack) / target.total),
+  }
 }
 
 // Whether each dye has an allowed fraction of this depth, such that they all add up to 1.
 fn can_fill_a_drop(allowed: [Allowed], depth: Depth) -> Bool {
+  claim never panics
+  claim result == can_fill(allowed, depth)
+
   shift = max_depth - depth
-  var least = 0, most = i128(0)
-  for range in allowed {
+  var least = i128(0), most = i128(0)
+  for at, range in allowed {
+    invariant least == allowed[..at].sum(done => lowest(done, depth))
+    invariant most == allowed[..at].sum(done => highest(done, depth))
+    invariant 0 <= least <= most <= at * 2 * whole
+    invariant every done in allowed[..at] { lowest(done, depth) <= highest(done, depth) }
+
     low = (range.low + (1 << shift) - 1) >> shift
     high = range.high >> shift
+    prove low == lowest(range, depth) and high == highest(range, depth)
     if low > high { return false }
     least += low
     most += high

@@ -1,4 +1,4 @@
-// Why the fractions are the shortest and the nearest. None of this runs.
+// Why rounding gives the nearest fractions of a depth. None of this runs.
 part of fractions
 
 // The smallest share that a fraction of this depth can have.
