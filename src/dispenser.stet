@@ -1,11 +1,14 @@
 // The simulated dispenser. It trusts nothing in a plan: it counts every drop, and works out for
 // itself what's in each. All that the command reports comes from here.
-part dispenser_rules
+part dispenser_rules, proofs/dispenser
 
 import ./blend { Blend, is_within_tolerance }
 import ./composition { Composition, Dye, share_in, whole }
 import ./order { Order }
-import ./plan { Delivery, Mix, Source, Step, Well, made, made_by, never_overdraws, taken, taken_by }
+import ./plan {
+  Delivery, Mix, Request, Source, Step, Well, made, made_by, makes, never_overdraws, taken,
+  taken_by,
+}
 
 pub type Count = Int where it >= 0
 pub data Drops { contents: Composition, count: Count }
@@ -20,6 +23,7 @@ pub type Dispenser {
 pub type Fault =
   | no_such_source
   | too_few_drops
+  | too_many_drops
   | too_deep
   | wrong_well
   | wrong_blend
@@ -31,6 +35,18 @@ pub type Fault =
 pub fn run(order: Order, steps: [Step]) -> Dispenser {
   claim if succeeds { result.fulfills(order) and result.conserves_every_dye() }
   claim if succeeds { never_overdraws(steps) and result.is_record_of(steps) }
+  claim if succeeds {
+    result.conserves_drops() and result.stock_used.sum() == plan.stock_taken(steps)
+  }
+
+  // It refuses no plan that's right.
+  claim never panics
+  claim terminates
+  claim every requests: List<Request> {
+    if makes(steps, requests) and are_for(requests, order) {
+      succeeds and are_as_requested(result.delivered, requests)
+    }
+  }
 
   var dispenser = Dispenser {
     stock_used: List.filled(order.dyes.size, 0),
@@ -45,10 +61,31 @@ pub fn run(order: Order, steps: [Step]) -> Dispenser {
     invariant dispenser.has_counted(steps[..at])
     invariant every i in 0..at { dispenser.explains(steps[i]) }
     invariant never_overdraws(steps[..at])
+    invariant dispenser.mirrors(steps[..at])
+    invariant every requests: List<Request> {
+      if makes(steps, requests) { are_as_requested(dispenser.delivered, requests) }
+    }
+
+    spec before = dispenser
+    prove every requests: List<Request> {
+      if makes(steps, requests) and are_for(requests, order) {
+        dispenser.can_take(step, order.blends)
+      }
+    } by {
+      right_step_is_taken(dispenser, steps, at, requests, order)
+    }
 
     match step {
       :mix(mix) => dispenser.mix(mix)
       :deliver(delivery) => dispenser.deliver(delivery, order.blends)
+    }
+
+    proof still_mirrors(dispenser, before, steps[..at], step)
+    prove steps[..at] + [step] == steps[..at + 1]
+    prove every requests: List<Request> {
+      if makes(steps, requests) { are_as_requested(dispenser.delivered, requests) }
+    } by {
+      still_as_requested(dispenser, before, steps, at, requests)
     }
   }
 
@@ -63,13 +100,22 @@ fn Dispenser.mix(edit self, mix: Mix) {
   }
 
   claim @delivered == old @delivered
+  claim if succeeds { @has_grown_from(old self, :mix(mix)) }
+  claim never panics
+  claim if (old self).can_take_mix(mix) { succeeds }
 
+  spec before = self
   @draw(mix.left, mix.times)
   @draw(mix.right, mix.times)
   contents = composition.mix(@contents(mix.left), @contents(mix.right)) catch _ {
     fail Fault.too_deep
   }
 
+  proof if before.can_take_mix(mix) and mix.into < @wells.size {
+    composition.same_shares(@wells[mix.into].contents.parts, contents.parts)
+  }
+
+  prove if before.can_take_mix(mix) { drop_count(@wells) + 2 * mix.times <= Int.max_value() }
   @pour(mix.into, Drops { contents, count: 2 * mix.times })
 }
 
@@ -80,6 +126,9 @@ fn Dispenser.deliver(edit self, delivery: Delivery, blends: [Blend]) {
   }
 
   claim if succeeds and are_first_of(old @delivered, blends) { are_first_of(@delivered, blends) }
+  claim if succeeds { @has_grown_from(old self, :deliver(delivery)) }
+  claim never panics
+  claim if (old self).can_take_delivery(delivery, blends) { succeeds }
 
   if delivery.blend != @delivered.size { fail Fault.wrong_blend }
   blend = blends.get(delivery.blend) else fail Fault.wrong_blend
@@ -99,11 +148,13 @@ fn Dispenser.draw(edit self, source: Source, count: Count) {
   }
 
   claim @keeps_contents_of(old self)
+  claim if succeeds { @has_drawn(old self, source, count) }
+  claim if (old self).can_draw(source, count) { succeeds }
 
   match source {
     :stock(dye) => {
       edit used = @stock_used.get(dye) else fail Fault.no_such_source
-      used += count
+      used = used.checked_add(count) else fail Fault.too_many_drops
     }
     :well(well) => {
       edit held = @wells.get(well) else fail Fault.no_such_source
@@ -122,17 +173,21 @@ fn Dispenser.pour(edit self, well: Well, take drops: Drops) {
   }
 
   claim @keeps_contents_of(old self)
+  claim if succeeds { @has_poured(old self, well, old drops) }
+  claim if (old self).can_pour(well, old drops) { succeeds }
 
   if well == @wells.size {
     @wells.push(drops)
   } else {
     edit held = @wells.get(well) else fail Fault.wrong_well
     if held.contents != drops.contents { fail Fault.wrong_well }
-    held.count += drops.count
+    held.count = held.count.checked_add(drops.count) else fail Fault.too_many_drops
   }
 }
 
 fn Dispenser.contents(self, source: Source) -> Composition {
+  claim every dye: Dye { share_in(result.parts, dye) == @share_at(source, dye) }
+
   match source {
     :stock(dye) => composition.pure(dye)
     :well(well) => @wells[well].contents

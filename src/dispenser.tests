@@ -59,3 +59,9 @@ test "a mix can be 60 deep, and no deeper" {
   expect make_pink([half] + dilutions[..59]) fails :undelivered
   expect make_pink([half] + dilutions) fails :too_deep
 }
+
+test "a plan with more drops than can be counted is refused" {
+  most = 10.pow(18)
+  expect make_pink(List.filled(10, mix_step(red, water, most, 0))) fails :too_many_drops
+  expect make_pink(List.filled_by(5, at => mix_step(red, red, most, at))) fails :too_many_drops
+}

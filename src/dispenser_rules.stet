@@ -18,6 +18,27 @@ pub spec fn Dispenser.conserves_every_dye(self) -> Bool {
   every dye in 0..@stock_used.size { @unaccounted(dye) == 0 }
 }
 
+// As many drops have left the stock as are in the wells or delivered.
+pub spec fn Dispenser.conserves_drops(self) -> Bool {
+  @stock_used.sum() == drop_count(@wells) + drop_count(@delivered)
+}
+
+pub spec fn drop_count(all: [Drops]) -> Int { all.sum(drops => drops.count) }
+
+// There's a request for each blend that would satisfy it, from dyes that are in stock.
+pub spec fn are_for(requests: [Request], order: Order) -> Bool {
+  requests.size == order.blends.size and every i, request in requests {
+    request.drops == order.blends[i].drops
+      and is_within_tolerance(request.contents, order.blends[i].target)
+      and every part in request.contents.parts { part.dye < order.dyes.size }
+  }
+}
+
+pub spec fn are_as_requested(delivered: [Drops], requests: [Request]) -> Bool {
+  delivered.size <= requests.size
+    and every i, drops in delivered { drops.contents == requests[i].contents }
+}
+
 // How much of a dye has left the stock, and is neither in a well nor delivered.
 pub spec fn Dispenser.unaccounted(self, dye: Dye) -> Int {
   @used(dye) * whole - amount(@wells, dye) - amount(@delivered, dye)

@@ -1,6 +1,11 @@
 // The steps that the dispenser can take. A plan is a list of them.
+part plan_rules
+
 import ./blend { Quantity }
-import ./composition { Dye }
+import ./composition { Composition, Dye, share_in, whole }
+
+// What a plan has to make for one blend.
+pub data Request { contents: Composition, drops: Quantity }
 
 // A well holds drops of one composition. Wells are numbered in the order that they're first filled.
 pub type Well = Size

@@ -2,10 +2,8 @@
 // can't reach the user as a wrong blend.
 import ./blend { Quantity }
 import ./composition { Composition }
-import ./plan { Delivery, Mix, Source, Step, Well }
+import ./plan { Delivery, Mix, Request, Source, Step, Well }
 import ./spares { Spares }
-
-pub data Request { contents: Composition, drops: Quantity }
 
 type Planner { steps: List<Step> = [], well_count: Size = 0, spares: Spares = Spares.new() }
 

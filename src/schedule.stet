@@ -2,8 +2,8 @@
 import ./dispenser { Count, Dispenser }
 import ./fractions
 import ./order { Order }
-import ./plan { Step, never_overdraws, taken }
-import ./planner { Request }
+import ./plan { Request, Step, never_overdraws, taken }
+import ./planner
 
 // The report is written from one of these, so it can only show a plan that keeps the rules.
 pub type Schedule {
