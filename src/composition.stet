@@ -208,6 +208,9 @@ pub fn Composition.complement(self, other: Composition) -> Composition? {
   claim never panics
   claim (result is not none) == @has_room_for(other)
   claim if result is some(rest) { is_mix_of(self, other, rest) }
+  claim if result is some(rest) and other.depth() < @depth() { rest.depth() < @depth() } by {
+    if result is some(rest) and other.depth() < @depth() { rest_is_shallower(self, other, rest) }
+  }
 
   proof rest_fits(self, other)
   var parts = List<Part>(), j = 0

@@ -1,6 +1,8 @@
 // The drops that have been made and that no step has a use for yet. There's at most one of each
 // composition, since it's used before any more are mixed.
-import ./composition { Composition }
+part spares_rules
+
+import ./composition { Composition, is_mix_of }
 import ./plan { Well }
 import ./summary { Fingerprint, Summary }
 
@@ -16,15 +18,39 @@ data Spare { summary: Summary, contents: Composition, well: Well }
 // A fingerprint only finds a spare, and its contents are always compared too. If two compositions
 // do have the same fingerprint, the older drop is displaced, and only an exact match finds it.
 pub type Spares { by_fingerprint: Map<Fingerprint, Spare>, displaced: Map<Composition, Well> }
+  claim every key, spare in @by_fingerprint {
+    spare.summary == Summary(spare.contents) and key == spare.summary.fingerprint
+  }
+  claim every _, spare in @by_fingerprint { spare.summary.depth == spare.contents.depth() }
 
-pub fn Spares.new() -> Spares { Spares { by_fingerprint: Map(), displaced: Map() } }
+pub fn Spares.new() -> Spares {
+  claim result.are_none()
+
+  Spares { by_fingerprint: Map(), displaced: Map() }
+}
 
 pub fn Spares.clear(edit self) {
+  claim @are_none()
+
   @by_fingerprint.clear()
   @displaced.clear()
 }
 
 pub fn Spares.add(edit self, take contents: Composition, well: Well) {
+  claim never panics
+  claim @lists(old contents, well)
+  claim every other: Well {
+    @count_in(other) <= (old self).count_in(other) + if other == well { 1 } else { 0 }
+  }
+
+  claim every drop: Composition {
+    every other: Well {
+      if @lists(drop, other) {
+        (old self).lists(drop, other) or drop == old contents and other == well
+      }
+    }
+  }
+
   summary = Summary(contents)
   if @by_fingerprint.get(summary.fingerprint) is some(older) {
     @displaced.put(older.contents, older.well)
@@ -35,6 +61,14 @@ pub fn Spares.add(edit self, take contents: Composition, well: Well) {
 
 // If there's a spare drop with these contents, returns its well, and it's no longer spare.
 pub fn Spares.remove(edit self, contents: Composition) -> Well? {
+  claim never panics
+  claim @are_left_of(old self, result) and not @finds(contents)
+  claim if result is some(well) {
+    (old self).lists(contents, well)
+  } else {
+    every well: Well { not (old self).lists(contents, well) }
+  }
+
   fingerprint = Summary(contents).fingerprint
   if @by_fingerprint.get(fingerprint) is some(spare) and spare.contents == contents {
     return @by_fingerprint.swap_remove(fingerprint)?.well
@@ -46,28 +80,54 @@ pub fn Spares.remove(edit self, contents: Composition) -> Well? {
 // Looks for the spare drop that saves the most stock as one side of a mix that gives `wanted`. If
 // any saves some, it's no longer spare.
 pub fn Spares.remove_best_side(edit self, wanted: Composition) -> Shortcut? {
+  claim never panics
+  claim terminates
+  claim @are_left_of(old self, result?.well)
+  claim if result is some(shortcut) {
+    any side: Composition {
+      (old self).lists(side, shortcut.well) and is_mix_of(wanted, side, shortcut.rest)
+    }
+  }
+
+  // What's left to obtain is shallower or is a spare too, so the planner can't go round in circles.
+  claim if result is some(shortcut) and not (old self).finds(wanted) {
+    shortcut.rest.depth() < wanted.depth() or @finds(shortcut.rest)
+  }
+
+  spec before = self
   best = try @find_best_side(wanted)
   spare = @by_fingerprint.swap_remove(best) else panic("it's one of the spares")
   rest = wanted.complement(spare.contents) else panic("the search found that it has a complement")
+  prove before.lists(spare.contents, spare.well) and is_mix_of(wanted, spare.contents, rest)
+  proof if rest == spare.contents { composition.same_shares(wanted.parts, rest.parts) }
   Shortcut { well: spare.well, rest }
 }
 
 fn Spares.find_best_side(self, wanted: Composition) -> Fingerprint? {
+  claim never panics
+  claim terminates
+  claim if result is some(key) { @is_side(key, wanted) }
+
   goal = Summary(wanted)
   var best: Fingerprint? = none, best_saving = 0
   for at in reverse max(@by_fingerprint.size - search_window, 0)..@by_fingerprint.size {
+    invariant if best is some(key) { @is_side(key, wanted) }
+
     spare = @by_fingerprint.value_at(at)
     if not goal.may_have_complement(spare.summary) { continue }
 
     // Nothing beats a spare on each side, which takes no stock at all.
     if @by_fingerprint.get(goal.complement_fingerprint(spare.summary)) is some(other)
         and wanted.complement(spare.contents) == other.contents {
+      prove @finds(other.contents)
       return spare.summary.fingerprint
     }
 
     // The other side has to be mixed, so it must be shallower, which it is just if this one is.
     if spare.summary.depth >= goal.depth { continue }
     saving = stock_saved(wanted, spare.contents) else continue
+    prove @by_fingerprint.get(spare.summary.fingerprint) == spare
+    prove wanted.complement(spare.contents) is some(rest) and rest.depth() < wanted.depth()
     if saving > best_saving {
       best = spare.summary.fingerprint
       best_saving = saving
@@ -83,6 +143,9 @@ fn Spares.find_best_side(self, wanted: Composition) -> Fingerprint? {
 // A tree that makes one or two drops takes a drop of stock for each bit that's set. The share of a
 // dye that isn't in `side` is only doubled, so that takes as much as before.
 fn stock_saved(wanted: Composition, side: Composition) -> Int? {
+  claim never panics
+  claim if result is not none { wanted.has_room_for(side) }
+
   var total = 0
   for part in side.parts {
     share = wanted.share(part.dye)

@@ -22,10 +22,20 @@ pub type Summary {
   dyes: u64,    // a bit for each dye that's present, modulo 64
   levels: u64,  // a byte for each group, from 0 to 63
 }
+  claim @levels < 1 << 62
 
 pub fn Summary.new(contents: Composition) -> Summary {
+  claim never panics
+  claim terminates
+  claim result.depth == contents.depth()
+
   var sum = i128(0), dyes = u64(0), totals = [0; group_count]
-  for part in contents.parts {
+  for at, part in contents.parts {
+    invariant 0 <= sum <= composition.total(contents.parts[..at]) * (1 << 61)
+    invariant every so_far in totals { 0 <= so_far <= composition.total(contents.parts[..at]) }
+
+    prove composition.total(contents.parts[..at]) + part.share <= composition.whole
+
     // The shares add up to 2^60 and a key is below 2^61, so the sum fits.
     sum += i128(part.share) * key(part.dye)
     dyes |= u64(1) << (part.dye % 64)
@@ -33,7 +43,11 @@ pub fn Summary.new(contents: Composition) -> Summary {
   }
 
   var levels = u64(0)
-  for group, total in totals { levels |= u64(min(total >> level_shift, 63)) << (8 * group) }
+  for group, total in totals {
+    invariant levels < 1 << 62
+
+    levels |= u64(min(total >> level_shift, 63)) << (8 * group)
+  }
 
   // 2^61 is 1 modulo the prime, so the high bits can be added to the low ones.
   fingerprint = Int((sum >> 61) + (sum & prime)) % prime

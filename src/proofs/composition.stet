@@ -131,3 +131,25 @@ proof fn halves_fit(parts: [Part], taken: [Int], at: Int) {
   prove taken[..at].sum() <= total(parts[..at])
   prove taken[at + 1..].sum() <= total(parts[at + 1..])
 }
+
+proof fn rest_is_shallower(mixed: Composition, other: Composition, rest: Composition) {
+  require is_mix_of(mixed, other, rest), other.depth() < mixed.depth()
+  claim rest.depth() < mixed.depth()
+
+  spec depth = mixed.depth()
+  prove fits(mixed.parts, depth) and fits(other.parts, depth - 1)
+  prove every at, part in rest.parts { part.share % (1 << (max_depth - (depth - 1))) == 0 } by {
+    listed_share(rest.parts, at)
+    found_share(mixed.parts, part.dye)
+    found_share(other.parts, part.dye)
+    difference_is_shallower(share_in(mixed.parts, part.dye), share_in(other.parts, part.dye), depth)
+  }
+
+  prove fits(rest.parts, depth - 1)
+}
+
+proof fn difference_is_shallower(mixed: Int, other: Int, depth: Depth) {
+  require depth > 0, 0 <= other <= 2 * mixed <= 2 * whole
+  require mixed % (1 << (max_depth - depth)) == 0, other % (1 << (max_depth - (depth - 1))) == 0
+  claim (2 * mixed - other) % (1 << (max_depth - (depth - 1))) == 0
+}

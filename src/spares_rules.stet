@@ -1,0 +1,47 @@
+// The terms that the claims about spares are written in. None of this runs.
+part of spares
+
+// One of the spares has these contents, and is in this well.
+pub spec fn Spares.lists(self, contents: Composition, well: Well) -> Bool {
+  @displaced.get(contents) == well
+    or @by_fingerprint.get(Summary(contents).fingerprint) is some(spare)
+      and spare.contents == contents
+      and spare.well == well
+}
+
+// One of the spares has these contents, and hasn't been displaced.
+pub spec fn Spares.finds(self, contents: Composition) -> Bool {
+  @by_fingerprint.get(Summary(contents).fingerprint) is some(spare) and spare.contents == contents
+}
+
+pub spec fn Spares.count_in(self, well: Well) -> Int {
+  @by_fingerprint.values().count(spare => spare.well == well)
+    + @displaced.values().count(held_in => held_in == well)
+}
+
+// These are the spares of `before`, less one from the well if there is one.
+pub spec fn Spares.are_left_of(self, before: Spares, taken_from: Well?) -> Bool {
+  (every well: Well {
+    @count_in(well) == before.count_in(well) - if taken_from == well { 1 } else { 0 }
+  })
+    and every contents: Composition {
+      every well: Well {
+        if @lists(contents, well) { before.lists(contents, well) }
+      }
+    }
+}
+
+pub spec fn Spares.are_none(self) -> Bool {
+  (every well: Well { @count_in(well) == 0 }) and every contents: Composition {
+    every well: Well { not @lists(contents, well) }
+  }
+}
+
+// The spare with this key is one side of `wanted`, and the other is shallower or is a spare too.
+spec fn Spares.is_side(self, key: Fingerprint, wanted: Composition) -> Bool {
+  opaque
+
+  spare = @by_fingerprint.get(key) else return false
+  rest = wanted.complement(spare.contents) else return false
+  rest.depth() < wanted.depth() or @finds(rest)
+}
