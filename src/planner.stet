@@ -1,16 +1,34 @@
-// Plans the mixes that make some compositions. The dispenser checks every plan, so a mistake here
-// can't reach the user as a wrong blend.
-import ./blend { Quantity }
-import ./composition { Composition }
-import ./plan { Delivery, Mix, Request, Source, Step, Well }
+// Plans the mixes that make some compositions. Every plan is proved to be right, and the dispenser
+// checks it as well.
+part proofs/planner
+
+import ./blend { Quantity, max_drops }
+import ./composition { Composition, Dye, is_mix_of, share_in }
+import ./plan { Delivery, Mix, Request, Source, Step, Well, gives, makes, stock_taken }
 import ./spares { Spares }
 
-type Planner { steps: List<Step> = [], well_count: Size = 0, spares: Spares = Spares.new() }
+type Planner {
+  requests: ProofOnly<List<Request>>,
+  steps: List<Step> = [],
+  well_count: Size = 0,
+  spares: Spares = Spares.new(),
+}
+
+// There are few enough drops that the stock can be counted.
+pub spec fn are_few_enough(requests: [Request]) -> Bool {
+  requests.sum(request => request.drops) <= max_drops
+}
 
 // Makes each request as if it were the only one.
 pub fn separate(requests: [Request]) -> List<Step> {
-  var planner = Planner {}
+  claim never panics except ["deep recursion"]
+  claim terminates
+  claim if are_few_enough(requests) { makes(result, requests) }
+
+  var planner = Planner { requests: proof_only(requests) }
   for blend, request in requests {
+    invariant planner.requests == requests and planner.has_delivered(blend)
+
     planner.spares.clear()
     planner.deliver(blend, request)
   }
@@ -20,46 +38,139 @@ pub fn separate(requests: [Request]) -> List<Step> {
 
 // Lets each request use the drops that those before it left over.
 pub fn shared(requests: [Request]) -> List<Step> {
-  var planner = Planner {}
-  for blend, request in requests { planner.deliver(blend, request) }
+  claim never panics except ["deep recursion"]
+  claim terminates
+  claim if are_few_enough(requests) { makes(result, requests) }
+
+  var planner = Planner { requests: proof_only(requests) }
+  for blend, request in requests {
+    invariant planner.requests == requests and planner.has_delivered(blend)
+
+    planner.deliver(blend, request)
+  }
+
   take planner.steps
 }
 
 fn Planner.deliver(edit self, blend: Size, request: Request) {
+  proved require @has_delivered(blend) and blend < @requests.size and @requests[blend] == request
+  claim never panics except ["deep recursion"]
+  claim terminates
+  claim @has_delivered(blend + 1) and @requests == old @requests
+
   from = @obtain(request.contents, request.drops)
-  @steps.push(:deliver(Delivery { blend, from, drops: request.drops }))
+  spec before = self
+  delivery = Delivery { blend, from, drops: request.drops }
+  @steps.push(:deliver(delivery))
+  proof delivery_is_right(self, before, delivery)
 }
 
 // Adds the steps that make `count` drops, and returns where they are. They're set aside for the
 // caller. Each call asks only for a spare or for shallower compositions, so the recursion ends
 // within about 60 levels.
 fn Planner.obtain(edit self, wanted: Composition, count: Quantity) -> Source {
+  proved require @is_consistent() and @has_dyes_for(wanted)
+  decreases if count == 1 and @spares.finds(wanted) { 0 } else { 2 * wanted.depth() + 2 }
+  claim never panics except ["deep recursion"]
+  claim terminates
+  claim @extends(old self) and @offers(result, wanted)
+  claim every well: Well {
+    @set_aside(well) >= (old self).set_aside(well) + from_well(result, well, count)
+  }
+
+  claim @stock_beyond_steps() + plan.from_stock(result, count)
+    <= (old self).stock_beyond_steps() + count
+
   if wanted.pure_dye() is some(dye) { return :stock(dye) }
 
+  spec start = self
   spare_well = @spares.remove(wanted)
+  prove @extends(start)
+  prove if spare_well is some(well) { @offers(:well(well), wanted) }
   if spare_well is some(well) and count == 1 { return :well(well) }
 
   missing = if spare_well is none { count } else { count - 1 }
   times = missing.ceil_div(2)
+  spec before_inputs = self
   (left, right) = @obtain_inputs(wanted, times)
-  into = spare_well else @new_well()
-  @steps.push(:mix(Mix { left, right, times, into }))
-  if 2 * times > missing { @spares.add(wanted, into) }
+  proof if spare_well is some(well) { still_offers(self, before_inputs, :well(well), wanted) }
+  into = spare_well else @well_count
+  @add_mix(Mix { left, right, times, into }, proof_only(wanted))
+  if 2 * times > missing { @add_spare(wanted, into) }
   :well(into)
 }
 
 fn Planner.obtain_inputs(edit self, wanted: Composition, times: Quantity) -> (Source, Source) {
-  // A spare is a single drop, so it can only replace the tree if there's a single mix to do.
-  if times == 1 and @spares.remove_best_side(wanted) is some(shortcut) {
-    return (:well(shortcut.well), @obtain(shortcut.rest, 1))
+  proved require @is_consistent() and @has_dyes_for(wanted)
+  proved require wanted.parts.size > 1 and not @spares.finds(wanted)
+  decreases 2 * wanted.depth() + 1
+  claim never panics except ["deep recursion"]
+  claim terminates
+  claim @extends(old self) and @offers_sides(result.0, result.1, wanted)
+  claim every well: Well {
+    @set_aside(well)
+      >= (old self).set_aside(well)
+        + from_well(result.0, well, times)
+        + from_well(result.1, well, times)
   }
 
+  claim @stock_beyond_steps() + plan.from_stock(result.0, times) + plan.from_stock(result.1, times)
+    <= (old self).stock_beyond_steps() + 2 * times
+
+  spec start = self
+
+  // A spare is a single drop, so it can only replace the tree if there's a single mix to do.
+  if times == 1 and @spares.remove_best_side(wanted) is some(shortcut) {
+    prove @extends(start) and @has_dyes_for(shortcut.rest)
+    rest_source = @obtain(shortcut.rest, 1)
+    prove every side: Composition {
+      if start.spares.lists(side, shortcut.well) { @offers(:well(shortcut.well), side) }
+    } by {
+      still_offers(self, start, :well(shortcut.well), side)
+    }
+
+    return (:well(shortcut.well), rest_source)
+  }
+
+  prove @extends(start)
   (left, right) = wanted.halves()
+  prove @has_dyes_for(left) and @has_dyes_for(right)
   left_source = @obtain(left, times)
-  (left_source, @obtain(right, times))
+  spec before_right = self
+  right_source = @obtain(right, times)
+  proof still_offers(self, before_right, left_source, left)
+  (left_source, right_source)
 }
 
-fn Planner.new_well(edit self) -> Well {
-  @well_count += 1
-  @well_count - 1
+fn Planner.add_mix(edit self, mix: Mix, contents: ProofOnly<Composition>) {
+  proved require @is_consistent() and @offers_sides(mix.left, mix.right, contents)
+  proved require mix.into == @well_count or @offers(:well(mix.into), contents)
+  proved require every well: Well { plan.taken_by(:mix(mix), :well(well)) <= @set_aside(well) }
+  claim never panics
+  claim @extends(old self) and @offers(:well(mix.into), contents)
+  claim every well: Well {
+    @set_aside(well)
+      == (old self).set_aside(well)
+        + plan.made_by(:mix(mix), well)
+        - plan.taken_by(:mix(mix), :well(well))
+  }
+
+  claim @stock_beyond_steps()
+    == (old self).stock_beyond_steps() + plan.stock_taken_by(:mix(mix)) - 1
+
+  spec before = self
+  @steps.push(:mix(mix))
+  if mix.into == @well_count { @well_count += 1 }
+  proof mix_is_right(self, before, mix, contents)
+}
+
+fn Planner.add_spare(edit self, contents: Composition, well: Well) {
+  proved require @is_consistent() and @offers(:well(well), contents) and @set_aside(well) > 0
+  claim never panics
+  claim @extends(old self) and @steps == old @steps
+  claim every other: Well {
+    @set_aside(other) >= (old self).set_aside(other) - from_well(:well(well), other, 1)
+  }
+
+  @spares.add(contents, well)
 }

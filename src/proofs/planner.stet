@@ -1,0 +1,124 @@
+// Why the planner's plans are right. None of this runs.
+part of planner
+
+// The steps so far are right, and each spare is really in its well.
+spec fn Planner.is_consistent(self) -> Bool {
+  plan.is_on_course(@steps, @requests)
+    and @well_count == plan.well_count(@steps)
+    and (every well: Well { @set_aside(well) >= 0 })
+    and every contents: Composition {
+      every well: Well {
+        if @spares.lists(contents, well) { @offers(:well(well), contents) }
+      }
+    }
+}
+
+// How many of a well's drops aren't spares. These are set aside for steps that are yet to be added.
+spec fn Planner.set_aside(self, well: Well) -> Int {
+  plan.held(@steps, well) - @spares.count_in(well)
+}
+
+spec fn from_well(source: Source, well: Well, drops: Int) -> Int {
+  if source == :well(well) { drops } else { 0 }
+}
+
+// A mix makes at most one drop too many, so this stays within the drops that were asked for.
+spec fn Planner.stock_beyond_steps(self) -> Int { stock_taken(@steps) - @steps.size }
+
+spec fn Planner.has_dyes_for(self, contents: Composition) -> Bool {
+  every dye: Dye {
+    if share_in(contents.parts, dye) > 0 { plan.is_requested(dye, @requests) }
+  }
+}
+
+spec fn Planner.offers(self, source: Source, contents: Composition) -> Bool {
+  plan.is_ready(@steps, source, @requests) and gives(@steps, source, contents)
+}
+
+spec fn Planner.offers_sides(self, left: Source, right: Source, contents: Composition) -> Bool {
+  plan.is_ready(@steps, left, @requests)
+    and plan.is_ready(@steps, right, @requests)
+    and every dye: Dye {
+      2 * share_in(contents.parts, dye)
+        == plan.share_after(@steps, left, dye) + plan.share_after(@steps, right, dye)
+    }
+}
+
+// This is `before` with perhaps more mixes, none of which changed what kind of drop a well holds.
+spec fn Planner.extends(self, before: Planner) -> Bool {
+  @is_consistent()
+    and @requests == before.requests
+    and plan.delivery_count(@steps) == plan.delivery_count(before.steps)
+    and @well_count >= before.well_count
+    and every source: Source {
+      every dye: Dye {
+        if plan.is_ready(before.steps, source, @requests) {
+          plan.share_after(@steps, source, dye) == plan.share_after(before.steps, source, dye)
+        }
+      }
+    }
+}
+
+spec fn Planner.has_delivered(self, count: Int) -> Bool {
+  @is_consistent()
+    and 0 <= count <= @requests.size
+    and plan.delivery_count(@steps) == count
+    and @stock_beyond_steps() <= @requests[..count].sum(request => request.drops)
+}
+
+proof fn stays_on_course(steps: [Step], step: Step, requests: [Request]) {
+  require plan.is_on_course(steps, requests), plan.can_come_next(steps, step, requests)
+  claim plan.is_on_course(steps + [step], requests)
+}
+
+proof fn mix_is_right(after: Planner, before: Planner, mix: Mix, contents: Composition) {
+  require before.is_consistent(), before.offers_sides(mix.left, mix.right, contents)
+  require mix.into == before.well_count or before.offers(:well(mix.into), contents)
+  require every well: Well {
+    plan.taken_by(:mix(mix), :well(well)) <= before.set_aside(well)
+  }
+
+  require after.steps == before.steps + [:mix(mix)], after.requests == before.requests
+  require identical(after.spares, before.spares)
+  require after.well_count == max(before.well_count, mix.into + 1)
+  claim after.extends(before) and after.offers(:well(mix.into), contents)
+
+  stays_on_course(before.steps, :mix(mix), before.requests)
+  prove after.offers(:well(mix.into), contents)
+  prove every well in 0..before.well_count {
+    every dye: Dye {
+      plan.share_after(after.steps, :well(well), dye)
+        == plan.share_after(before.steps, :well(well), dye)
+    }
+  }
+}
+
+proof fn delivery_is_right(after: Planner, before: Planner, delivery: Delivery) {
+  require before.is_consistent(), delivery.blend == plan.delivery_count(before.steps)
+  require delivery.blend < before.requests.size
+
+  spec request = before.requests[delivery.blend]
+
+  require before.offers(delivery.from, request.contents), delivery.drops == request.drops
+  require every well: Well {
+    from_well(delivery.from, well, delivery.drops) <= before.set_aside(well)
+  }
+
+  require after.steps == before.steps + [:deliver(delivery)], after.requests == before.requests
+  require identical(after.spares, before.spares), after.well_count == before.well_count
+
+  claim after.is_consistent()
+
+  stays_on_course(before.steps, :deliver(delivery), before.requests)
+  prove every well: Well {
+    every dye: Dye {
+      plan.share_after(after.steps, :well(well), dye)
+        == plan.share_after(before.steps, :well(well), dye)
+    }
+  }
+}
+
+proof fn still_offers(after: Planner, before: Planner, source: Source, contents: Composition) {
+  require before.is_consistent(), after.extends(before), before.offers(source, contents)
+  claim after.offers(source, contents)
+}
