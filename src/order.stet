@@ -9,6 +9,11 @@ import ./composition { Dye }
 import ./numbers
 
 pub data Order { dyes: List<Text>, blends: List<Blend> }
+  where blends.sum(blend => blend.drops) <= max_drops,
+    every blend in blends {
+      every wanted in blend.target.ingredients { wanted.dye < dyes.size }
+    }
+
 pub data Mistake { line: Int, message: Text }
 
 type Problem { message: Text }

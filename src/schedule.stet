@@ -1,8 +1,8 @@
 // Takes an order all the way to the plan that the user gets.
-import ./dispenser { Count, Dispenser }
-import ./fractions
+import ./dispenser { Count, Dispenser, are_as_requested, are_for }
+import ./fractions { is_impossible, is_shortest }
 import ./order { Order }
-import ./plan { Request, Step, never_overdraws, taken }
+import ./plan { Request, Step, makes, never_overdraws, taken }
 import ./planner
 
 // The report is written from one of these, so it can only show a plan that keeps the rules.
@@ -14,6 +14,7 @@ pub type Schedule {
   pub readonly stock_if_separate: List<Count>,
 }
   claim @outcome.fulfills(@order) and @outcome.conserves_every_dye()
+  claim @outcome.conserves_drops()
   claim never_overdraws(@steps) and @outcome.is_record_of(@steps)
   claim @stock_if_separate.size == @order.dyes.size
   claim every dye, limit in @stock_if_separate { @outcome.used(dye) <= limit }
@@ -24,12 +25,33 @@ pub data Impossible { blend: Text }
 pub fn make(take order: Order) -> Schedule {
   claim if succeeds { result.order == old order }
 
+  // Every order gets a plan, unless no mixes could make one of its blends.
+  claim never panics except ["deep recursion"]
+  claim terminates
+  claim if fails refused {
+    any blend in (old order).blends { blend.name == refused.blend and is_impossible(blend.target) }
+  }
+
+  claim if succeeds {
+    every i, blend in result.order.blends {
+      is_shortest(result.outcome.delivered[i].contents, blend.target)
+    }
+  }
+
   var requests = List<Request>()
-  for blend in order.blends {
+  for at, blend in order.blends {
+    invariant requests.size == at
+    invariant requests.sum(request => request.drops) == order.blends[..at].sum(done => done.drops)
+    invariant every i, request in requests {
+      request.drops == order.blends[i].drops
+        and is_shortest(request.contents, order.blends[i].target)
+    }
+
     contents = fractions.shortest(blend.target) else fail Impossible { blend: blend.name }
     requests.push(Request { contents, drops: blend.drops })
   }
 
+  prove are_for(requests, order) and planner.are_few_enough(requests)
   choose(order, planner.separate(requests), planner.shared(requests)) catch fault {
     panic("the planner made a plan that the dispenser refuses: {fault}")
   }
@@ -51,6 +73,15 @@ fn choose(take order: Order, take separate: List<Step>, take shared: List<Step>)
   claim if succeeds {
     result.is_shared == every dye in 0..result.order.dyes.size {
       taken(old shared, :stock(dye)) <= taken(old separate, :stock(dye))
+    }
+  }
+
+  claim never panics
+  claim every requests: List<Request> {
+    if are_for(requests, old order)
+        and makes(old separate, requests)
+        and makes(old shared, requests) {
+      succeeds and are_as_requested(result.outcome.delivered, requests)
     }
   }
 
