@@ -24,8 +24,15 @@ type Parser {
   blend_names: Set<Text> = Set(),
   total_drops: Int = 0,
 }
+  claim @total_drops == @blends.sum(blend => blend.drops) and @total_drops <= max_drops
+  claim every _, dye in @dyes { dye < @dyes.size }
+  claim every blend in @blends {
+    every wanted in blend.target.ingredients { wanted.dye < @dyes.size }
+  }
 
 pub fn parse(text: Str) -> Order {
+  claim never panics
+
   var parser = Parser {}
   for index, line in text.lines() {
     parser.read_line(line) catch problem {
@@ -69,17 +76,27 @@ fn Parser.add_blend(edit self, name: Str, count: Str, amounts: [Str], tolerance:
     fail Problem { message: "the order comes to more than 10^18 drops" }
   }
 
-  @total_drops += drops
   @blends.push(Blend { name, drops, target: @read_target(amounts, tolerance) })
+  @total_drops += drops
 }
 
 // `amounts` has each dye's name, followed by its amount.
 fn Parser.read_target(self, amounts: [Str], tolerance: Str) -> Target {
+  require amounts.size > 0
+  claim never panics
+  claim if succeeds {
+    every wanted in result.ingredients { wanted.dye < @dyes.size }
+  }
+
   if amounts.size % 2 != 0 { fail Problem { message: "each dye needs one amount" } }
 
   in_percent = amounts[1].ends_with("%")
   var ingredients = List<Ingredient>(), total = 0
   for at in 0..amounts.size by 2 {
+    invariant total == ingredients.sum(ingredient => ingredient.weight) and total <= hundred_percent
+    invariant at == 0 or total > 0
+    invariant every wanted in ingredients { wanted.dye < @dyes.size }
+
     name = amounts[at]
     dye = @dyes.get(name) else fail Problem { message: "{name} isn't in the stock above" }
     weight = read_weight(amounts[at + 1], in_percent)
@@ -97,6 +114,8 @@ fn Parser.read_target(self, amounts: [Str], tolerance: Str) -> Target {
 
   ingredients.sort_by(ingredient => ingredient.dye)
   for i in 1..ingredients.size {
+    invariant every k in 1..i { ingredients[k - 1].dye < ingredients[k].dye }
+
     dye = ingredients[i].dye
     if dye == ingredients[i - 1].dye {
       fail Problem { message: "{@dyes.key_at(dye)} is in this blend twice" }
