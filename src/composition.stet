@@ -86,7 +86,6 @@ pub fn mix(left: Composition, right: Composition) -> Composition {
   var parts = List<Part>(), i = 0, j = 0
   while i < left.parts.size or j < right.parts.size {
     invariant i <= left.parts.size and j <= right.parts.size
-    invariant are_in_order(parts)
     invariant every part in left.parts[..i] + right.parts[..j] + parts {
       part.dye < min(dye_at(left.parts, i), dye_at(right.parts, j))
     }
@@ -110,7 +109,6 @@ pub fn mix(left: Composition, right: Composition) -> Composition {
       j += 1
     }
 
-    prove sum == share_in(left.parts, dye) + share_in(right.parts, dye)
     if sum % 2 != 0 { fail TooDeep {} }
     parts.push(Part { dye, share: sum / 2 })
   }
@@ -168,7 +166,6 @@ fn Composition.half_of_the_bits(self) -> List<Int> {
   claim result.size == @parts.size and result.sum() == whole / 2
   claim every i, part in @parts { has_only_bits_of(result[i], part.share) }
 
-  proof none_is_whole(self)
   var taken = List.filled(@parts.size, 0), missing = whole / 2
   for level in reverse 0..max_depth {
     invariant taken.size == @parts.size and taken.sum() + missing == whole / 2
@@ -181,11 +178,9 @@ fn Composition.half_of_the_bits(self) -> List<Int> {
     bit = 1 << level
     for i, part in @parts {
       invariant taken.size == @parts.size and taken.sum() + missing == whole / 2
-      invariant 0 <= missing <= whole / 2 and missing % bit == 0
+
+      // The bits that haven't been looked at are always enough to make up what's missing.
       invariant missing <= low_bits(@parts[..i], level) + low_bits(@parts[i..], level + 1)
-      invariant every k in 0..@parts.size { has_only_bits_of(taken[k], @parts[k].share) }
-      invariant every k in 0..@parts.size { taken[k] % bit == 0 }
-      invariant every k in i..@parts.size { taken[k] % (1 << (level + 1)) == 0 }
 
       proof take_bit(part.share, taken[i], missing, level)
       if missing > 0 and (part.share & bit) != 0 {

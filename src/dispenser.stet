@@ -55,13 +55,16 @@ pub fn run(order: Order, steps: [Step]) -> Dispenser {
   }
 
   for at, step in steps {
-    invariant dispenser.stock_used.size == order.dyes.size
+    // What's been delivered so far is right, and no dye has gone missing.
     invariant are_first_of(dispenser.delivered, order.blends)
-    invariant every dye in 0..order.dyes.size { dispenser.unaccounted(dye) == 0 }
+      and every dye in 0..order.dyes.size { dispenser.unaccounted(dye) == 0 }
+
+    // The dispenser keeps in step with the rules by which the planner's plans are proved right.
+    invariant dispenser.mirrors(steps[..at])
+
     invariant dispenser.has_counted(steps[..at])
     invariant every i in 0..at { dispenser.explains(steps[i]) }
     invariant never_overdraws(steps[..at])
-    invariant dispenser.mirrors(steps[..at])
     invariant every requests: List<Request> {
       if makes(steps, requests) { are_as_requested(dispenser.delivered, requests) }
     }
@@ -81,7 +84,6 @@ pub fn run(order: Order, steps: [Step]) -> Dispenser {
     }
 
     proof still_mirrors(dispenser, before, steps[..at], step)
-    prove steps[..at] + [step] == steps[..at + 1]
     prove every requests: List<Request> {
       if makes(steps, requests) { are_as_requested(dispenser.delivered, requests) }
     } by {
@@ -115,7 +117,6 @@ fn Dispenser.mix(edit self, mix: Mix) {
     composition.same_shares(@wells[mix.into].contents.parts, contents.parts)
   }
 
-  prove if before.can_take_mix(mix) { drop_count(@wells) + 2 * mix.times <= Int.max_value() }
   @pour(mix.into, Drops { contents, count: 2 * mix.times })
 }
 

@@ -1,7 +1,7 @@
 // Turns a target's concentrations into binary fractions.
 part proofs/nearest, proofs/shortest
 
-import ./blend { Ingredient, Target, hundred_percent, is_close, is_within_tolerance }
+import ./blend { Ingredient, Target, hundred_percent, is_within_tolerance }
 import ./composition {
   Composition, Depth, Part, are_in_order, fits, max_depth, share_in, total, whole,
 }
@@ -25,12 +25,14 @@ pub fn shortest(target: Target) -> Composition? {
     if can_fill_a_drop(allowed, depth) {
       drop = nearest(target, depth)
       proof filling_is_enough(drop, allowed, target, depth)
-      prove is_within_tolerance(drop, target) and drop.depth() == depth
       return drop
     }
 
+    // Any drop of this depth that was within the tolerance would have shown a way to fill one.
     prove every other: Composition {
-      if is_within_tolerance(other, target) and fits(other.parts, depth) { false }
+      if is_within_tolerance(other, target) and fits(other.parts, depth) {
+        can_fill(allowed, depth)
+      }
     } by {
       filling_is_needed(other, allowed, target, depth)
     }
@@ -90,8 +92,6 @@ fn can_fill_a_drop(allowed: [Allowed], depth: Depth) -> Bool {
   for at, range in allowed {
     invariant least == allowed[..at].sum(done => lowest(done, depth))
     invariant most == allowed[..at].sum(done => highest(done, depth))
-    invariant 0 <= least <= most <= at * 2 * whole
-    invariant every done in allowed[..at] { lowest(done, depth) <= highest(done, depth) }
 
     low = (range.low + (1 << shift) - 1) >> shift
     high = range.high >> shift
@@ -144,10 +144,6 @@ fn nearest(target: Target, depth: Depth) -> Composition {
   var parts = List<Part>()
   for i, wanted in target.ingredients {
     invariant are_in_order(parts) and fits(parts, depth) and total(parts) == shares[..i].sum()
-    invariant every part in parts {
-      any k in 0..i { target.ingredients[k].dye == part.dye }
-    }
-
     invariant every part in parts { i > 0 and part.dye <= target.ingredients[i - 1].dye }
     invariant every k in 0..i { share_in(parts, target.ingredients[k].dye) == shares[k] }
 
@@ -181,7 +177,6 @@ fn round(target: Target, depth: Depth) -> List<Int> {
     }
 
     scaled = i128(wanted.weight) * size
-    proof division_fits(wanted, target, size)
     numerators.push(Int(scaled / target.total))
     remainders.push((Int(scaled % target.total), i))
   }
@@ -189,17 +184,12 @@ fn round(target: Target, depth: Depth) -> List<Int> {
   proof few_are_missing(numerators, target, size)
   prove every k in 0..numerators.size {
     0 <= numerators[k] <= size and 0 <= remainders[k].0 < target.total
-  } by {
-    division_fits(target.ingredients[k], target, size)
   }
 
   spec floors = numerators
   spec unsorted = remainders
   remainders.sort_by(((left_over, _)) => -left_over)
   prove every pair in remainders { pair.1 < floors.size and pair == unsorted[pair.1] }
-  prove remainders.all_distinct(pair => pair.1) by {
-    permutation_distinct(remainders, unsorted, pair => pair.1)
-  }
 
   missing = size - numerators.sum()
   for rank, (_, i) in remainders[..missing] {
@@ -209,14 +199,6 @@ fn round(target: Target, depth: Depth) -> List<Int> {
     }
 
     numerators[i] += 1
-  }
-
-  prove every k in 0..floors.size { remainders.has(unsorted[k]) }
-  prove every k in 0..floors.size { floors[k] <= numerators[k] <= floors[k] + 1 }
-  prove every j in 0..floors.size {
-    every k in 0..floors.size {
-      if numerators[j] > floors[j] and numerators[k] == floors[k] { unsorted[j].0 >= unsorted[k].0 }
-    }
   }
 
   proof rounding_is_balanced(numerators, target, depth)

@@ -3,7 +3,7 @@
 part proofs/planner
 
 import ./blend { Quantity, max_drops }
-import ./composition { Composition, Dye, is_mix_of, share_in }
+import ./composition { Composition, Dye, share_in }
 import ./plan { Delivery, Mix, Request, Source, Step, Well, gives, makes, stock_taken }
 import ./spares { Spares }
 
@@ -44,6 +44,7 @@ pub fn shared(requests: [Request]) -> List<Step> {
 
   var planner = Planner { requests: proof_only(requests) }
   for blend, request in requests {
+    // The steps so far are right, and every spare that they left is still in its well.
     invariant planner.requests == requests and planner.has_delivered(blend)
 
     planner.deliver(blend, request)
@@ -83,17 +84,13 @@ fn Planner.obtain(edit self, wanted: Composition, count: Quantity) -> Source {
 
   if wanted.pure_dye() is some(dye) { return :stock(dye) }
 
-  spec start = self
   spare_well = @spares.remove(wanted)
-  prove @extends(start)
   prove if spare_well is some(well) { @offers(:well(well), wanted) }
   if spare_well is some(well) and count == 1 { return :well(well) }
 
   missing = if spare_well is none { count } else { count - 1 }
   times = missing.ceil_div(2)
-  spec before_inputs = self
   (left, right) = @obtain_inputs(wanted, times)
-  proof if spare_well is some(well) { still_offers(self, before_inputs, :well(well), wanted) }
   into = spare_well else @well_count
   @add_mix(Mix { left, right, times, into }, proof_only(wanted))
   if 2 * times > missing { @add_spare(wanted, into) }
@@ -121,7 +118,6 @@ fn Planner.obtain_inputs(edit self, wanted: Composition, times: Quantity) -> (So
 
   // A spare is a single drop, so it can only replace the tree if there's a single mix to do.
   if times == 1 and @spares.remove_best_side(wanted) is some(shortcut) {
-    prove @extends(start) and @has_dyes_for(shortcut.rest)
     rest_source = @obtain(shortcut.rest, 1)
     prove every side: Composition {
       if start.spares.lists(side, shortcut.well) { @offers(:well(shortcut.well), side) }
@@ -142,6 +138,7 @@ fn Planner.obtain_inputs(edit self, wanted: Composition, times: Quantity) -> (So
   (left_source, right_source)
 }
 
+// Adds a mix whose drops have been set aside, and sets aside those that it makes.
 fn Planner.add_mix(edit self, mix: Mix, contents: ProofOnly<Composition>) {
   proved require @is_consistent() and @offers_sides(mix.left, mix.right, contents)
   proved require mix.into == @well_count or @offers(:well(mix.into), contents)

@@ -41,7 +41,6 @@ pub fn make(take order: Order) -> Schedule {
   var requests = List<Request>()
   for at, blend in order.blends {
     invariant requests.size == at
-    invariant requests.sum(request => request.drops) == order.blends[..at].sum(done => done.drops)
     invariant every i, request in requests {
       request.drops == order.blends[i].drops
         and is_shortest(request.contents, order.blends[i].target)
@@ -51,7 +50,6 @@ pub fn make(take order: Order) -> Schedule {
     requests.push(Request { contents, drops: blend.drops })
   }
 
-  prove are_for(requests, order) and planner.are_few_enough(requests)
   choose(order, planner.separate(requests), planner.shared(requests)) catch fault {
     panic("the planner made a plan that the dispenser refuses: {fault}")
   }

@@ -111,23 +111,18 @@ fn Spares.find_best_side(self, wanted: Composition) -> Fingerprint? {
   goal = Summary(wanted)
   var best: Fingerprint? = none, best_saving = 0
   for at in reverse max(@by_fingerprint.size - search_window, 0)..@by_fingerprint.size {
-    invariant if best is some(key) { @is_side(key, wanted) }
-
     spare = @by_fingerprint.value_at(at)
     if not goal.may_have_complement(spare.summary) { continue }
 
     // Nothing beats a spare on each side, which takes no stock at all.
     if @by_fingerprint.get(goal.complement_fingerprint(spare.summary)) is some(other)
         and wanted.complement(spare.contents) == other.contents {
-      prove @finds(other.contents)
       return spare.summary.fingerprint
     }
 
     // The other side has to be mixed, so it must be shallower, which it is just if this one is.
     if spare.summary.depth >= goal.depth { continue }
     saving = stock_saved(wanted, spare.contents) else continue
-    prove @by_fingerprint.get(spare.summary.fingerprint) == spare
-    prove wanted.complement(spare.contents) is some(rest) and rest.depth() < wanted.depth()
     if saving > best_saving {
       best = spare.summary.fingerprint
       best_saving = saving

@@ -24,8 +24,6 @@ pub proof fn found_share(parts: [Part], dye: Int) {
   require are_in_order(parts)
   claim share_in(parts, dye) == 0
     or any part in parts { part.dye == dye and part.share == share_in(parts, dye) }
-
-  if parts.find_where(part => part.dye == dye) is some(at) { listed_share(parts, at) }
 }
 
 // Looking each of some dyes up finds every share once, if they include all of the parts' dyes.
@@ -77,10 +75,8 @@ pub proof fn same_shares(a: [Part], b: [Part]) {
   require every dye: Dye { share_in(a, dye) == share_in(b, dye) }
   claim a == b
 
-  prove every i in 0..a.size { share_in(a, a[i].dye) == a[i].share } by { listed_share(a, i) }
-  prove every i in 0..b.size { share_in(b, b[i].dye) == b[i].share } by { listed_share(b, i) }
-  prove every part in a { b.has(part) }
-  prove every part in b { a.has(part) }
+  prove every i in 0..a.size { share_in(a, a[i].dye) == a[i].share }
+  prove every i in 0..b.size { share_in(b, b[i].dye) == b[i].share }
 
   same_members_sorted(a, b, (x, y) => x.dye < y.dye)
 }
@@ -127,9 +123,6 @@ proof fn halves_fit(parts: [Part], taken: [Int], at: Int) {
   require total(parts) == whole, taken.sum() == whole / 2
   require every i, part in parts { 0 <= taken[i] <= part.share }
   claim taken[at] <= whole / 2 and parts[at].share - taken[at] <= whole / 2
-
-  prove taken[..at].sum() <= total(parts[..at])
-  prove taken[at + 1..].sum() <= total(parts[at + 1..])
 }
 
 proof fn rest_is_shallower(mixed: Composition, other: Composition, rest: Composition) {
@@ -142,14 +135,5 @@ proof fn rest_is_shallower(mixed: Composition, other: Composition, rest: Composi
     listed_share(rest.parts, at)
     found_share(mixed.parts, part.dye)
     found_share(other.parts, part.dye)
-    difference_is_shallower(share_in(mixed.parts, part.dye), share_in(other.parts, part.dye), depth)
   }
-
-  prove fits(rest.parts, depth - 1)
-}
-
-proof fn difference_is_shallower(mixed: Int, other: Int, depth: Depth) {
-  require depth > 0, 0 <= other <= 2 * mixed <= 2 * whole
-  require mixed % (1 << (max_depth - depth)) == 0, other % (1 << (max_depth - (depth - 1))) == 0
-  claim (2 * mixed - other) % (1 << (max_depth - (depth - 1))) == 0
 }

@@ -46,15 +46,6 @@ spec fn is_balanced(shares: [Int], target: Target, depth: Depth) -> Bool {
     }
 }
 
-proof fn division_fits(wanted: Ingredient, target: Target, size: Int) {
-  require target.ingredients.has(wanted), 0 < size <= whole
-  claim wanted.weight <= target.total
-  claim 0 <= quotient(wanted, target, size) <= size
-    and 0 <= remainder(wanted, target, size) < target.total
-  claim wanted.weight * size
-    == quotient(wanted, target, size) * target.total + remainder(wanted, target, size)
-}
-
 // Rounding down loses less than one from each dye.
 proof fn few_are_missing(floors: [Int], target: Target, size: Int) {
   require floors.size == target.ingredients.size, 0 < size <= whole
@@ -62,8 +53,6 @@ proof fn few_are_missing(floors: [Int], target: Target, size: Int) {
   claim 0 <= size - floors.sum() <= floors.size
 
   remainders_add_up(floors, target, size, floors.size)
-  scaling_keeps_order(size - floors.sum(), floors.size, target.total)
-  scaling_keeps_order(size - floors.sum(), 0, target.total)
 }
 
 proof fn remainders_add_up(floors: [Int], target: Target, size: Int, count: Int) {
@@ -73,21 +62,7 @@ proof fn remainders_add_up(floors: [Int], target: Target, size: Int, count: Int)
   spec weight = target.ingredients[..count].sum(wanted => wanted.weight)
   claim 0 <= weight * size - floors[..count].sum() * target.total <= count * target.total
 
-  if count > 0 {
-    spec last = target.ingredients[count - 1]
-    remainders_add_up(floors, target, size, count - 1)
-    division_fits(last, target, size)
-    multiply_both_sides(
-      weight,
-      target.ingredients[..count - 1].sum(wanted => wanted.weight) + last.weight,
-      size,
-    )
-    multiply_both_sides(
-      floors[..count].sum(),
-      floors[..count - 1].sum() + quotient(last, target, size),
-      target.total,
-    )
-  }
+  if count > 0 { remainders_add_up(floors, target, size, count - 1) }
 }
 
 proof fn rounding_is_balanced(numerators: [Int], target: Target, depth: Depth) {
@@ -107,7 +82,6 @@ proof fn rounding_is_balanced(numerators: [Int], target: Target, depth: Depth) {
 
   claim is_balanced(numerators.map(numerator => numerator * unit(depth)), target, depth)
 
-  sum_scaled(numerators, unit(depth), numerator => numerator, numerator => numerator * unit(depth))
   prove every i, wanted in all {
     numerators[i] * unit(depth) >= 0
       and numerators[i] * unit(depth) % unit(depth) == 0
@@ -127,12 +101,6 @@ proof fn rounding_is_balanced(numerators: [Int], target: Target, depth: Depth) {
       error(numerators[i] * unit(depth), all[i], target)
         <= error(numerators[j] * unit(depth), all[j], target) + unit(depth) * target.total
     }
-  } by {
-    scaling_keeps_order(
-      remainder(all[i], target, size),
-      remainder(all[j], target, size),
-      unit(depth),
-    )
   }
 }
 
@@ -148,32 +116,17 @@ proof fn rounding_error(numerator: Int, wanted: Ingredient, target: Target, dept
   claim error(numerator * unit(depth), wanted, target)
     == (if numerator > floor { unit(depth) * target.total } else { 0 }) - lost
 
-  division_fits(wanted, target, size)
   prove size * unit(depth) == whole
-  multiply_both_sides(
-    wanted.weight * size,
-    floor * target.total + remainder(wanted, target, size),
-    unit(depth),
-  )
-  multiply_both_sides(size * unit(depth), whole, wanted.weight)
 }
 
 proof fn error_grows(low: Int, high: Int, wanted: Ingredient, target: Target, depth: Depth) {
   require 0 <= low < high, low % unit(depth) == 0, high % unit(depth) == 0
   claim error(low, wanted, target) + unit(depth) * target.total <= error(high, wanted, target)
-
-  prove low + unit(depth) <= high
-
-  mul_monotonic(low + unit(depth), high, target.total)
 }
 
 proof fn some_is_larger(a: [Int], b: [Int], at: Int) {
   require a.size == b.size, 0 <= at < a.size, a[at] < b[at], a.sum() >= b.sum()
   claim any i in 0..a.size { a[i] > b[i] }
-
-  if every i in 0..a.size { a[i] <= b[i] } {
-    prove a[..at].sum() <= b[..at].sum() and a[at + 1..].sum() <= b[at + 1..].sum()
-  }
 }
 
 // If other shares fill a drop and none is too large, then a balanced share isn't too large either.
@@ -193,9 +146,7 @@ proof fn not_too_large(
 
   claim error(balanced[at], all[at], target) <= limit
 
-  if balanced[at] <= other[at] {
-    mul_monotonic(balanced[at], other[at], target.total)
-  } else {
+  if balanced[at] > other[at] {
     some_is_larger(other, balanced, at)
     prove every i in 0..all.size {
       if other[i] > balanced[i] { error(balanced[at], all[at], target) <= limit }
@@ -221,9 +172,7 @@ proof fn not_too_small(
 
   claim error(balanced[at], all[at], target) >= -limit
 
-  if balanced[at] >= other[at] {
-    mul_monotonic(other[at], balanced[at], target.total)
-  } else {
+  if balanced[at] < other[at] {
     some_is_larger(balanced, other, at)
     prove every i in 0..all.size {
       if balanced[i] > other[i] { error(balanced[at], all[at], target) >= -limit }

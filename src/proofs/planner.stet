@@ -108,14 +108,6 @@ proof fn delivery_is_right(after: Planner, before: Planner, delivery: Delivery) 
   require identical(after.spares, before.spares), after.well_count == before.well_count
 
   claim after.is_consistent()
-
-  stays_on_course(before.steps, :deliver(delivery), before.requests)
-  prove every well: Well {
-    every dye: Dye {
-      plan.share_after(after.steps, :well(well), dye)
-        == plan.share_after(before.steps, :well(well), dye)
-    }
-  }
 }
 
 proof fn still_offers(after: Planner, before: Planner, source: Source, contents: Composition) {

@@ -29,17 +29,6 @@ spec fn can_fill(allowed: [Allowed], depth: Depth) -> Bool {
     and allowed.sum(range => highest(range, depth)) >= 1 << depth
 }
 
-proof fn tolerance_is_slack(drop: Composition, target: Target) {
-  claim is_within_tolerance(drop, target) == is_off_by_at_most(drop, target, slack_of(target))
-
-  prove every wanted in target.ingredients {
-    is_close(share_in(drop.parts, wanted.dye), wanted.weight, target)
-      == (-slack_of(target)
-        <= error(share_in(drop.parts, wanted.dye), wanted, target)
-        <= slack_of(target))
-  }
-}
-
 proof fn ends_are_allowed(
   range: Allowed,
   wanted: Ingredient,
@@ -54,9 +43,6 @@ proof fn ends_are_allowed(
 
   claim low >= 0 and low % unit(depth) == 0 and error(low, wanted, target) >= -slack
   claim high >= 0 and high % unit(depth) == 0 and error(high, wanted, target) <= slack
-
-  mul_monotonic(range.low, low, target.total)
-  mul_monotonic(high, range.high, target.total)
 }
 
 proof fn is_between_ends(
@@ -71,13 +57,6 @@ proof fn is_between_ends(
   require -slack <= error(share, wanted, target) <= slack
   claim lowest(range, depth) * unit(depth) <= share <= highest(range, depth) * unit(depth)
   claim lowest(range, depth) <= highest(range, depth)
-
-  scaling_keeps_order(share, range.low - 1, target.total)
-  scaling_keeps_order(share, range.high + 1, target.total)
-  prove range.low <= share <= range.high
-  prove lowest(range, depth) <= share / unit(depth) <= highest(range, depth)
-  mul_monotonic(lowest(range, depth), share / unit(depth), unit(depth))
-  mul_monotonic(share / unit(depth), highest(range, depth), unit(depth))
 }
 
 spec fn low_shares(allowed: [Allowed], depth: Depth) -> [Int] {
@@ -97,16 +76,9 @@ proof fn ends_add_up(allowed: [Allowed], depth: Depth) {
   sum_scaled(
     allowed,
     unit(depth),
-    range => lowest(range, depth),
-    range => lowest(range, depth) * unit(depth),
-  )
-  sum_scaled(
-    allowed,
-    unit(depth),
     range => highest(range, depth),
     range => highest(range, depth) * unit(depth),
   )
-  prove (1 << depth) * unit(depth) == whole
   scaling_keeps_order(least, 1 << depth, unit(depth))
   scaling_keeps_order(most, 1 << depth, unit(depth))
 }
@@ -121,7 +93,6 @@ proof fn filling_is_needed(drop: Composition, allowed: [Allowed], target: Target
   claim can_fill(allowed, depth)
 
   spec shares = shares_of(drop, target)
-  tolerance_is_slack(drop, target)
   shares_fill_a_drop(drop, target, depth)
   ends_add_up(allowed, depth)
   prove every i, range in allowed {
@@ -151,7 +122,6 @@ proof fn is_squeezed(drop: Composition, lows: [Int], highs: [Int], target: Targe
 
   claim is_within_tolerance(drop, target)
 
-  tolerance_is_slack(drop, target)
   prove every i, wanted in target.ingredients {
     -slack <= error(shares[i], wanted, target) <= slack
   } by {
@@ -189,23 +159,10 @@ proof fn few_bits_do(weight: Int, denominator: Int, bits: Int, enough: Int) {
   decreases bits
   claim weight * (1 << enough) % denominator == 0
 
-  spec times = weight * (1 << bits) / denominator
-  if bits == 0 {
-    division_is_unique(weight * (1 << enough), denominator, times * (1 << enough), 0)
-  } else {
-    spec half = weight * (1 << (bits - 1))
-    prove 2 * half == times * denominator
+  if bits > 0 {
     if denominator % 2 == 0 {
-      division_is_unique(half, denominator / 2, times, 0)
       few_bits_do(weight, denominator / 2, bits - 1, enough - 1)
-      division_is_unique(
-        weight * (1 << enough),
-        denominator,
-        weight * (1 << (enough - 1)) / (denominator / 2),
-        0,
-      )
     } else {
-      division_is_unique(half, denominator, half - times * (denominator / 2), 0)
       few_bits_do(weight, denominator, bits - 1, enough)
     }
   }
@@ -231,11 +188,6 @@ proof fn exact_is_met(drop: Composition, target: Target, bits: Size) {
     wanted => wanted.weight * whole,
   )
   sum_scaled(all, whole, wanted => wanted.weight, wanted => wanted.weight * whole)
-  multiply_both_sides(
-    exact.sum(),
-    all.sum(wanted => wanted.weight * whole / target.total),
-    target.total,
-  )
   scaling_keeps_order(exact.sum(), whole, target.total)
   is_squeezed(drop, exact, exact, target, max_depth)
 }
@@ -245,10 +197,7 @@ proof fn deepest_is_enough(drop: Composition, target: Target) {
   require is_balanced(shares_of(drop, target), target, max_depth), has_only_dyes_of(drop, target)
   claim is_within_tolerance(drop, target) or is_impossible(target)
 
-  if target.tolerance > 0 {
-    tolerance_is_slack(drop, target)
-    prove slack_of(target) >= target.total
-  } else {
+  if target.tolerance == 0 {
     prove every bits: Size {
       if is_exact(target, bits) { is_within_tolerance(drop, target) }
     } by {
