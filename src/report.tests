@@ -88,3 +88,29 @@ test "10^18 parts are shown as percentages, which say the same" {
   expect report_for("stock a b\nblend x 1 drop a 1 b 999999999999999999 within 1%")
     .contains("a 0 = 0% (wanted 0.0000000000000001%)\n    b 1 = 100% (wanted 99.9999999999999999%)")
 }
+
+test "the largest quantity is reported to its last digit" {
+  expect report_for("stock a b\nblend x 999999999999999999 drops a 1 b 3 within 0%") == """
+    Steps
+      1. mix 250000000000000000 x (a + b) -> 500000000000000000 in #1: a 1/2, b 1/2
+      2. mix 500000000000000000 x (b + #1) -> 1000000000000000000 in #2: a 1/4, b 3/4
+      3. deliver 999999999999999999 from #2 as x
+
+    Delivered
+      x: 999999999999999999 drops, within 0%
+        a 1/4 = 25% (wanted 1 in 4)
+        b 3/4 = 75% (wanted 3 in 4)
+
+    Waste
+      1 in #2: a 1/4, b 3/4
+
+    Stock, in drops
+      dye                used               delivered  wasted         if separate
+      a    250000000000000000  249999999999999999 3/4     1/4  250000000000000000
+      b    750000000000000000  749999999999999999 1/4     3/4  750000000000000000
+
+    Used 1000000000000000000 drops of stock: 999999999999999999 delivered and 1 wasted.
+    Sharing saves 0 drops.
+
+    """
+}
