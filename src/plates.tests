@@ -53,3 +53,11 @@ test "unrelated blends of four dyes" {
 
   expect stock == Stock { shared: 481, separate: 1108 }
 }
+
+test "a gradient at the finest tolerance, whose trees are nearly 60 mixes deep" {
+  stock = stock_for_plate((row, column) => {
+    "1 drop red {1000 * row + column} water {1_000_003 - 1000 * row - column} within 1e-16%"
+  })
+
+  expect stock == Stock { shared: 921, separate: 5656 }
+}
