@@ -62,24 +62,41 @@ The plans are good, but not always the cheapest possible. An order of 100,000 fo
 about 1.5 s and 260 MB, and both grow in proportion to the plan.
 
 ## What's checked
-The planner isn't proved. Its plans are **checked on every run** by a simulated dispenser, and the
-command panics instead of printing one that fails. It's **proved** that in any plan that passes:
+It's **proved** that reading an order never panics, and that for every order that's been read:
+- Planning ends without a panic, and gives a plan. The one exception is an order with a blend whose
+  tolerance is 0% and whose amounts aren't binary fractions of any length. That's refused, with the
+  name of such a blend.
 - Every blend is delivered in the quantity ordered, with each dye within its tolerance and no other
   dye in it.
-- Each dye is conserved exactly: the stock used equals what's delivered plus what's wasted.
+- Its fractions are the shortest that the tolerance allows. Of those that are as short, none has a
+  smaller error in its worst dye.
+- Each dye is conserved exactly: the stock used equals what's delivered plus what's wasted. So is
+  the number of drops.
 - No drop is used twice, or before it exists.
 - The stock, waste and strengths that the dispenser records are those that the steps give.
+- Of the two plans that are compared, the shared one is chosen exactly when it takes no more of any
+  dye than the separate one does.
 
-It's also **proved** that the shared plan is chosen exactly when it takes no more of any dye than
-the separate plan does.
+Each plan is also **checked on every run** by the simulated dispenser, which is where the report's
+numbers come from. It's proved to accept every plan that the planner makes.
+
+The proofs start at the order as it was read, and stop before the report is written. They assume
+that memory and the stack don't run out (the planner recurses about 120 calls deep), and that Stet's
+library does what it says, such as sorting.
 
 These are **only tested**:
-- The planner's plans always pass, and the separate plan takes what an order for each blend would.
-- The fractions are the shortest within the tolerance, and the nearest of those. A blend is refused
-  only if it has none.
-- The order is read as it was written, and the report shows what the dispenser recorded. One test
-  follows the printed steps a drop at a time, and compares the outcome with the rest of the report.
-- The fast search for spare drops agrees with a plain one.
+- The order is read as it was written, and a wrong one gets the right message and exit code.
+- The report shows what the dispenser recorded, and writing it doesn't panic. One test follows the
+  printed steps a drop at a time, in its own arithmetic, and compares the outcome with the rest of
+  the report, including the tolerances, the wanted amounts and the last two lines. It has up to six
+  dyes, in percentages and in parts, down to the finest tolerance. One report for nearly 10^18 drops
+  is worked by hand.
+- The separate plan, which sharing is measured against, takes what an order for each blend would.
+- How much sharing saves. The stock for five plates of 96 blends is pinned to the drop, at what the
+  planner achieves today, which isn't known to be the least.
+- The fast search for spare drops agrees with a plain one. It tries 256 spares for one side of a
+  mix, and finds an exact match however old it is.
+- A tie in rounding goes to the dye that's first in the stock.
 
 ## The code
 An order goes through these modules in src/:
@@ -92,3 +109,6 @@ An order goes through these modules in src/:
 | plan, dispenser | Defines the steps, and carries them out |
 | schedule | Chooses between the shared plan and the separate one |
 | report, numbers | Prints the result |
+
+The terms that the claims use are beside their code or in the `_rules` files, and the lemmas are in
+src/proofs/. None of that runs.
