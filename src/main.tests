@@ -38,6 +38,13 @@ test "a bad order prints a reason, and no plan" with scenarios {
   })
 }
 
+test "an order with CR line endings is refused, and not read as one comment" with scenarios {
+  with_tool(() => {
+    expect run_command("", input: sample_order.replace("\n", "\r"))
+      == refusal(1, "line 1: this has a line break that isn't LF or CR LF")
+  })
+}
+
 test "a missing file, and the help" with scenarios {
   with_tool(() => {
     expect run_command("x") == refusal(2, "\"x\": no such file or folder")
