@@ -27,6 +27,8 @@
   with something else is only looked for among 256 spares, mostly the latest.
 - Spare drops are waste, even if they're of a blend that was ordered.
 - One mistake, or one blend that can't be made, refuses the whole order, and no plan is printed.
+- Lines end with LF or CR LF. Any other line break inside a line, such as a bare CR, is a mistake,
+  even in a comment.
 - Names are case-sensitive words with no control characters. No two dyes or two blends may have the
   same name, and a blend may not list a dye twice or ask for none of it.
 - An order with no blends gives an empty plan.

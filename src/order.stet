@@ -44,6 +44,11 @@ pub fn parse(text: Str) -> Order {
 }
 
 fn Parser.read_line(edit self, line: Str) {
+  // The user may see two lines here, and a comment on the first would hide the second.
+  if line.trim().chars.any(is_line_break) {
+    fail Problem { message: "this has a line break that isn't LF or CR LF" }
+  }
+
   words = line.cut('#').0.words().list()
   match words {
     [] => {}
@@ -58,6 +63,9 @@ fn Parser.read_line(edit self, line: Str) {
     else => fail Problem { message: "a line has to begin with stock or blend" }
   }
 }
+
+// Unicode's line breaks are LF, VT, FF, CR, NEL, and the line and paragraph separators.
+fn is_line_break(c: Char) -> Bool { c is '\n'..='\r' | '\u{85}' | '\u{2028}' | '\u{2029}' }
 
 fn Parser.add_dye(edit self, name: Str) {
   check_name(name)

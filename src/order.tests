@@ -44,6 +44,17 @@ test "a line with the wrong shape is refused" {
   expect mistake_in("blend x 1 drop a 1 b within 1%") == "each dye needs one amount"
 }
 
+test "a line break inside a line is refused, even in a comment" {
+  line_break = each("\r", "\u{b}", "\u{c}", "\u{85}", "\u{2028}", "\u{2029}")
+  before = each("stock c", "stock c # more", "#")
+  expect mistake_in("{before}{line_break}blend x 1 drop a 1 within 1%")
+    == "this has a line break that isn't LF or CR LF"
+}
+
+test "a page break or a stray CR at either end of a line is only a space" {
+  expect mistake_in("{each("\u{c}", "\r")}stock c # more{each("\u{c}", "\r")}") == "no mistake"
+}
+
 test "a wrong name is refused" {
   expect mistake_in("stock c a") == "a is already in the stock"
   expect mistake_in("stock \u{1b}[2J") == "a name can't have a control character"
