@@ -58,6 +58,8 @@ test "a page break or a stray CR at either end of a line is only a space" {
 test "a wrong name is refused" {
   expect mistake_in("stock c a") == "a is already in the stock"
   expect mistake_in("stock \u{1b}[2J") == "a name can't have a control character"
+  expect mistake_in("blend \u{1b}[2J 1 drop a 1 within 1%")
+    == "a name can't have a control character"
   expect mistake_in("blend first 1 drop a 1 within 1%") == "there's already a blend named first"
   expect mistake_in("blend x 1 drop c 1 within 1%") == "c isn't in the stock above"
   expect mistake_in("blend x 1 drop a 1 b 1 a 1 within 1%") == "a is in this blend twice"
