@@ -56,7 +56,8 @@ A percentage has at most 16 decimal places. A blend's parts, and an order's drop
 10^18. Any tolerance above 0% can be met.
 
 The exit code is 1 for an order that's wrong or can't be made, 2 for a bad command line or an
-unreadable file, and 3 if the output couldn't be written.
+unreadable file, and 3 if the output couldn't be written. If its reader stops early, as `head` does,
+it's 141.
 
 The plans are good, but not always the cheapest possible. An order of 100,000 four-dye blends takes
 about 1.5 s and 260 MB, and both grow in proportion to the plan.
@@ -86,6 +87,7 @@ library does what it says, such as sorting.
 
 These are **only tested**:
 - The order is read as it was written, and a wrong one gets the right message and exit code.
+  Generated orders are read back with all kinds of spacing, comments and line breaks.
 - The report shows what the dispenser recorded, and writing it doesn't panic. One test follows the
   printed steps a drop at a time, in its own arithmetic, and compares the outcome with the rest of
   the report, including the tolerances, the wanted amounts and the last two lines. It has up to six
