@@ -84,6 +84,21 @@ test "the totals, worked by hand" {
   ).ends_with("Used 4 drops of stock: 4 delivered and 0 wasted.\nSharing saves 2 drops.\n")
 }
 
+test "a small saving is exact, however large the totals are" {
+  // Alone, each blend would mix one drop too many. Sharing gives the first one's to the second.
+  drops = each(1_000_001, 4_294_967_297, 499_999_999_999_999_999)
+  expect report_for("""
+    stock gold water
+    blend straw {drops} drops gold 1 water 1 within 0%
+    blend sand {drops} drops gold 1 water 1 within 0%
+    """)
+    .ends_with("""
+      Used {2 * drops} drops of stock: {2 * drops} delivered and 0 wasted.
+      Sharing saves 2 drops.
+
+      """)
+}
+
 test "10^18 parts are shown as percentages, which say the same" {
   expect report_for("stock a b\nblend x 1 drop a 1 b 999999999999999999 within 1%")
     .contains("a 0 = 0% (wanted 0.0000000000000001%)\n    b 1 = 100% (wanted 99.9999999999999999%)")

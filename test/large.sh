@@ -30,6 +30,12 @@ expect_totals() {
 # Many blends.
 generate 4 120000 4 0.1% | expect_totals ': 420000 delivered' '^Sharing saves [1-9]'
 
+# A saving of over a million drops. Each blend takes 51 alone, and together they take 30,040.
+awk 'BEGIN {
+  print "stock gold water"
+  for (b = 0; b < 30000; b++) print "blend b" b " 1 drop gold 1 water 1125899906842623 within 0%"
+}' | expect_totals '^Used 30040 drops of stock: 30000 delivered' '^Sharing saves 1499960 drops\.$'
+
 # Many dyes in each blend, at the finest tolerance.
 generate 2000 3 2000 1e-16% | expect_totals ': 6 delivered'
 
