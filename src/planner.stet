@@ -29,7 +29,7 @@ pub fn separate(requests: [Request]) -> List<Step> {
   for blend, request in requests {
     invariant planner.requests == requests and planner.has_delivered(blend)
 
-    planner.spares.clear()
+    planner.spares = Spares.new()
     planner.deliver(blend, request)
   }
 
@@ -47,6 +47,7 @@ pub fn shared(requests: [Request]) -> List<Step> {
     // The steps so far are right, and every spare that they left is still in its well.
     invariant planner.requests == requests and planner.has_delivered(blend)
 
+    planner.spares.commit()
     planner.deliver(blend, request)
   }
 

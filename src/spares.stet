@@ -5,6 +5,7 @@ part spares_rules
 import ./composition { Composition, is_mix_of }
 import ./plan { Well }
 import ./summary { Fingerprint, Summary }
+import ./undo_map { UndoMap }
 
 // A search for one side of a mix tries only this many of the latest spares, so that planning takes
 // time in proportion to the order. A spare that's an exact match is found however old it is.
@@ -17,23 +18,32 @@ data Spare { summary: Summary, contents: Composition, well: Well }
 
 // A fingerprint only finds a spare, and its contents are always compared too. If two compositions
 // do have the same fingerprint, the older drop is displaced, and only an exact match finds it.
-pub type Spares { by_fingerprint: Map<Fingerprint, Spare>, displaced: Map<Composition, Well> }
-  claim every key, spare in @by_fingerprint {
+pub type Spares {
+  by_fingerprint: UndoMap<Fingerprint, Spare>,
+  displaced: UndoMap<Composition, Well>,
+}
+  claim every key, spare in @by_fingerprint.entries {
     spare.summary == Summary(spare.contents) and key == spare.summary.fingerprint
   }
-  claim every _, spare in @by_fingerprint { spare.summary.depth == spare.contents.depth() }
+  claim every _, spare in @by_fingerprint.entries { spare.summary.depth == spare.contents.depth() }
 
 pub fn Spares.new() -> Spares {
   claim result.are_none()
 
-  Spares { by_fingerprint: Map(), displaced: Map() }
+  Spares { by_fingerprint: UndoMap.new(), displaced: UndoMap.new() }
 }
 
-pub fn Spares.clear(edit self) {
-  claim @are_none()
+// Keeps the changes so far for good. Until then, a record of each one takes up memory.
+pub fn Spares.commit(edit self) {
+  @by_fingerprint.commit()
+  @displaced.commit()
+}
 
-  @by_fingerprint.clear()
-  @displaced.clear()
+// Goes back to the spares of the last commit, in the same order, so that searches go as they would
+// have then.
+pub fn Spares.roll_back(edit self) {
+  @by_fingerprint.roll_back()
+  @displaced.roll_back()
 }
 
 pub fn Spares.add(edit self, take contents: Composition, well: Well) {
@@ -52,7 +62,7 @@ pub fn Spares.add(edit self, take contents: Composition, well: Well) {
   }
 
   summary = Summary(contents)
-  if @by_fingerprint.get(summary.fingerprint) is some(older) {
+  if @by_fingerprint.entries.get(summary.fingerprint) is some(older) {
     @displaced.put(older.contents, older.well)
   }
 
@@ -70,11 +80,16 @@ pub fn Spares.remove(edit self, contents: Composition) -> Well? {
   }
 
   fingerprint = Summary(contents).fingerprint
-  if @by_fingerprint.get(fingerprint) is some(spare) and spare.contents == contents {
-    return @by_fingerprint.swap_remove(fingerprint)?.well
+  if @by_fingerprint.entries.get(fingerprint) is some(spare) and spare.contents == contents {
+    well = spare.well
+    @by_fingerprint.swap_remove(fingerprint)
+    return well
   }
 
-  if @displaced.is_empty() { none } else { @displaced.swap_remove(contents) }
+  if @displaced.entries.is_empty() { return none }
+  well = try @displaced.entries.get(contents)
+  @displaced.swap_remove(contents)
+  well
 }
 
 // Looks for the spare drop that saves the most stock as one side of a mix that gives `wanted`. If
@@ -96,11 +111,13 @@ pub fn Spares.remove_best_side(edit self, wanted: Composition) -> Shortcut? {
 
   spec before = self
   best = try @find_best_side(wanted)
-  spare = @by_fingerprint.swap_remove(best) else panic("it's one of the spares")
+  spare = @by_fingerprint.entries.get(best) else panic("it's one of the spares")
   rest = wanted.complement(spare.contents) else panic("the search found that it has a complement")
   prove before.lists(spare.contents, spare.well) and is_mix_of(wanted, spare.contents, rest)
   proof if rest == spare.contents { composition.same_shares(wanted.parts, rest.parts) }
-  Shortcut { well: spare.well, rest }
+  shortcut = Shortcut { well: spare.well, rest }
+  @by_fingerprint.swap_remove(best)
+  shortcut
 }
 
 fn Spares.find_best_side(self, wanted: Composition) -> Fingerprint? {
@@ -110,12 +127,15 @@ fn Spares.find_best_side(self, wanted: Composition) -> Fingerprint? {
 
   goal = Summary(wanted)
   var best: Fingerprint? = none, best_saving = 0
-  for at in reverse max(@by_fingerprint.size - search_window, 0)..@by_fingerprint.size {
-    spare = @by_fingerprint.value_at(at)
+  for at in reverse max(
+    @by_fingerprint.entries.size - search_window,
+    0,
+  )..@by_fingerprint.entries.size {
+    spare = @by_fingerprint.entries.value_at(at)
     if not goal.may_have_complement(spare.summary) { continue }
 
     // Nothing beats a spare on each side, which takes no stock at all.
-    if @by_fingerprint.get(goal.complement_fingerprint(spare.summary)) is some(other)
+    if @by_fingerprint.entries.get(goal.complement_fingerprint(spare.summary)) is some(other)
         and wanted.complement(spare.contents) == other.contents {
       return spare.summary.fingerprint
     }

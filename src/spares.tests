@@ -102,10 +102,35 @@ test "a spare isn't taken for another drop with the same fingerprint" {
   expect spares.remove(twins.1) == 1 and spares.remove(twins.1) is none
 }
 
-test "clearing forgets a displaced spare too" {
+test "rolling back forgets a displaced spare too" {
   var spares = Spares.new()
   spares.add(twins.0, 0)
   spares.add(twins.1, 1)
-  spares.clear()
+  spares.roll_back()
   expect spares.remove(twins.0) is none and spares.remove(twins.1) is none
+}
+
+test "rolling back returns the spares that were used, displaced or not" {
+  var spares = Spares.new()
+  spares.add(twins.0, 0)
+  spares.add(twins.1, 1)
+  spares.commit()
+  for _ in 0..2 {
+    expect spares.remove(twins.0) == 0 and spares.remove(twins.1) == 1
+    spares.roll_back()
+  }
+}
+
+test "rolling back leaves each spare as far within reach as it was" {
+  var within_reach = useful_spare_before(255), too_old = useful_spare_before(256)
+  within_reach.commit()
+  expect within_reach.remove(ratio([1, 3])) == 0
+  for well in 256..600 { within_reach.add(ratio([0, 0, 0, well, 4096 - well]), well) }
+  within_reach.roll_back()
+  expect within_reach.remove_best_side(ratio([1, 3, 4]))?.well == 0
+
+  too_old.commit()
+  expect too_old.remove(ratio([1, 3])) == 0
+  too_old.roll_back()
+  expect too_old.remove_best_side(ratio([1, 3, 4])) is none
 }

@@ -3,20 +3,21 @@ part of spares
 
 // One of the spares has these contents, and is in this well.
 pub spec fn Spares.lists(self, contents: Composition, well: Well) -> Bool {
-  @displaced.get(contents) == well
-    or @by_fingerprint.get(Summary(contents).fingerprint) is some(spare)
+  @displaced.entries.get(contents) == well
+    or @by_fingerprint.entries.get(Summary(contents).fingerprint) is some(spare)
       and spare.contents == contents
       and spare.well == well
 }
 
 // One of the spares has these contents, and hasn't been displaced.
 pub spec fn Spares.finds(self, contents: Composition) -> Bool {
-  @by_fingerprint.get(Summary(contents).fingerprint) is some(spare) and spare.contents == contents
+  @by_fingerprint.entries.get(Summary(contents).fingerprint) is some(spare)
+    and spare.contents == contents
 }
 
 pub spec fn Spares.count_in(self, well: Well) -> Int {
-  @by_fingerprint.values().count(spare => spare.well == well)
-    + @displaced.values().count(held_in => held_in == well)
+  @by_fingerprint.entries.values().count(spare => spare.well == well)
+    + @displaced.entries.values().count(held_in => held_in == well)
 }
 
 // These are the spares of `before`, less one from the well if there is one.
@@ -41,7 +42,7 @@ pub spec fn Spares.are_none(self) -> Bool {
 spec fn Spares.is_side(self, key: Fingerprint, wanted: Composition) -> Bool {
   opaque
 
-  spare = @by_fingerprint.get(key) else return false
+  spare = @by_fingerprint.entries.get(key) else return false
   rest = wanted.complement(spare.contents) else return false
   rest.depth() < wanted.depth() or @finds(rest)
 }
