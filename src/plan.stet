@@ -19,6 +19,28 @@ pub data Delivery { blend: Size, from: Source, drops: Quantity }
 
 pub type Step = mix(Mix) | deliver(Delivery)
 
+// Where a step of one blend's own plan goes in a longer plan, in which that blend has this position
+// and its wells start at `first_well`.
+pub fn moved(step: Step, blend: Size, first_well: Well) -> Step {
+  match step {
+    :mix(mix) => :mix(Mix {
+      left: moved_source(mix.left, first_well),
+      right: moved_source(mix.right, first_well),
+      times: mix.times,
+      into: first_well + mix.into,
+    })
+    :deliver(delivery) => :deliver(Delivery {
+      blend,
+      from: moved_source(delivery.from, first_well),
+      drops: delivery.drops,
+    })
+  }
+}
+
+pub fn moved_source(source: Source, first_well: Well) -> Source {
+  if source is :well(well) { :well(first_well + well) } else { source }
+}
+
 // How many drops a step takes from a source.
 pub spec fn taken_by(step: Step, source: Source) -> Int {
   match step {

@@ -29,8 +29,7 @@ pub fn separate(requests: [Request]) -> List<Step> {
   for blend, request in requests {
     invariant planner.requests == requests and planner.has_delivered(blend)
 
-    planner.spares = Spares.new()
-    planner.deliver(blend, request)
+    planner.append(blend, alone(request))
   }
 
   take planner.steps
@@ -52,6 +51,19 @@ pub fn shared(requests: [Request]) -> List<Step> {
   }
 
   take planner.steps
+}
+
+// Plans an order for just this request.
+fn alone(request: Request) -> Planner {
+  var planner = Planner { requests: proof_only([request]) }
+  planner.deliver(0, request)
+  planner
+}
+
+// Adds the steps of a blend's own plan, in new wells.
+fn Planner.append(edit self, blend: Size, own: Planner) {
+  for step in own.steps { @steps.push(plan.moved(step, blend, @well_count)) }
+  @well_count += own.well_count
 }
 
 fn Planner.deliver(edit self, blend: Size, request: Request) {

@@ -40,6 +40,17 @@ test "a tree, worked by hand" {
   ]
 }
 
+test "a separate plan gives each request new wells" {
+  expect separate([request([1, 1], 1), request([0, 1], 2), request([1, 3], 1)]) == [
+    :mix(Mix { left: :stock(0), right: :stock(1), times: 1, into: 0 }),
+    :deliver(Delivery { blend: 0, from: :well(0), drops: 1 }),
+    :deliver(Delivery { blend: 1, from: :stock(1), drops: 2 }),
+    :mix(Mix { left: :stock(0), right: :stock(1), times: 1, into: 1 }),
+    :mix(Mix { left: :stock(1), right: :well(1), times: 1, into: 2 }),
+    :deliver(Delivery { blend: 2, from: :well(2), drops: 1 }),
+  ]
+}
+
 test "a pure dye comes straight from the stock" {
   expect shared([request([0, 1], 9)])
     == [:deliver(Delivery { blend: 0, from: :stock(1), drops: 9 })]
