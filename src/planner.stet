@@ -5,6 +5,7 @@ part proofs/planner
 import ./blend { Quantity, max_drops }
 import ./composition { Composition, Dye, share_in }
 import ./plan { Delivery, Mix, Request, Source, Step, Well, gives, makes, stock_taken }
+import ./savings { Savings }
 import ./spares { Spares }
 
 type Planner {
@@ -51,6 +52,47 @@ pub fn shared(requests: [Request]) -> List<Step> {
   }
 
   take planner.steps
+}
+
+// `made_separately` has positions in the order.
+pub data PartlyShared { steps: List<Step>, made_separately: List<Size> }
+
+// Lets each request share if those so far then take no more of any dye than they would separately.
+pub fn partly_shared(requests: [Request]) -> PartlyShared {
+  var planner = Planner { requests: proof_only(requests) }
+  var saved = Savings.new(), made_separately = List<Size>()
+  for blend, request in requests {
+    own = alone(request)
+    planner.spares.commit()
+    if planner.try_sharing(blend, request, own.steps, edit saved) { continue }
+
+    first_well = planner.well_count
+    planner.append(blend, own)
+    planner.spares.add_all(own.spares, first_well)
+    made_separately.push(blend)
+  }
+
+  PartlyShared { steps: take planner.steps, made_separately }
+}
+
+// Delivers a blend with the help of the spares, if the savings cover all that this takes beyond
+// what its own steps would. If they don't, nothing changes.
+fn Planner.try_sharing(
+  edit self,
+  blend: Size,
+  request: Request,
+  own_steps: [Step],
+  edit saved: Savings,
+) -> Bool {
+  step_count = @steps.size
+  well_count = @well_count
+  @deliver(blend, request)
+  if saved.try_add(own_steps, @steps[step_count..]) { return true }
+
+  @steps.truncate(step_count)
+  @well_count = well_count
+  @spares.roll_back()
+  false
 }
 
 // Plans an order for just this request.

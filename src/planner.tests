@@ -1,3 +1,4 @@
+import random
 import ./blend { Blend }
 import ./composition { whole }
 import ./dispenser { Dispenser }
@@ -27,6 +28,10 @@ fn stock_alone(requests: [Request]) -> List<Int> {
 
 fn stock_shared(requests: [Request]) -> List<Int> {
   carry_out(requests, shared(requests)).stock_used.map(count => Int(count))
+}
+
+fn stock_partly_shared(requests: [Request]) -> List<Int> {
+  carry_out(requests, partly_shared(requests).steps).stock_used.map(count => Int(count))
 }
 
 test "a tree, worked by hand" {
@@ -115,11 +120,11 @@ fn stock_of_plain_trees(requests: [Request], dye: Size) -> Int {
   total
 }
 
-test "both plans can be carried out, and take no more than the plain trees" (
+test "each plan can be carried out, and takes no more than the plain trees" (
   samples: List<Sample>,
 ) {
   requests = requests_of(samples)
-  for stock in [stock_alone(requests), stock_shared(requests)] {
+  for stock in [stock_alone(requests), stock_shared(requests), stock_partly_shared(requests)] {
     for dye, used in stock { expect used <= stock_of_plain_trees(requests, dye) }
   }
 }
@@ -129,4 +134,72 @@ test "the separate plan takes what each request takes by itself" (samples: List<
   for dye, used in stock_alone(requests) {
     expect used == requests.sum(wanted => stock_shared([wanted])[dye])
   }
+}
+
+// Sharing would cost the second one more drop of dye 0, and save it one of dye 2.
+const plum = request([2, 1, 1], 2)
+const mauve = request([3, 3, 2], 1)
+
+test "a request that shares badly is made as if alone, and the attempt leaves nothing" {
+  expect stock_shared([plum, mauve]) == [3, 2, 1, 0] and stock_alone([plum, mauve]) == [2, 2, 2, 0]
+  expect partly_shared([plum, mauve])
+    == PartlyShared { steps: separate([plum, mauve]), made_separately: [1] }
+}
+
+test "later requests use the spares that it passed over, and those that it left" {
+  later = request(each([0, 1, 1], [1, 1, 2], [3, 3, 2]), 1)
+  expect stock_partly_shared([plum, mauve, later]) == [2, 2, 2, 0]
+}
+
+test "if it leaves a spare like one that it passed over, a later request uses one of them" {
+  requests = [request([3, 5, 8], 2), request([3, 7, 6], 1)]
+  half = request([1, 1], 1)
+  waste = carry_out(requests, partly_shared(requests).steps).wells.filter(drops => drops.count > 0)
+  expect waste.count(drops => drops.contents == half.contents) == 2
+  expect stock_partly_shared(requests + [half]) == stock_partly_shared(requests)
+}
+
+// The plain version tries each request on a copy of the planner, and has the dispenser count the
+// stock from the start each time. It makes a request separately by hiding the spares from it.
+fn plain_partly_shared(requests: [Request]) -> PartlyShared {
+  var planner = Planner { requests: proof_only(requests) }, made_separately = List<Size>()
+  for blend, wanted in requests {
+    var tried = copy planner
+    tried.deliver(blend, wanted)
+    used = carry_out(requests[..blend + 1], tried.steps).stock_used
+    limits = stock_alone(requests[..blend + 1])
+    if dye_count.all_below(dye => used[dye] <= limits[dye]) {
+      planner = tried
+      continue
+    }
+
+    passed_over = replace(edit planner.spares, Spares.new())
+    planner.deliver(blend, wanted)
+    left = replace(edit planner.spares, passed_over)
+    planner.spares.add_all(left, 0)
+    made_separately.push(blend)
+  }
+
+  PartlyShared { steps: planner.steps, made_separately }
+}
+
+test "the partly shared plan agrees with a plain version" (samples: List<Sample>) {
+  requests = [plum, mauve] + requests_of(samples)
+  expect partly_shared(requests) == plain_partly_shared(requests)
+}
+
+// Savings soon build up, so it's short orders that have requests that are made separately.
+test "it also does for many short orders" {
+  var rng = random.new(1), separately = 0
+  for _ in 0..1000 {
+    requests = List.filled_by(6, _ => {
+      request(pieces(8 << rng.below(3), [rng.next(), rng.next(), rng.next()]), 1 + rng.below(3))
+    })
+
+    planned = partly_shared(requests)
+    expect planned == plain_partly_shared(requests)
+    separately += planned.made_separately.size
+  }
+
+  expect separately >= 100
 }

@@ -1,5 +1,5 @@
-// The drops that have been made and that no step has a use for yet. There's at most one of each
-// composition, since it's used before any more are mixed.
+// The drops that have been made and that no step has a use for yet. A spare is used before any more
+// of its composition are mixed, so only a blend that's made separately can leave a second one.
 part spares_rules
 
 import ./composition { Composition, is_mix_of }
@@ -16,8 +16,9 @@ pub data Shortcut { well: Well, rest: Composition }
 
 data Spare { summary: Summary, contents: Composition, well: Well }
 
-// A fingerprint only finds a spare, and its contents are always compared too. If two compositions
-// do have the same fingerprint, the older drop is displaced, and only an exact match finds it.
+// A fingerprint only finds a spare, and its contents are always compared too. If two drops do have
+// the same fingerprint, the older one is displaced, and only an exact match finds it. If a
+// displaced drop of its composition is there already, that one is left as waste.
 pub type Spares {
   by_fingerprint: UndoMap<Fingerprint, Spare>,
   displaced: UndoMap<Composition, Well>,
@@ -67,6 +68,12 @@ pub fn Spares.add(edit self, take contents: Composition, well: Well) {
   }
 
   @by_fingerprint.put(summary.fingerprint, Spare { summary, contents, well })
+}
+
+// Adds the spares of another plan, whose wells start at `first_well` in this one.
+pub fn Spares.add_all(edit self, other: Spares, first_well: Well) {
+  for contents, well in other.displaced.entries { @add(contents, first_well + well) }
+  for _, spare in other.by_fingerprint.entries { @add(spare.contents, first_well + spare.well) }
 }
 
 // If there's a spare drop with these contents, returns its well, and it's no longer spare.

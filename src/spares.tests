@@ -134,3 +134,12 @@ test "rolling back leaves each spare as far within reach as it was" {
   too_old.roll_back()
   expect too_old.remove_best_side(ratio([1, 3, 4])) is none
 }
+
+test "another plan's spares are added in their new wells, displaced or not" {
+  var spares = useful_spare_before(0), other = Spares.new()
+  other.add(twins.0, 0)
+  other.add(twins.1, 1)
+  spares.add_all(other, 5)
+  expect spares.remove(twins.0) == 5 and spares.remove(twins.1) == 6
+  expect spares.remove(ratio([1, 3])) == 0
+}
