@@ -15,7 +15,7 @@ fn stock_for_plate(recipe: fn(Int, Int) -> Text) -> Stock {
   }
 
   planned = schedule.make(order.parse(text)) catch e { panic("{e}") }
-  expect planned.is_shared
+  expect planned.made_separately.is_empty()
   Stock { shared: planned.outcome.stock_used.sum(), separate: planned.stock_if_separate.sum() }
 }
 

@@ -118,10 +118,14 @@ type Bench {
   wells: Map<Text, List<Drop>> = Map(),
   stock_used: List<Int> = List.filled(dyes.size, 0),
   cups: Map<Int, List<Drop>> = Map(),
+  blend: Int = 0,             // the one that's being made
+  old_well_count: Int = 0,    // how many wells there were at the last delivery
+  reusers: Set<Int> = Set(),  // the blends that took a drop from one of those
 }
 
 fn Bench.pick_up(edit self, source: Str) -> Drop {
-  if source.starts_with("#") {
+  if source.strip_prefix("#") is some(well) {
+    if number(well) <= @old_well_count { @reusers.add(@blend) }
     return @wells.get_or_insert(source, []).pop() else panic("{source} is empty")
   }
 
@@ -133,6 +137,7 @@ fn Bench.follow(edit self, step: [Text]) {
   match step {
     [_, "mix", times, "x", left, "+", right, "->", made, "in", well, ..] => {
       expect number(made) == 2 * number(times)
+      expect @wells.has(well) or well == "#{@wells.size + 1}"
       for _ in 0..number(times) {
         (a, b) = (@pick_up(left), @pick_up(right))
         mixed = List.filled_by(dyes.size, dye => (a[dye] + b[dye]) / 2)
@@ -140,9 +145,14 @@ fn Bench.follow(edit self, step: [Text]) {
         @wells.get_or_insert(well, []).append([mixed, mixed])
       }
     }
-    [_, "deliver", count, "from", source, "as", name] => for _ in 0..number(count) {
-      drop = @pick_up(source)
-      @cups.get_or_insert(number(name), []).push(drop)
+    [_, "deliver", count, "from", source, "as", name] => {
+      for _ in 0..number(count) {
+        drop = @pick_up(source)
+        @cups.get_or_insert(number(name), []).push(drop)
+      }
+
+      @blend += 1
+      @old_well_count = @wells.size
     }
     else => panic("this isn't a step: {step}")
   }
@@ -210,20 +220,23 @@ fn drops_phrase(count: Int) -> Text {
   if count == 1 { "1 drop" } else { "{count} drops" }
 }
 
-// The last two lines have to agree with the drops on the bench, and with the table's last column.
+// The last lines have to agree with the drops on the bench, and with the table's last column.
 fn Bench.check_verdict(self, printed: Str) {
   used = @stock_used.sum()
   delivered = @cups.values().sum(drops => drops.size)
   wasted = @wells.values().sum(drops => drops.size)
   saved = stock_rows(printed).sum(row => number(row[row.size - 1])) - used
-  [.., totals, sharing] = printed.lines() else panic("a report has more lines than that")
+  (before, names) = printed.cut_text("Made separately, since sharing would take more of some dye: ")
+  [.., totals, sharing] = before.lines() else panic("a report has more lines than that")
 
   expect used == delivered + wasted
   expect totals == "Used {drops_phrase(used)} of stock: {delivered} delivered and {wasted} wasted."
-  if sharing == "The blends are made separately, since sharing would take more of some dye." {
-    expect saved == 0
-  } else {
-    expect sharing == "Sharing saves {drops_phrase(saved)}."
+  expect sharing == "Sharing saves {drops_phrase(saved)}."
+  if names is some(line) {
+    named = line.words().map(name => number(name))
+    expect line
+      == "{@cups.keys().filter(blend => named.has(blend)).map(blend => "{blend}").join(" ")}\n"
+    for blend in named { expect not @reusers.has(blend) }
   }
 }
 
@@ -254,6 +267,24 @@ test "it also does for a long order, which wastes and saves hundreds of drops" {
     tolerance: 5,
     places: 1,
   }))
+}
+
+test "it also does for short orders, in which some blends are made separately" {
+  var rng = random.new(3), partly_shared = 0
+  for _ in 0..800 {
+    wishes = List.filled_by(5, _ => Wish {
+      unit: :parts(16),
+      cuts: [rng.next(), rng.next(), rng.next()],
+      drops: 1 + rng.below(2),
+      tolerance: 1,
+      places: 0,
+    })
+
+    check_report(wishes)
+    if report_for(wishes).contains("Made separately") { partly_shared += 1 }
+  }
+
+  expect partly_shared >= 10
 }
 
 test "it also does with every dye, the longest amounts and the finest tolerance" {

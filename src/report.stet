@@ -26,6 +26,10 @@ pub fn write<E>(schedule: Schedule, print: fn([u8]) fails E) {
   })
 
   print("\nStock, in drops\n{stock_table(schedule)}\n{verdict(schedule)}\n")
+  if not schedule.made_separately.is_empty() {
+    names = schedule.made_separately.map(at => order.blends[at].name).join(" ")
+    print("Made separately, since sharing would take more of some dye: {names}\n")
+  }
 }
 
 // Prints a heading, and then the lines that `add_item` adds for each item, if there are any.
@@ -134,10 +138,6 @@ fn verdict(schedule: Schedule) -> Text {
   delivered = outcome.delivered.sum(drops => drops.count)
   wasted = outcome.wells.sum(drops => drops.count)
   totals = "Used {count_text(used)} of stock: {delivered} delivered and {wasted} wasted."
-  if not schedule.is_shared {
-    return "{totals}\nThe blends are made separately, since sharing would take more of some dye."
-  }
-
   "{totals}\nSharing saves {count_text(schedule.stock_if_separate.sum() - used)}."
 }
 

@@ -55,7 +55,7 @@ test "a section with nothing in it says so" {
   expect report_for("stock a b\nblend x 2 drops a 1 b 1 within 0%").contains("Waste\n  none\n")
 }
 
-test "an order for which sharing would take more of a dye is made separately" {
+test "a blend for which sharing would take more of a dye is made separately" {
   printed = report_for("""
     stock red blue gold
     blend plum 6 drops red 616 blue 59 gold 558 within 2%
@@ -64,7 +64,8 @@ test "an order for which sharing would take more of a dye is made separately" {
 
   expect printed.ends_with("""
     Used 14 drops of stock: 8 delivered and 6 wasted.
-    The blends are made separately, since sharing would take more of some dye.
+    Sharing saves 0 drops.
+    Made separately, since sharing would take more of some dye: moss
 
     """)
 }

@@ -3,14 +3,14 @@ import ./dispenser { Count, Dispenser, are_as_requested, are_for }
 import ./fractions { is_impossible, is_shortest }
 import ./order { Order }
 import ./plan { Request, Step, makes, never_overdraws, taken }
-import ./planner
+import ./planner { PartlyShared }
 
 // The report is written from one of these, so it can only show a plan that keeps the rules.
 pub type Schedule {
   pub readonly order: Order,
   pub readonly steps: List<Step>,
   pub readonly outcome: Dispenser,
-  pub readonly is_shared: Bool,
+  pub readonly made_separately: List<Size>,  // positions in the order
   pub readonly stock_if_separate: List<Count>,
 }
   claim @outcome.fulfills(@order) and @outcome.conserves_every_dye()
@@ -50,52 +50,26 @@ pub fn make(take order: Order) -> Schedule {
     requests.push(Request { contents, drops: blend.drops })
   }
 
-  choose(order, planner.separate(requests), planner.shared(requests)) catch fault {
+  choose(order, requests) catch fault {
     panic("the planner made a plan that the dispenser refuses: {fault}")
   }
 }
 
-// Tries both plans. Sharing is greedy, so a blend may take a spare drop that leads it away from a
-// cheaper tree, and the shared plan isn't always the better one.
-fn choose(take order: Order, take separate: List<Step>, take shared: List<Step>) -> Schedule {
+// Sharing is greedy, so a blend may take a spare drop that leads it away from a cheaper tree. If
+// sharing throughout takes too much of some dye, this decides for each blend instead.
+fn choose(take order: Order, requests: [Request]) -> Schedule {
   claim if succeeds { result.order == old order }
-  claim if succeeds {
-    result.steps == if result.is_shared { old shared } else { old separate }
-  }
+  claim never panics except ["deep recursion"]
+  claim terminates
 
-  claim if succeeds {
-    every dye, limit in result.stock_if_separate { limit == taken(old separate, :stock(dye)) }
-  }
-
-  // Sharing is chosen exactly when it takes no more of any dye.
-  claim if succeeds {
-    result.is_shared == every dye in 0..result.order.dyes.size {
-      taken(old shared, :stock(dye)) <= taken(old separate, :stock(dye))
-    }
-  }
-
-  claim never panics
-  claim every requests: List<Request> {
-    if are_for(requests, old order)
-        and makes(old separate, requests)
-        and makes(old shared, requests) {
-      succeeds and are_as_requested(result.outcome.delivered, requests)
-    }
-  }
-
-  stock_if_separate = dispenser.run(order, separate).stock_used
+  stock_if_separate = dispenser.run(order, planner.separate(requests)).stock_used
+  shared = planner.shared(requests)
   outcome = dispenser.run(order, shared)
   if order.dyes.size.all_below(dye => outcome.stock_used[dye] <= stock_if_separate[dye]) {
-    return Schedule { order, steps: shared, outcome, is_shared: true, stock_if_separate }
+    return Schedule { order, steps: shared, outcome, made_separately: [], stock_if_separate }
   }
 
-  // This is rare, so it's better to run the plan again than to have kept all of its wells.
-  separate_outcome = dispenser.run(order, separate)
-  Schedule {
-    order,
-    steps: separate,
-    outcome: separate_outcome,
-    is_shared: false,
-    stock_if_separate,
-  }
+  PartlyShared { steps, made_separately } = planner.partly_shared(requests)
+  partial_outcome = dispenser.run(order, steps)
+  Schedule { order, steps, outcome: partial_outcome, made_separately, stock_if_separate }
 }

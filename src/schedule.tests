@@ -1,7 +1,6 @@
 import random
 import ./blend { Blend, Weight, max_drops }
 import ./composition
-import ./plan { Delivery, Mix }
 import ./samples { pieces, target }
 
 test "two blends share a half" {
@@ -11,7 +10,7 @@ test "two blends share a half" {
     blend deep 1 drop red 75% water 25% within 1%
     """))
 
-  expect schedule.is_shared
+  expect schedule.made_separately.is_empty()
   expect schedule.outcome.stock_used == [2, 2] and schedule.stock_if_separate == [3, 3]
 }
 
@@ -21,37 +20,51 @@ test "a blend that can't be exact is named" {
   }
 }
 
-// A plan for an order that any drop will satisfy. It wastes some of each dye first.
-fn wasteful_plan(red_mixes: Int, water_mixes: Int) -> List<Step> {
-  [
-    :mix(Mix { left: :stock(0), right: :stock(0), times: red_mixes, into: 0 }),
-    :mix(Mix { left: :stock(1), right: :stock(1), times: water_mixes, into: 1 }),
-    :deliver(Delivery { blend: 0, from: :stock(0), drops: 1 }),
-  ]
+// Sharing would cost mauve one more drop of red, and save it one of water.
+const plum_and_mauve = """
+  blend plum 2 drops red 2 blue 1 water 1 within 0%
+  blend mauve 1 drop red 3 blue 3 water 2 within 0%
+  """
+
+fn gradient() -> Text {
+  List
+    .filled_by(96, i => "blend {i + 1} 1 drop gold {i + 1}% water {99 - i}% within 0.5%")
+    .join("\n")
+}
+
+fn schedule_for(blends: Str) -> Schedule {
+  make(order.parse("stock red blue water gold\n{blends}")) catch e { panic("{e}") }
+}
+
+test "one blend that shares badly doesn't stop a gradient from sharing" {
+  expect schedule_for(gradient()).outcome.stock_used.sum() == 111
+  expect schedule_for(plum_and_mauve).outcome.stock_used.sum() == 6
+
+  schedule = schedule_for(each("{gradient()}\n{plum_and_mauve}", "{plum_and_mauve}\n{gradient()}"))
+  expect schedule.outcome.stock_used.sum() == 117 and schedule.stock_if_separate.sum() == 641
+  expect schedule.made_separately.map(at => schedule.order.blends[at].name) == ["mauve"]
 }
 
 test "the shared plan is dropped if it takes more of any dye, even if it takes less in all" {
-  anything = order.parse("stock red water\nblend x 1 drop red 1 water 1 within 100%")
-  separate = wasteful_plan(5, 5)
-  red_mixes = each(1, 5, 6)
-  water_mixes = each(1, 5, 6)
-  shared = wasteful_plan(red_mixes, water_mixes)
+  // Each pair saves a drop of both of its dyes, so one with red pays for mauve, even after it.
+  dye = each("red", "blue", "water")
+  pair = "blend x 1 drop {dye} 1 gold 1 within 0%\nblend y 1 drop {dye} 1 gold 1 within 0%"
+  schedule = schedule_for(each("{pair}\n{plum_and_mauve}", "{plum_and_mauve}\n{pair}"))
 
-  schedule = choose(anything, separate, shared)
-  expect schedule.is_shared == (red_mixes != 6 and water_mixes != 6)
-  expect schedule.steps == if schedule.is_shared { shared } else { separate }
-  expect schedule.outcome == dispenser.run(anything, schedule.steps)
-  expect schedule.stock_if_separate == [11, 10]
+  expect schedule.made_separately.is_empty() == (dye == "red")
+  expect schedule.outcome == dispenser.run(schedule.order, schedule.steps)
+  expect schedule.stock_if_separate[0] == if dye == "red" { 4 } else { 2 }
+  expect schedule.outcome.stock_used[0] == schedule.stock_if_separate[0]
 }
 
-// Plans the order, which panics if either plan fails, and checks what no plan should ever exceed: a
+// Plans the order, which panics if any plan fails, and checks what no plan should ever exceed: a
 // mix is only done for a drop that's needed, so it leaves at most one over.
 fn check_plans(dye_count: Int, blends: [Blend]) {
   schedule = make(Order { dyes: List.filled(dye_count, "dye"), blends })
   ordered = blends.sum(blend => blend.drops)
   expect schedule.outcome.delivered.sum(drops => drops.count) == ordered
   expect schedule.outcome.wells.all(drops => drops.count <= 1)
-  expect schedule.outcome.stock_used.sum() <= schedule.stock_if_separate.sum()
+  for dye, used in schedule.outcome.stock_used { expect used <= schedule.stock_if_separate[dye] }
 }
 
 type Cuts = List<u64> where it.size <= 11
