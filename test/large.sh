@@ -21,9 +21,9 @@ generate() {
 
 # Plans the order on standard input, and checks the last lines. A run that fails doesn't print them.
 expect_totals() {
-  "$PROGRAM" | tail -n 2 > totals
+  "$PROGRAM" | tail -n 3 > totals
   for pattern in "$@"; do
-    grep -q -- "$pattern" totals || { echo "expected '$pattern', but got: $(cat totals)"; exit 1; }
+    grep -q -- "$pattern" totals || { echo "expected '$pattern', but got: $(cut -c 1-200 totals)"; exit 1; }
   done
 }
 
@@ -36,6 +36,18 @@ awk 'BEGIN {
   for (b = 0; b < 30000; b++) print "blend b" b " 1 drop gold 1 water 1125899906842623 within 0%"
 }' | expect_totals '^Used 30040 drops of stock: 30000 delivered' '^Sharing saves 1499960 drops\.$'
 
+# Many blends that are made separately, among more and more dyes and spares. This would be
+# quadratic if each of them copied the spares or looked at every dye.
+awk 'BEGIN {
+  for (b = 0; b < 100000; b++) {
+    print "stock r" b " b" b " w" b
+    print "blend plum" b " 2 drops r" b " 2 b" b " 1 w" b " 1 within 0%"
+    print "blend mauve" b " 1 drop r" b " 3 b" b " 3 w" b " 2 within 0%"
+  }
+}' | expect_totals '^Used 600000 drops of stock: 300000 delivered' '^Sharing saves 0 drops\.$' \
+  '^Made separately, .*: mauve0 mauve1 .* mauve99999$'
+[ "$(tail -n 1 totals | cut -d : -f 2 | wc -w)" -eq 100000 ]
+
 # Many dyes in each blend, at the finest tolerance.
 generate 2000 3 2000 1e-16% | expect_totals ': 6 delivered'
 
@@ -44,4 +56,12 @@ expect_totals ': 1000000000000000000 delivered' <<END
 stock a b c
 blend most 999999999999999999 drops a 1 b 1 c 999999999999999997 within 1e-16%
 blend third 1 drop a 1 b 2 within 1e-16%
+END
+
+# The same in a plan that's partly shared.
+expect_totals ': 1000000000000000000 delivered' '^Made separately, .*: mauve$' <<END
+stock a b c red blue water
+blend most 999999999999999997 drops a 1 b 1 c 999999999999999997 within 1e-16%
+blend plum 2 drops red 2 blue 1 water 1 within 0%
+blend mauve 1 drop red 3 blue 3 water 2 within 0%
 END
