@@ -1,7 +1,7 @@
 // The steps that the dispenser can take. A plan is a list of them.
 part plan_rules
 
-import ./blend { Quantity }
+import ./blend { Quantity, max_drops }
 import ./composition { Composition, Dye, share_in, whole }
 
 // What a plan has to make for one blend.

@@ -91,3 +91,7 @@ pub spec fn stock_taken_by(step: Step) -> Int {
 pub spec fn from_stock(source: Source, drops: Int) -> Int {
   if source is :stock(_) { drops } else { 0 }
 }
+
+pub proof fn taken_is_bounded(steps: [Step], source: Source) {
+  claim 0 <= taken(steps, source) <= 2 * max_drops * steps.size
+}

@@ -4,7 +4,7 @@ part proofs/planner
 
 import ./blend { Quantity, max_drops }
 import ./composition { Composition, Dye, share_in }
-import ./plan { Delivery, Mix, Request, Source, Step, Well, gives, makes, stock_taken }
+import ./plan { Delivery, Mix, Request, Source, Step, Well, gives, makes, stock_taken, taken }
 import ./savings { Savings }
 import ./spares { Spares }
 
@@ -20,15 +20,28 @@ pub spec fn are_few_enough(requests: [Request]) -> Bool {
   requests.sum(request => request.drops) <= max_drops
 }
 
+// How much of a dye these would take if each were ordered by itself.
+pub spec fn stock_if_alone(requests: [Request], dye: Dye) -> Int {
+  requests.sum(request => own_stock(request, dye))
+}
+
+// These are some of the first `count` positions, in order.
+pub spec fn are_positions(positions: [Size], count: Int) -> Bool {
+  (every at in positions { at < count })
+    and every i in 1..positions.size { positions[i - 1] < positions[i] }
+}
+
 // Makes each request as if it were the only one.
 pub fn separate(requests: [Request]) -> List<Step> {
   claim never panics except ["deep recursion"]
   claim terminates
   claim if are_few_enough(requests) { makes(result, requests) }
+  claim every dye: Dye { taken(result, :stock(dye)) == stock_if_alone(requests, dye) }
 
   var planner = Planner { requests: proof_only(requests) }
   for blend, request in requests {
     invariant planner.requests == requests and planner.has_delivered(blend)
+    invariant every dye: Dye { planner.used(dye) == stock_if_alone(requests[..blend], dye) }
 
     planner.append(blend, alone(request))
   }
@@ -59,44 +72,90 @@ pub data PartlyShared { steps: List<Step>, made_separately: List<Size> }
 
 // Lets each request share if those so far then take no more of any dye than they would separately.
 pub fn partly_shared(requests: [Request]) -> PartlyShared {
+  claim never panics except ["deep recursion"]
+  claim terminates
+  claim if are_few_enough(requests) { makes(result.steps, requests) }
+  claim every dye: Dye {
+    taken(result.steps, :stock(dye)) <= stock_if_alone(requests, dye)
+  }
+
+  claim are_positions(result.made_separately, requests.size)
+
   var planner = Planner { requests: proof_only(requests) }
   var saved = Savings.new(), made_separately = List<Size>()
   for blend, request in requests {
-    own = alone(request)
-    planner.spares.commit()
-    if planner.try_sharing(blend, request, own.steps, edit saved) { continue }
+    invariant planner.requests == requests and planner.has_delivered(blend)
+    invariant planner.has_saved(saved, blend) and planner.spares.are_committed()
+    invariant are_positions(made_separately, blend)
 
-    first_well = planner.well_count
-    planner.append(blend, own)
-    planner.spares.add_all(own.spares, first_well)
-    made_separately.push(blend)
+    planner.share_or_separate(blend, request, edit saved, edit made_separately)
+    planner.spares.commit()
   }
 
   PartlyShared { steps: take planner.steps, made_separately }
 }
 
-// Delivers a blend with the help of the spares, if the savings cover all that this takes beyond
-// what its own steps would. If they don't, nothing changes.
-fn Planner.try_sharing(
+// Tries sharing, and takes that back if the savings don't cover it.
+fn Planner.share_or_separate(
   edit self,
   blend: Size,
   request: Request,
-  own_steps: [Step],
   edit saved: Savings,
-) -> Bool {
+  edit made_separately: List<Size>,
+) {
+  proved require @is_due(blend, request) and @has_saved(saved, blend) and @spares.are_committed()
+  claim never panics except ["deep recursion"]
+  claim terminates
+  claim @has_delivered(blend + 1) and @requests == old @requests and @has_saved(saved, blend + 1)
+
+  // It's made separately, and listed, exactly when sharing would take the blends so far over the
+  // limit. The steps are then those from before and its own, with nothing left of the attempt.
+  claim if (old self).after_sharing(blend, request).is_within_limit(blend + 1) {
+    @steps == (old self).after_sharing(blend, request).steps
+      and made_separately == old made_separately
+  } else {
+    is_appended(@steps, old @steps, alone(request).steps)
+      and made_separately == old made_separately + [blend]
+  }
+
+  spec before = self
+  own = alone(request)
+  prove every dye: Dye { @used(dye) >= 0 and own.used(dye) <= stock_taken(own.steps) } by {
+    plan.taken_is_bounded(@steps, :stock(dye))
+  }
+
+  prove every dye: Dye {
+    stock_if_alone(@requests[..blend + 1], dye)
+      == stock_if_alone(@requests[..blend], dye) + own.used(dye)
+  }
+
   step_count = @steps.size
   well_count = @well_count
   @deliver(blend, request)
-  if saved.try_add(own_steps, @steps[step_count..]) { return true }
+  prove @steps == before.after_sharing(blend, request).steps
+  prove every dye: Dye {
+    @used(dye) == before.used(dye) + taken(@steps[step_count..], :stock(dye))
+  }
 
+  if saved.try_add(own.steps, @steps[step_count..]) { return }
+
+  prove not @is_within_limit(blend + 1)
   @steps.truncate(step_count)
   @well_count = well_count
   @spares.roll_back()
-  false
+  prove @steps == before.steps and @spares.are_same_as(before.spares)
+  proof spares.same_spares(@spares, before.spares)
+
+  @append_with_spares(blend, own)
+  made_separately.push(blend)
 }
 
 // Plans an order for just this request.
 fn alone(request: Request) -> Planner {
+  claim never panics except ["deep recursion"]
+  claim terminates
+  claim result.requests == [request] and result.has_delivered(1)
+
   var planner = Planner { requests: proof_only([request]) }
   planner.deliver(0, request)
   planner
@@ -104,15 +163,60 @@ fn alone(request: Request) -> Planner {
 
 // Adds the steps of a blend's own plan, in new wells.
 fn Planner.append(edit self, blend: Size, own: Planner) {
-  for step in own.steps { @steps.push(plan.moved(step, blend, @well_count)) }
+  proved require @can_append(blend, own)
+  claim never panics
+  claim terminates
+  claim @has_delivered(blend + 1) and is_appended(@steps, old @steps, own.steps)
+  claim @requests == old @requests and identical(@spares, old @spares)
+
+  spec before = self
+  for at, step in own.steps {
+    invariant @requests == before.requests
+      and identical(@spares, before.spares)
+      and @well_count == before.well_count
+    invariant plan.is_on_course(@steps, @requests)
+      and is_appended(@steps, before.steps, own.steps[..at])
+
+    prove plan.can_come_next(own.steps[..at], step, own.requests)
+    spec so_far = @steps
+    moved = plan.moved(step, blend, @well_count)
+    @steps.push(moved)
+    proof move_is_right(so_far, before.steps, own.steps[..at], step, moved, @requests, blend)
+  }
+
   @well_count += own.well_count
 }
 
+// The same, and later blends can use the spares that it leaves.
+fn Planner.append_with_spares(edit self, blend: Size, own: Planner) {
+  proved require @can_append(blend, own)
+  claim never panics
+  claim terminates
+  claim @has_delivered(blend + 1) and is_appended(@steps, old @steps, own.steps)
+  claim @requests == old @requests
+
+  first_well = @well_count
+  spec before = self
+  @append(blend, own)
+  prove every well: Well { @set_aside(well) >= own.spares.count_in(well - first_well) } by {
+    if well >= first_well {
+      prove own.set_aside(well - first_well) >= 0
+    } else {
+      prove own.spares.count_in(well - first_well) == 0
+    }
+
+    prove before.set_aside(well) >= 0
+  }
+
+  @spares.add_all(own.spares, first_well)
+}
+
 fn Planner.deliver(edit self, blend: Size, request: Request) {
-  proved require @has_delivered(blend) and blend < @requests.size and @requests[blend] == request
+  proved require @is_due(blend, request)
   claim never panics except ["deep recursion"]
   claim terminates
   claim @has_delivered(blend + 1) and @requests == old @requests
+  claim @can_go_back_to(old self)
 
   from = @obtain(request.contents, request.drops)
   spec before = self

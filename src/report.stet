@@ -133,6 +133,9 @@ fn stock_table(schedule: Schedule) -> Text {
 }
 
 fn verdict(schedule: Schedule) -> Text {
+  spec saving = schedule.stock_if_separate.sum() - schedule.outcome.stock_used.sum()
+  claim result.ends_with("\nSharing saves {count_text(saving)}.")
+
   outcome = schedule.outcome
   used = outcome.stock_used.sum()
   delivered = outcome.delivered.sum(drops => drops.count)

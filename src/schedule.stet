@@ -3,7 +3,7 @@ import ./dispenser { Count, Dispenser, are_as_requested, are_for }
 import ./fractions { is_impossible, is_shortest }
 import ./order { Order }
 import ./plan { Request, Step, makes, never_overdraws, taken }
-import ./planner { PartlyShared }
+import ./planner { PartlyShared, are_positions, stock_if_alone }
 
 // The report is written from one of these, so it can only show a plan that keeps the rules.
 pub type Schedule {
@@ -18,6 +18,7 @@ pub type Schedule {
   claim never_overdraws(@steps) and @outcome.is_record_of(@steps)
   claim @stock_if_separate.size == @order.dyes.size
   claim every dye, limit in @stock_if_separate { @outcome.used(dye) <= limit }
+  claim are_positions(@made_separately, @order.blends.size)
 
 // The blend has a tolerance of 0, and no mixes give exactly its concentrations.
 pub data Impossible { blend: Text }
@@ -58,9 +59,26 @@ pub fn make(take order: Order) -> Schedule {
 // Sharing is greedy, so a blend may take a spare drop that leads it away from a cheaper tree. If
 // sharing throughout takes too much of some dye, this decides for each blend instead.
 fn choose(take order: Order, requests: [Request]) -> Schedule {
-  claim if succeeds { result.order == old order }
+  proved require are_for(requests, order) and planner.are_few_enough(requests)
   claim never panics except ["deep recursion"]
   claim terminates
+  claim succeeds and result.order == old order
+  claim if succeeds { are_as_requested(result.outcome.delivered, requests) }
+  claim if succeeds {
+    every dye, limit in result.stock_if_separate { limit == stock_if_alone(requests, dye) }
+  }
+
+  // Every blend shares if that takes no more of any dye. Otherwise it's decided for each.
+  claim if succeeds {
+    if every dye in 0..result.order.dyes.size {
+      taken(planner.shared(requests), :stock(dye)) <= stock_if_alone(requests, dye)
+    } {
+      result.steps == planner.shared(requests) and result.made_separately.is_empty()
+    } else {
+      result.steps == planner.partly_shared(requests).steps
+        and result.made_separately == planner.partly_shared(requests).made_separately
+    }
+  }
 
   stock_if_separate = dispenser.run(order, planner.separate(requests)).stock_used
   shared = planner.shared(requests)

@@ -23,10 +23,8 @@ pub type Spares {
   by_fingerprint: UndoMap<Fingerprint, Spare>,
   displaced: UndoMap<Composition, Well>,
 }
-  claim every key, spare in @by_fingerprint.entries {
-    spare.summary == Summary(spare.contents) and key == spare.summary.fingerprint
-  }
-  claim every _, spare in @by_fingerprint.entries { spare.summary.depth == spare.contents.depth() }
+  claim are_summarized(@by_fingerprint.entries.entry_list())
+  claim are_summarized(@by_fingerprint.committed())
 
 pub fn Spares.new() -> Spares {
   claim result.are_none()
@@ -36,6 +34,8 @@ pub fn Spares.new() -> Spares {
 
 // Keeps the changes so far for good. Until then, a record of each one takes up memory.
 pub fn Spares.commit(edit self) {
+  claim @are_same_as(old self) and @are_committed()
+
   @by_fingerprint.commit()
   @displaced.commit()
 }
@@ -43,13 +43,17 @@ pub fn Spares.commit(edit self) {
 // Goes back to the spares of the last commit, in the same order, so that searches go as they would
 // have then.
 pub fn Spares.roll_back(edit self) {
+  claim never panics
+  claim terminates
+  claim @are_commit_of(old self)
+
   @by_fingerprint.roll_back()
   @displaced.roll_back()
 }
 
 pub fn Spares.add(edit self, take contents: Composition, well: Well) {
   claim never panics
-  claim @lists(old contents, well)
+  claim @lists(old contents, well) and @have_commit_of(old self)
   claim every other: Well {
     @count_in(other) <= (old self).count_in(other) + if other == well { 1 } else { 0 }
   }
@@ -72,14 +76,52 @@ pub fn Spares.add(edit self, take contents: Composition, well: Well) {
 
 // Adds the spares of another plan, whose wells start at `first_well` in this one.
 pub fn Spares.add_all(edit self, other: Spares, first_well: Well) {
-  for contents, well in other.displaced.entries { @add(contents, first_well + well) }
-  for _, spare in other.by_fingerprint.entries { @add(spare.contents, first_well + spare.well) }
+  proved require every contents: Composition {
+    every well: Well {
+      if other.lists(contents, well) { first_well + well < 1 << 56 }
+    }
+  }
+
+  claim never panics
+  claim terminates
+  claim @list_only(old self, other, first_well)
+  claim every well: Well {
+    @count_in(well) <= (old self).count_in(well) + other.count_in(well - first_well)
+  }
+
+  for at in 0..other.displaced.entries.size {
+    invariant @list_only(old self, other, first_well)
+    invariant every well: Well {
+      @count_in(well)
+        <= (old self).count_in(well)
+          + other.displaced.entries.values()[..at].count(held_in => held_in == well - first_well)
+    }
+
+    contents = other.displaced.entries.key_at(at)
+    well = other.displaced.entries.value_at(at)
+    prove other.lists(contents, well)
+    @add(contents, first_well + well)
+  }
+
+  spec between = self
+  for at in 0..other.by_fingerprint.entries.size {
+    invariant @list_only(old self, other, first_well)
+    invariant every well: Well {
+      @count_in(well)
+        <= between.count_in(well) + other.by_fingerprint.entries.values()[..at]
+          .count(spare => spare.well == well - first_well)
+    }
+
+    spare = other.by_fingerprint.entries.value_at(at)
+    prove other.lists(spare.contents, spare.well)
+    @add(spare.contents, first_well + spare.well)
+  }
 }
 
 // If there's a spare drop with these contents, returns its well, and it's no longer spare.
 pub fn Spares.remove(edit self, contents: Composition) -> Well? {
   claim never panics
-  claim @are_left_of(old self, result) and not @finds(contents)
+  claim @are_left_of(old self, result) and not @finds(contents) and @have_commit_of(old self)
   claim if result is some(well) {
     (old self).lists(contents, well)
   } else {
@@ -104,7 +146,7 @@ pub fn Spares.remove(edit self, contents: Composition) -> Well? {
 pub fn Spares.remove_best_side(edit self, wanted: Composition) -> Shortcut? {
   claim never panics
   claim terminates
-  claim @are_left_of(old self, result?.well)
+  claim @are_left_of(old self, result?.well) and @have_commit_of(old self)
   claim if result is some(shortcut) {
     any side: Composition {
       (old self).lists(side, shortcut.well) and is_mix_of(wanted, side, shortcut.rest)

@@ -1,6 +1,14 @@
 // The terms that the claims about spares are written in. None of this runs.
 part of spares
 
+spec fn are_summarized(entries: [MapEntry<Fingerprint, Spare>]) -> Bool {
+  every entry in entries {
+    entry.value.summary == Summary(entry.value.contents)
+      and entry.key == entry.value.summary.fingerprint
+      and entry.value.summary.depth == entry.value.contents.depth()
+  }
+}
+
 // One of the spares has these contents, and is in this well.
 pub spec fn Spares.lists(self, contents: Composition, well: Well) -> Bool {
   @displaced.entries.get(contents) == well
@@ -15,7 +23,7 @@ pub spec fn Spares.finds(self, contents: Composition) -> Bool {
     and spare.contents == contents
 }
 
-pub spec fn Spares.count_in(self, well: Well) -> Int {
+pub spec fn Spares.count_in(self, well: Int) -> Int {
   @by_fingerprint.entries.values().count(spare => spare.well == well)
     + @displaced.entries.values().count(held_in => held_in == well)
 }
@@ -32,6 +40,38 @@ pub spec fn Spares.are_left_of(self, before: Spares, taken_from: Well?) -> Bool 
     }
 }
 
+// Each spare is one of `before`, or one of `added` that has moved up by `first_well`.
+pub spec fn Spares.list_only(self, before: Spares, added: Spares, first_well: Well) -> Bool {
+  every contents: Composition {
+    every well: Well {
+      if @lists(contents, well) {
+        before.lists(contents, well)
+          or well >= first_well and added.lists(contents, well - first_well)
+      }
+    }
+  }
+}
+
+// These are the same spares, in the same order.
+pub spec fn Spares.are_same_as(self, other: Spares) -> Bool {
+  identical(@by_fingerprint.entries.entry_list(), other.by_fingerprint.entries.entry_list())
+    and identical(@displaced.entries.entry_list(), other.displaced.entries.entry_list())
+}
+
+// These are the spares that `other` had at its last commit, in the same order.
+pub spec fn Spares.are_commit_of(self, other: Spares) -> Bool {
+  identical(@by_fingerprint.entries.entry_list(), other.by_fingerprint.committed())
+    and identical(@displaced.entries.entry_list(), other.displaced.committed())
+}
+
+pub spec fn Spares.are_committed(self) -> Bool { @are_commit_of(self) }
+
+// Both would roll back to the same spares.
+pub spec fn Spares.have_commit_of(self, other: Spares) -> Bool {
+  identical(@by_fingerprint.committed(), other.by_fingerprint.committed())
+    and identical(@displaced.committed(), other.displaced.committed())
+}
+
 pub spec fn Spares.are_none(self) -> Bool {
   (every well: Well { @count_in(well) == 0 }) and every contents: Composition {
     every well: Well { not @lists(contents, well) }
@@ -45,4 +85,9 @@ spec fn Spares.is_side(self, key: Fingerprint, wanted: Composition) -> Bool {
   spare = @by_fingerprint.entries.get(key) else return false
   rest = wanted.complement(spare.contents) else return false
   rest.depth() < wanted.depth() or @finds(rest)
+}
+
+pub proof fn same_spares(a: Spares, b: Spares) {
+  require a.are_same_as(b)
+  claim a.are_left_of(b, none)
 }

@@ -50,10 +50,87 @@ spec fn Planner.extends(self, before: Planner) -> Bool {
     and @requests == before.requests
     and plan.delivery_count(@steps) == plan.delivery_count(before.steps)
     and @well_count >= before.well_count
+    and @can_go_back_to(before)
     and every source: Source {
       every dye: Dye {
         if plan.is_ready(before.steps, source, @requests) {
           plan.share_after(@steps, source, dye) == plan.share_after(before.steps, source, dye)
+        }
+      }
+    }
+}
+
+// Steps have only been added since `before`, and the spares haven't been committed.
+spec fn Planner.can_go_back_to(self, before: Planner) -> Bool {
+  before.steps.is_prefix_of(@steps) and @spares.have_commit_of(before.spares)
+}
+
+spec fn Planner.used(self, dye: Dye) -> Int { taken(@steps, :stock(dye)) }
+
+// `alone` always returns unless memory or the stack runs out, but a sum needs a value even then.
+spec fn own_stock(request: Request, dye: Dye) -> Int {
+  is_planned = alone(request) returns _
+  if is_planned { alone(request).used(dye) } else { 0 }
+}
+
+// The steps take no more of any dye than the first `count` requests would separately.
+spec fn Planner.is_within_limit(self, count: Int) -> Bool {
+  0 <= count <= @requests.size
+    and every dye: Dye { @used(dye) <= stock_if_alone(@requests[..count], dye) }
+}
+
+// `saved` is just how far the steps are below that limit, which is small enough to count.
+spec fn Planner.has_saved(self, saved: Savings, count: Int) -> Bool {
+  0 <= count <= @requests.size and every dye: Dye {
+    limit = stock_if_alone(@requests[..count], dye)
+    @used(dye) + saved.of(dye) == limit and limit <= count * (1 << 62)
+  }
+}
+
+// What the planner would become if it let this blend share.
+fn Planner.after_sharing(self, blend: Size, request: Request) -> Planner {
+  proved require @is_due(blend, request)
+
+  var planner = copy self
+  planner.deliver(blend, request)
+  planner
+}
+
+spec fn Planner.is_due(self, blend: Size, request: Request) -> Bool {
+  @has_delivered(blend) and blend < @requests.size and @requests[blend] == request
+}
+
+spec fn Planner.can_append(self, blend: Size, own: Planner) -> Bool {
+  @has_delivered(blend)
+    and blend < @requests.size
+    and own.requests == [@requests[blend]]
+    and own.has_delivered(1)
+}
+
+// `steps` does all that `base` does, and then does in new wells all that `own` does.
+spec fn is_appended(steps: [Step], base: [Step], own: [Step]) -> Bool {
+  first_well = plan.well_count(base)
+  steps.size == base.size + own.size
+    and plan.well_count(steps) == first_well + plan.well_count(own)
+    and plan.delivery_count(steps) == plan.delivery_count(base) + plan.delivery_count(own)
+    and stock_taken(steps) == stock_taken(base) + stock_taken(own)
+    and (every dye: Dye {
+      taken(steps, :stock(dye)) == taken(base, :stock(dye)) + taken(own, :stock(dye))
+    })
+    and (every well: Well {
+      plan.held(steps, well)
+        == plan.held(base, well)
+          + if well < first_well { 0 } else { plan.held(own, well - first_well) }
+    })
+    and every well: Well {
+      every dye: Dye {
+        if well < plan.well_count(steps) {
+          plan.share_after(steps, :well(well), dye)
+            == if well < first_well {
+              plan.share_after(base, :well(well), dye)
+            } else {
+              plan.share_after(own, :well(well - first_well), dye)
+            }
         }
       }
     }
@@ -113,4 +190,27 @@ proof fn delivery_is_right(after: Planner, before: Planner, delivery: Delivery) 
 proof fn still_offers(after: Planner, before: Planner, source: Source, contents: Composition) {
   require before.is_consistent(), after.extends(before), before.offers(source, contents)
   claim after.offers(source, contents)
+}
+
+proof fn move_is_right(
+  steps: [Step],
+  base: [Step],
+  own: [Step],
+  step: Step,
+  moved: Step,
+  requests: [Request],
+  blend: Size,
+) {
+  require blend < requests.size, plan.delivery_count(base) == blend
+  require base.size <= 1 << 48, own.size <= 1 << 48
+  require every well: Well { plan.held(base, well) >= 0 }
+  require plan.is_on_course(steps, requests), is_appended(steps, base, own)
+  require plan.can_come_next(own, step, [requests[blend]])
+  require moved == plan.moved(step, blend, plan.well_count(base))
+  claim plan.is_on_course(steps + [moved], requests)
+  claim is_appended(steps + [moved], base, own + [step])
+
+  prove plan.can_come_next(steps, moved, requests)
+
+  stays_on_course(steps, moved, requests)
 }
