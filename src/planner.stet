@@ -156,7 +156,10 @@ fn alone(request: Request) -> Planner {
   claim terminates
   claim result.requests == [request] and result.has_delivered(1)
 
-  var planner = Planner { requests: proof_only([request]) }
+  // This runs for every blend, so it starts with room for a small tree of that depth.
+  room = 2 * request.contents.depth() + 1
+  var planner = Planner { requests: proof_only([request]), spares: Spares.new(room) }
+  planner.steps.reserve(room)
   planner.deliver(0, request)
   planner
 }

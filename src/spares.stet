@@ -26,10 +26,11 @@ pub type Spares {
   claim are_summarized(@by_fingerprint.entries.entry_list())
   claim are_summarized(@by_fingerprint.committed())
 
-pub fn Spares.new() -> Spares {
+// `room` is how many spares to allocate memory for at once.
+pub fn Spares.new(room: Size = 0) -> Spares {
   claim result.are_none()
 
-  Spares { by_fingerprint: UndoMap.new(), displaced: UndoMap.new() }
+  Spares { by_fingerprint: UndoMap.new(room), displaced: UndoMap.new() }
 }
 
 // Keeps the changes so far for good. Until then, a record of each one takes up memory.

@@ -10,10 +10,14 @@ pub type UndoMap<K: Key + Copy + Owned, V> {
 }
   claim can_undo_all(@entries.entry_list(), @changes)
 
-pub fn UndoMap.new<K, V>() -> UndoMap<K, V> {
+// `room` is how many entries to allocate memory for at once.
+pub fn UndoMap.new<K, V>(room: Size = 0) -> UndoMap<K, V> {
   claim result.entries.is_empty() and result.committed().size == 0
 
-  UndoMap { entries: Map(), changes: [] }
+  var entries = Map<K, V>(), changes = List<Change<K, V>>()
+  entries.reserve(room)
+  changes.reserve(room)
+  UndoMap { entries, changes }
 }
 
 pub fn UndoMap.put<K, V>(edit self, take key: K, take value: V) {
