@@ -84,6 +84,7 @@ pub fn partly_shared(requests: [Request]) -> PartlyShared {
   var planner = Planner { requests: proof_only(requests) }
   var saved = Savings.new(), made_separately = List<Size>()
   for blend, request in requests {
+    // The steps so far are right, and `saved` is how far they are below the limit.
     invariant planner.requests == requests and planner.has_delivered(blend)
     invariant planner.has_saved(saved, blend) and planner.spares.are_committed()
     invariant are_positions(made_separately, blend)
@@ -199,16 +200,9 @@ fn Planner.append_with_spares(edit self, blend: Size, own: Planner) {
   claim @requests == old @requests
 
   first_well = @well_count
-  spec before = self
   @append(blend, own)
   prove every well: Well { @set_aside(well) >= own.spares.count_in(well - first_well) } by {
-    if well >= first_well {
-      prove own.set_aside(well - first_well) >= 0
-    } else {
-      prove own.spares.count_in(well - first_well) == 0
-    }
-
-    prove before.set_aside(well) >= 0
+    if well < first_well { prove own.spares.count_in(well - first_well) == 0 }
   }
 
   @spares.add_all(own.spares, first_well)

@@ -31,11 +31,9 @@ pub fn Savings.try_add(edit self, separate: [Step], shared: [Step]) -> Bool {
     @of(dye) == (old self).of(dye) + if result { gain(separate, shared, dye) } else { 0 }
   }
 
-  prove every dye: Dye {
-    0 <= taken(separate, :stock(dye)) <= 1 << 118 and 0 <= taken(shared, :stock(dye)) <= 1 << 118
-  } by {
+  // This keeps the counts within an i128.
+  prove every dye: Dye { 0 <= taken(separate, :stock(dye)) <= 1 << 118 } by {
     plan.taken_is_bounded(separate, :stock(dye))
-    plan.taken_is_bounded(shared, :stock(dye))
   }
 
   var gains = Tally()

@@ -35,7 +35,7 @@ pub fn Spares.new(room: Size = 0) -> Spares {
 
 // Keeps the changes so far for good. Until then, a record of each one takes up memory.
 pub fn Spares.commit(edit self) {
-  claim @are_same_as(old self) and @are_committed()
+  claim @are_same_as(old self) and @are_left_of(old self, none) and @are_committed()
 
   @by_fingerprint.commit()
   @displaced.commit()

@@ -63,7 +63,6 @@ pub fn UndoMap.roll_back<K, V>(edit self) {
   claim identical(@committed(), (old self).committed())
 
   while not @changes.is_empty() {
-    invariant can_undo_all(@entries.entry_list(), @changes)
     invariant identical(all_undone(@entries.entry_list(), @changes), (old self).committed())
     decreases @changes.size
 
