@@ -27,7 +27,8 @@ None.
 - Making a blend "separately" gives the steps that an order for just that blend would, in new wells.
   So it uses no earlier blend's spares, but still reuses its own.
 - Later blends can use both the spares that such a blend passed over and those that it leaves. Where
-  two are of the same composition, it's enough that one can be used.
+  two are of the same composition, it's enough that one can be used. The newer is used first, and
+  takes the older one's place in the search of 256 spares below.
 - Every report has a "Sharing saves" line, even for 0 drops. It's the total of "if separate" less
   the stock used, at any size. If any blends were made separately, one more line names them, in the
   order listed.

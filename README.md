@@ -45,12 +45,26 @@ That prints:
 `mix 3 x (a + b)` is done three times, so it takes three drops from each side and makes six. `#1` is
 a well, where drops wait until they're used. Here, rose is made entirely from pink's spare drops.
 
+A plan never takes more of any dye than making the blends separately would. If sharing throughout
+would, each blend in turn shares only if the blends so far then stay within that limit. Any other is
+made as an order for just that blend would be, and is named in a last line:
+
+    Made separately, since sharing would take more of some dye: mauve moss
+
+Later blends can still use its spare drops, and those that it passed over.
+
 ## Orders
 - `stock DYE...` names pure dyes, above the blends that use them. Water is a dye like any other.
 - `blend NAME COUNT drops DYE AMOUNT... within TOLERANCE%` asks for a blend. Its amounts are either
   percentages that add up to 100%, or whole numbers of parts. The tolerance is in percentage points,
   and applies to each dye.
 - `#` starts a comment.
+
+**A dye that's wanted at no more than the tolerance may be left out altogether.** For example,
+`red 1% water 99% within 1%` gives pure water.
+
+Names are compared byte for byte, even if they look alike. So `café` with its accent encoded in two
+ways, or `red` with and without a zero-width space, are different names.
 
 A percentage has at most 16 decimal places. A blend's parts, and an order's drops, add up to at most
 10^18. Any tolerance above 0% can be met.
@@ -60,7 +74,8 @@ unreadable file, and 3 if the output couldn't be written. If its reader stops ea
 it's 141.
 
 The plans are good, but not always the cheapest possible. An order of 100,000 four-dye blends takes
-about 1.5 s and 260 MB, and both grow in proportion to the plan.
+about 1 s and 220 MB, or 1.5 s if sharing has to be decided for each blend. Both time and memory
+grow in proportion to the plan.
 
 ## What's checked
 It's **proved** that reading an order never panics, and that for every order that's been read:
@@ -75,25 +90,32 @@ It's **proved** that reading an order never panics, and that for every order tha
   the number of drops.
 - No drop is used twice, or before it exists.
 - The stock, waste and strengths that the dispenser records are those that the steps give.
-- Of the two plans that are compared, the shared one is chosen exactly when it takes no more of any
-  dye than the separate one does.
+- The stock "if separate" is the total of what the planner takes for each blend alone, and no plan
+  takes more of any dye than that, whether all, some or none of its blends share.
+- Every blend shares if that takes no more of any dye. Otherwise a blend is made separately, and put
+  on the list of such blends, exactly when sharing it would take the blends so far over that limit.
+  It then takes just what it would alone, and the attempt leaves no steps behind.
+- The number in the "Sharing saves" line is the total "if separate" less the stock used.
 
 Each plan is also **checked on every run** by the simulated dispenser, which is where the report's
 numbers come from. It's proved to accept every plan that the planner makes.
 
-The proofs start at the order as it was read, and stop before the report is written. They assume
-that memory and the stack don't run out (the planner recurses about 120 calls deep), and that Stet's
-library does what it says, such as sorting.
+The proofs start at the order as it was read, and apart from that one number, they stop before the
+report is written. They assume that memory and the stack don't run out (the planner recurses about
+120 calls deep), and that Stet's library does what it says, such as sorting.
 
 These are **only tested**:
 - The order is read as it was written, and a wrong one gets the right message and exit code.
   Generated orders are read back with all kinds of spacing, comments and line breaks.
 - The report shows what the dispenser recorded, and writing it doesn't panic. One test follows the
   printed steps a drop at a time, in its own arithmetic, and compares the outcome with the rest of
-  the report, including the tolerances, the wanted amounts and the last two lines. It has up to six
+  the report, including the tolerances, the wanted amounts and the last lines. It has up to six
   dyes, in percentages and in parts, down to the finest tolerance. One report for nearly 10^18 drops
   is worked by hand.
-- The separate plan, which sharing is measured against, takes what an order for each blend would.
+- The last line names just the blends that were put on the list, in order.
+- A blend that's planned alone takes what the command would print for an order of just that blend.
+- Later blends use the spares that a separate blend left or passed over. The partly shared plan is
+  compared with a plain version, which tries each blend on a copy of the planner.
 - How much sharing saves. The stock for five plates of 96 blends is pinned to the drop, at what the
   planner achieves today, which isn't known to be the least.
 - The fast search for spare drops agrees with a plain one. It tries 256 spares for one side of a
@@ -108,8 +130,9 @@ An order goes through these modules in src/:
 | order, blend | Reads the order, and says when a drop is close enough to a blend |
 | fractions, composition | Chooses the fractions, and keeps them as integer vectors |
 | planner, spares, summary | Builds the trees, and finds spare drops to use in them |
+| savings, undo_map | Counts what sharing has saved, and takes back an attempt to share |
 | plan, dispenser | Defines the steps, and carries them out |
-| schedule | Chooses between the shared plan and the separate one |
+| schedule | Chooses between sharing throughout and deciding for each blend |
 | report, numbers | Prints the result |
 
 The terms that the claims use are beside their code or in the `_rules` files, and the lemmas are in
