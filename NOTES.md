@@ -5,15 +5,17 @@ None.
 
 ## Rules that must always hold
 1. Every blend that I ordered is delivered, in the quantity that I asked for.
-2. Each dye of a delivered blend is within my tolerance, and no dye that I left out gets in.
+2. Each dye of a delivered blend is within the tolerance that applies to it, so one that's held to
+   less than 100%rel is never left out. No dye that I left out gets in.
 3. Each dye is conserved exactly: what leaves the stock is either delivered or listed as waste.
 4. No drop is used twice, or before it exists.
 5. No plan takes more of any dye than making the blends separately would, whether all, some or none
    of its blends share.
-6. A blend's fractions are the shortest that its tolerance allows, and it's refused only if there
-   are none.
+6. A blend's fractions are the shortest that keep every dye within its tolerance, and it's refused
+   only if none with denominators up to 2^60 do.
 7. A blend is made separately only where sharing it would have taken the blends so far over the
    limit of rule 5, and the report names exactly those blends.
+8. An order with no `%rel`, `except` or `rest` gets the report that it got before those were added.
 
 ## Other rules
 - Blends are made in the order that they're listed, and each may use the spares of those before it.
@@ -32,9 +34,24 @@ None.
 - Every report has a "Sharing saves" line, even for 0 drops. It's the total of "if separate" less
   the stock used, at any size. If any blends were made separately, one more line names them, in the
   order listed.
-- A tolerance is absolute, in percentage points, for each dye of the blend.
+- A tolerance is in percentage points, or with `%rel` a percentage of the dye's own wanted strength.
+  Both ends are included. The blend's applies to each dye but its rest and those after `except`.
+- The rest is wanted at 100% less the others, and may get any strength, even none.
+- Without a rest, a blend gets the nearest of the shortest fractions that fit: the smallest worst
+  error in points, then the smallest next worst, and so on. A tie gives more to the dye that's first
+  in the stock.
+- With a rest, each other dye takes the shortest fraction that its own tolerance allows. If both 0
+  and 1 fit, that's the nearer, or 1 at a tie. If those add up to more than 1, the blend gets the
+  nearest fractions instead, and the rest's error counts like any other.
+- These are mistakes: two rests, a rest with parts, nothing left for the rest, `except` with no pair,
+  and after `except` a dye that's named twice, isn't in the blend or is its rest.
+- A dye may be called `rest`, `within` or `except`. The `except` that starts the exceptions is the
+  last one that comes after `within` and a word, and has only pairs of words after it.
+- The report shows a tolerance beside each dye that's named after `except`, even if it's the same as
+  the blend's.
+- A blend that can't be made is told that it needs a tolerance above 0% only if every dye but its
+  rest is held to 0. Any other is told that no denominators up to 2^60 fit.
 - Quantities count drops of each blend, and don't limit the stock, which is pure and never runs out.
-- If two dyes have an equal claim to be rounded up, the one that's first in the stock gets it.
 - A spare drop of just the right composition is used whenever it was made. One that has to be mixed
   with something else is only looked for among 256 spares, mostly the latest, and only for a mix
   that's done once.
