@@ -5,6 +5,7 @@ import ./blend { Ingredient, Target, hundred_percent, is_within_tolerance }
 import ./composition {
   Composition, Depth, Part, are_in_order, fits, max_depth, share_in, total, whole,
 }
+import ./rounding { Quota }
 
 // The shares of one dye that are within the tolerance, including both ends.
 data Allowed { low: Int, high: Int } where 0 <= low <= whole, 0 <= high <= 2 * whole
@@ -22,11 +23,7 @@ pub fn shortest(target: Target) -> Composition? {
       if is_within_tolerance(other, target) { other.depth() >= depth }
     }
 
-    if can_fill_a_drop(allowed, depth) {
-      drop = nearest(target, depth)
-      proof filling_is_enough(drop, allowed, target, depth)
-      return drop
-    }
+    if can_fill_a_drop(allowed, depth) { return nearest(target, allowed, depth) }
 
     // Any drop of this depth that was within the tolerance would have shown a way to fill one.
     prove every other: Composition {
@@ -38,7 +35,6 @@ pub fn shortest(target: Target) -> Composition? {
     }
   }
 
-  proof deepest_is_enough(nearest(target, max_depth), target)
   none
 }
 
@@ -82,19 +78,23 @@ fn allowed_share(wanted: Ingredient, target: Target, slack: i128) -> Allowed {
   }
 }
 
+// The least and the greatest numerator of this depth that are allowed. If none is, they cross.
+fn Allowed.numerators(self, depth: Depth) -> (Int, Int) {
+  shift = max_depth - depth
+  ((@low + (1 << shift) - 1) >> shift, @high >> shift)
+}
+
 // Whether each dye has an allowed fraction of this depth, such that they all add up to 1.
 fn can_fill_a_drop(allowed: [Allowed], depth: Depth) -> Bool {
   claim never panics
   claim result == can_fill(allowed, depth)
 
-  shift = max_depth - depth
   var least = i128(0), most = i128(0)
   for at, range in allowed {
     invariant least == allowed[..at].sum(done => lowest(done, depth))
     invariant most == allowed[..at].sum(done => highest(done, depth))
 
-    low = (range.low + (1 << shift) - 1) >> shift
-    high = range.high >> shift
+    (low, high) = range.numerators(depth)
     prove low == lowest(range, depth) and high == highest(range, depth)
     if low > high { return false }
     least += low
@@ -130,77 +130,45 @@ pub spec fn is_nearest(drop: Composition, target: Target, depth: Depth) -> Bool 
   }
 }
 
-// Returns the composition of this depth whose worst error is the smallest, so if any is within the
-// tolerance, this one is.
-fn nearest(target: Target, depth: Depth) -> Composition {
+// Returns the nearest composition of this depth in which every dye has an allowed share.
+fn nearest(target: Target, allowed: [Allowed], depth: Depth) -> Composition {
+  proved require are_allowed(allowed, target) and can_fill(allowed, depth)
   claim never panics
   claim terminates
-  claim fits(result.parts, depth) and has_only_dyes_of(result, target)
-  claim is_balanced(shares_of(result, target), target, depth)
+  claim fits(result.parts, depth) and is_within_tolerance(result, target)
   claim is_nearest(result, target, depth)
 
-  numerators = round(target, depth)
-  spec shares = numerators.map(numerator => numerator * unit(depth))
+  quotas =
+    List.filled_by(allowed.size, i => { quota(target.ingredients[i], target, allowed[i], depth) })
+
+  var shares = rounding.round(quotas, 1 << depth)
+  for edit share in shares { share <<= max_depth - depth }
+  compose(target, shares)
+}
+
+// The numerator that a dye would ideally have at this depth, and those that it may have.
+fn quota(wanted: Ingredient, target: Target, range: Allowed, depth: Depth) -> Quota {
+  scaled = i128(wanted.weight) * (1 << depth)
+  (low, high) = range.numerators(depth)
+  Quota { floor: Int(scaled / target.total), remainder: Int(scaled % target.total), low, high }
+}
+
+// Makes the drop that has these shares of the target's dyes.
+fn compose(target: Target, shares: [Int]) -> Composition {
+  proved require shares.size == target.ingredients.size and shares.sum() == whole
+  proved require every share in shares { share >= 0 }
+  claim never panics
+  claim shares_of(result, target) == shares and has_only_dyes_of(result, target)
+
   var parts = List<Part>()
   for i, wanted in target.ingredients {
-    invariant are_in_order(parts) and fits(parts, depth) and total(parts) == shares[..i].sum()
+    invariant are_in_order(parts) and total(parts) == shares[..i].sum()
     invariant every part in parts { i > 0 and part.dye <= target.ingredients[i - 1].dye }
     invariant every k in 0..i { share_in(parts, target.ingredients[k].dye) == shares[k] }
 
-    prove 0 <= shares[i] <= whole and shares[i] == numerators[i] << (max_depth - depth)
     prove share_in(parts, wanted.dye) == 0
-    share = numerators[i] << (max_depth - depth)
-    if share > 0 { parts.push(Part { dye: wanted.dye, share }) }
+    if shares[i] > 0 { parts.push(Part { dye: wanted.dye, share: shares[i] }) }
   }
 
-  drop = Composition { parts }
-  prove shares_of(drop, target) == shares
-  proof balanced_is_nearest(drop, target, depth)
-  drop
-}
-
-// Rounds every dye down, and then rounds up those with the largest remainders until the drop is
-// full. Returns each dye's numerator.
-fn round(target: Target, depth: Depth) -> List<Int> {
-  claim never panics
-  claim terminates
-  claim is_balanced(result.map(numerator => numerator * unit(depth)), target, depth)
-
-  size = 1 << depth
-  var numerators = List<Int>(), remainders = List<(Int, Size)>()
-  for i, wanted in target.ingredients {
-    invariant numerators.size == i and remainders.size == i
-    invariant every k in 0..i {
-      numerators[k] == quotient(target.ingredients[k], target, size)
-        and remainders[k].0 == remainder(target.ingredients[k], target, size)
-        and remainders[k].1 == k
-    }
-
-    scaled = i128(wanted.weight) * size
-    numerators.push(Int(scaled / target.total))
-    remainders.push((Int(scaled % target.total), i))
-  }
-
-  proof few_are_missing(numerators, target, size)
-  prove every k in 0..numerators.size {
-    0 <= numerators[k] <= size and 0 <= remainders[k].0 < target.total
-  }
-
-  spec floors = numerators
-  spec unsorted = remainders
-  remainders.sort_by(((left_over, _)) => -left_over)
-  prove every pair in remainders { pair.1 < floors.size and pair == unsorted[pair.1] }
-
-  missing = size - numerators.sum()
-  for rank, (_, i) in remainders[..missing] {
-    invariant numerators.size == floors.size and numerators.sum() == floors.sum() + rank
-    invariant every k, pair in remainders {
-      numerators[pair.1] == floors[pair.1] + if k < rank { 1 } else { 0 }
-    }
-
-    numerators[i] += 1
-  }
-
-  proof rounding_is_balanced(numerators, target, depth)
-  numerators
+  Composition { parts }
 }
