@@ -9,7 +9,11 @@ pub const max_drops = 1_000_000_000_000_000_000
 
 pub type Quantity = Int where 1 <= it <= max_drops
 pub type Weight = Int where 1 <= it <= hundred_percent
-pub type Tolerance = Int where 0 <= it <= hundred_percent
+pub type Percentage = Int where 0 <= it <= hundred_percent
+
+// How far a dye may be off: in percentage points, or as a percentage of its own wanted strength.
+pub type Tolerance = points(Percentage) | relative(Percentage)
+
 pub data Ingredient { dye: Dye, weight: Weight }
 
 // Each ingredient should make up `weight / total` of the blend, give or take the tolerance.
@@ -19,17 +23,22 @@ pub data Target { ingredients: List<Ingredient>, total: Weight, tolerance: Toler
 
 pub data Blend { name: Text, drops: Quantity, target: Target }
 
-// |share / whole - weight / total| <= tolerance / 100%, multiplied out.
-pub spec fn is_close(share: Int, weight: Int, target: Target) -> Bool {
-  error = (share * target.total - weight * whole) * hundred_percent
-  allowed = target.tolerance * target.total * whole
+// The error is |share / whole - weight / total|. It's at most percentage / 100%, or that much of
+// weight / total. Both sides are multiplied out.
+pub spec fn is_close(share: Int, wanted: Ingredient, target: Target) -> Bool {
+  error = (share * target.total - wanted.weight * whole) * hundred_percent
+  allowed = match target.tolerance {
+    :points(percentage) => percentage * target.total * whole
+    :relative(percentage) => percentage * wanted.weight * whole
+  }
+
   -allowed <= error <= allowed
 }
 
 // Each dye of the target is within the tolerance, and the drop has no other dye.
 pub spec fn is_within_tolerance(drop: Composition, target: Target) -> Bool {
   (every wanted in target.ingredients {
-    is_close(share_in(drop.parts, wanted.dye), wanted.weight, target)
+    is_close(share_in(drop.parts, wanted.dye), wanted, target)
   })
     and (every part in drop.parts {
       any wanted in target.ingredients { wanted.dye == part.dye }
@@ -39,23 +48,32 @@ pub spec fn is_within_tolerance(drop: Composition, target: Target) -> Bool {
 pub fn Target.accepts(self, drop: Composition) -> Bool {
   claim result == is_within_tolerance(drop, self)
 
-  slack = @slack()
   for wanted in @ingredients {
     error = i128(drop.share(wanted.dye)) * @total - i128(wanted.weight) * whole
-    if error.abs() > slack { return false }
+    if error.abs() > @slack(wanted) { return false }
   }
 
   drop.parts.all(part => @lists(part.dye))
 }
 
 // The most that `share * total` may differ from `weight * whole`.
-pub fn Target.slack(self) -> i128 {
-  claim result == @tolerance * @total * whole / hundred_percent
+pub fn Target.slack(self, wanted: Ingredient) -> i128 {
+  claim 0 <= result <= max(@total, wanted.weight) * whole
+  claim every share in 0..=whole {
+    is_close(share, wanted, self) == (-result <= share * @total - wanted.weight * whole <= result)
+  }
 
-  // The product of all three needs 180 bits, so it's divided in two steps.
-  product = i128(@tolerance) * @total
+  product = match @tolerance {
+    :points(percentage) => i128(percentage) * @total
+    :relative(percentage) => i128(percentage) * wanted.weight
+  }
+
+  // Multiplying that by `whole` needs 180 bits, so it's divided in two steps.
   product / hundred_percent * whole + product % hundred_percent * whole / hundred_percent
 }
+
+// Whether nothing but the wanted strengths themselves will do.
+pub fn Target.must_be_exact(self) -> Bool { @tolerance is :points(0) | :relative(0) }
 
 fn Target.lists(self, dye: Dye) -> Bool {
   claim result == any wanted in @ingredients { wanted.dye == dye }

@@ -1,4 +1,4 @@
-import ./samples { percent, ratio, target }
+import ./samples { percent, ratio, relative_target, target }
 
 test "the tolerance includes its ends, and nothing past them" {
   for weights in [[30, 70], [20, 80], [30 * percent, 70 * percent]] {
@@ -19,4 +19,17 @@ test "every dye has to be close, and not just the first" {
 test "a dye that's left out is never allowed, but a faint one may be missing" {
   expect not target([1, 0, 1], 100 * percent).accepts(ratio([511, 1, 512]))
   expect target([1, 99], 2 * percent).accepts(ratio([0, 1]))
+}
+
+test "a relative tolerance is a part of each dye's own strength, and includes its ends" {
+  // 1/4 is a quarter more than 1 in 5, and a quarter less than 1 in 3.
+  weights = each([1, 4], [1, 2])
+  expect relative_target(weights, 25 * percent).accepts(ratio([1, 3]))
+  expect not relative_target(weights, 25 * percent - 1).accepts(ratio([1, 3]))
+}
+
+test "a faint dye may be missing at 100%rel, and at nothing less" {
+  weights = [1, hundred_percent - 1]
+  expect relative_target(weights, 100 * percent).accepts(ratio([0, 1]))
+  expect not relative_target(weights, 100 * percent - 1).accepts(ratio([0, 1]))
 }

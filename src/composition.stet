@@ -1,8 +1,8 @@
 // What a drop is made of, as a sparse vector of integers.
 part proofs/composition
 
-// Shares are counted in units of 2^-60 of a drop. That's finer than any tolerance that an order can
-// give, apart from 0, and still leaves room to add two shares.
+// Shares are counted in units of 2^-60 of a drop. That's finer than any tolerance in points that an
+// order can give, apart from 0, and still leaves room to add two shares.
 pub const max_depth = 60
 pub const whole = 1 << max_depth
 

@@ -1,7 +1,7 @@
 // Turns a target's concentrations into binary fractions.
 part proofs/nearest, proofs/shortest
 
-import ./blend { Ingredient, Target, hundred_percent, is_within_tolerance }
+import ./blend { Ingredient, Target, is_close, is_within_tolerance }
 import ./composition {
   Composition, Depth, Part, are_in_order, fits, max_depth, share_in, total, whole,
 }
@@ -10,14 +10,13 @@ import ./rounding { Quota }
 // The shares of one dye that are within the tolerance, including both ends.
 data Allowed { low: Int, high: Int } where 0 <= low <= whole, 0 <= high <= 2 * whole
 
-// Returns the shallowest composition that's within the tolerance, and the nearest of those. There's
-// none only if the tolerance is 0 and the target isn't made of binary fractions.
+// Returns the shallowest composition that's within the tolerance, and the nearest of those.
 pub fn shortest(target: Target) -> Composition? {
   claim never panics
   claim terminates
   claim if result is some(drop) { is_shortest(drop, target) } else { is_impossible(target) }
 
-  allowed = allowed_shares(target)
+  allowed = target.ingredients.map(wanted => allowed_share(wanted, target))
   for depth in 0..max_depth + 1 {
     invariant every other: Composition {
       if is_within_tolerance(other, target) { other.depth() >= depth }
@@ -47,9 +46,12 @@ pub spec fn is_shortest(drop: Composition, target: Target) -> Bool {
     and is_nearest(drop, target, drop.depth())
 }
 
-// The target has to be met exactly, and no number of bits will do, even past `max_depth`.
+// No composition is within the tolerance, and the target isn't made of binary fractions, even past
+// `max_depth`. That never happens with a tolerance of more than 0 points.
 pub spec fn is_impossible(target: Target) -> Bool {
-  target.tolerance == 0 and every bits: Size { not is_exact(target, bits) }
+  (every drop: Composition { not is_within_tolerance(drop, target) })
+    and (every bits: Size { not is_exact(target, bits) })
+    and target.tolerance is :points(0) | :relative(_)
 }
 
 // Each dye's concentration is a binary fraction with at most this many bits after its point.
@@ -57,20 +59,12 @@ pub spec fn is_exact(target: Target, bits: Size) -> Bool {
   every wanted in target.ingredients { wanted.weight * (1 << bits) % target.total == 0 }
 }
 
-fn allowed_shares(target: Target) -> List<Allowed> {
+fn allowed_share(wanted: Ingredient, target: Target) -> Allowed {
+  proved require wanted.weight <= target.total
   claim never panics
-  claim are_allowed(result, target)
+  claim is_allowed(result, wanted, target)
 
-  slack = target.slack()
-  prove 0 <= slack <= target.total * whole
-  target.ingredients.map(wanted => allowed_share(wanted, target, slack))
-}
-
-fn allowed_share(wanted: Ingredient, target: Target, slack: i128) -> Allowed {
-  proved require wanted.weight <= target.total and 0 <= slack <= target.total * whole
-  claim never panics
-  claim is_allowed(result, wanted, target, slack)
-
+  slack = target.slack(wanted)
   exact = i128(wanted.weight) * whole
   Allowed {
     low: Int((max(exact - slack, 0) + target.total - 1) / target.total),
@@ -119,11 +113,13 @@ pub spec fn is_off_by_at_most(drop: Composition, target: Target, limit: Int) -> 
     })
 }
 
-// No composition of this depth has a smaller worst error.
+// No composition of this depth that's within the tolerance has a smaller worst error.
 pub spec fn is_nearest(drop: Composition, target: Target, depth: Depth) -> Bool {
   every other: Composition {
     every limit: i128 {
-      if fits(other.parts, depth) and is_off_by_at_most(other, target, limit) {
+      if fits(other.parts, depth)
+          and is_within_tolerance(other, target)
+          and is_off_by_at_most(other, target, limit) {
         is_off_by_at_most(drop, target, limit)
       }
     }

@@ -1,6 +1,6 @@
 import big { Integer }
-import ./blend { Tolerance, Weight, hundred_percent }
-import ./samples { percent, pieces, ratio, target }
+import ./blend { Percentage, Weight, hundred_percent }
+import ./samples { percent, pieces, ratio, relative_target, target }
 
 test "a tighter tolerance takes more bits" {
   expect shortest(target([30, 70], 30 * percent)) == ratio([0, 1])
@@ -19,13 +19,23 @@ test "a tolerance of 0 is met only by binary fractions" {
   expect shortest(target([1, 2], 0)) is none
 }
 
-test "any other tolerance can be met" (cuts: List<u64>, tolerance: Tolerance) {
+test "any other tolerance in points can be met" (cuts: List<u64>, tolerance: Percentage) {
   for total in [hundred_percent, hundred_percent - 11, 7] {
     weights = pieces(total, cuts)
     for wanted in [target(weights, 1), target(weights, max(tolerance, 1))] {
       expect shortest(wanted) is some(drop) and wanted.accepts(drop)
     }
   }
+}
+
+test "a relative tolerance takes more bits for a fainter dye, up to 60" {
+  expect shortest(relative_target([1, 9], 10 * percent)) == ratio([3, 29])
+  expect shortest(relative_target([1, 99], 10 * percent)) == ratio([5, 507])
+
+  // 2^-60 is 13.26% less than 10^-18.
+  faintest = [1, hundred_percent - 1]
+  expect shortest(relative_target(faintest, 14 * percent)) == ratio([1, whole - 1])
+  expect shortest(relative_target(faintest, 13 * percent)) is none
 }
 
 // The largest error of any dye, in units of 1 / (the sum of the numerators × that of the weights).

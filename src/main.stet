@@ -35,10 +35,7 @@ fn main() -> u8 {
   }
 
   planned = schedule.make(wanted) catch impossible {
-    return give_up(
-      exit_bad_order,
-      "equal mixes can't make {impossible.blend} exactly, so it needs a tolerance above 0%",
-    )
+    return give_up(exit_bad_order, reason_for(impossible))
   }
 
   io.with_stdout(print => report.write(planned, print)) catch e {
@@ -46,6 +43,15 @@ fn main() -> u8 {
   }
 
   0
+}
+
+fn reason_for(impossible: schedule.Impossible) -> Text {
+  name = impossible.blend
+  if impossible.must_be_exact {
+    "equal mixes can't make {name} exactly, so it needs a tolerance above 0%"
+  } else {
+    "no fractions with denominators up to 2^60 keep every dye of {name} within its tolerance"
+  }
 }
 
 // Prints the message on standard error, with any control characters escaped, and returns the code.

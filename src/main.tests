@@ -17,6 +17,10 @@ fn refusal(exit_code: u8, message: Str) -> CommandResult {
   CommandResult { exit_code, stderr: "dilute: {message}\n" }
 }
 
+fn no_fractions_for(blend: Str) -> Text {
+  "no fractions with denominators up to 2^60 keep every dye of {blend} within its tolerance"
+}
+
 test "the order comes from a file or from standard input" with scenarios {
   with_tool(() => {
     from_file = run_command("order")
@@ -35,6 +39,19 @@ test "a bad order prints a reason, and no plan" with scenarios {
       == refusal(1, "equal mixes can't make third exactly, so it needs a tolerance above 0%")
     scenarios.write_file("binary", [u8(0xff)])
     expect run_command("binary") == refusal(1, "the order isn't UTF-8 text")
+  })
+}
+
+test "a blend that no fractions fit refuses the whole order, for a true reason" with scenarios {
+  with_tool(() => {
+    expect run_command("", input: """
+      stock gold water
+      blend straw 1 drop gold 1 water 1 within 1%rel
+      blend whisper 1 drop gold 1 water 999999999999999999 within 1%rel
+      """)
+      == refusal(1, no_fractions_for("whisper"))
+    expect run_command("", input: "stock a b\nblend third 1 drop a 1 b 2 within 0%rel")
+      == refusal(1, "equal mixes can't make third exactly, so it needs a tolerance above 0%")
   })
 }
 

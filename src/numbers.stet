@@ -1,18 +1,31 @@
 // Reads and writes numbers, none of which is ever rounded.
-import ./blend { Tolerance }
+import ./blend { Percentage, Tolerance }
 import ./composition { whole }
 
 // Its units are those of `blend.hundred_percent`.
 type Percent = Decimal(16)
 
 // Reads a word such as 12.5%.
-pub fn read_percent(word: Str) -> Tolerance? {
+pub fn read_percent(word: Str) -> Percentage? {
   percent = try Percent.read(try word.strip_suffix("%"))
-  Tolerance.of(percent.units)
+  Percentage.of(percent.units)
 }
 
 pub fn percent_text(units: Int) -> Text {
   "{Percent.units(units).text().without_trailing_zeros()}%"
+}
+
+// Reads a word such as 2% or 5%rel.
+pub fn read_tolerance(word: Str) -> Tolerance? {
+  if word.strip_suffix("rel") is some(percent) { return :relative(try read_percent(percent)) }
+  :points(try read_percent(word))
+}
+
+pub fn tolerance_text(tolerance: Tolerance) -> Text {
+  match tolerance {
+    :points(percentage) => percent_text(percentage)
+    :relative(percentage) => "{percent_text(percentage)}rel"
+  }
 }
 
 // Appends a share as a fraction in its lowest terms, such as 5/16.

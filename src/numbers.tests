@@ -8,8 +8,21 @@ test "a percentage is read exactly, or not at all" {
   }
 }
 
-test "a percentage reads back as it was written" (units: Tolerance) {
+test "a percentage reads back as it was written" (units: Percentage) {
   expect read_percent(percent_text(units)) == units
+}
+
+test "a tolerance may end in rel, and is limited like any percentage" {
+  expect read_tolerance("2%") == :points(2 * percent)
+  expect read_tolerance("25.0%rel") == :relative(25 * percent)
+  expect read_tolerance("1e-16%rel") == :relative(1)
+  for word in ["5", "rel", "5rel", "%rel", "5rel%", "5%REL", "5%relrel", "101%rel", "1e-17%rel"] {
+    expect read_tolerance(word) is none
+  }
+}
+
+test "a tolerance reads back as it was written" (tolerance: Tolerance) {
+  expect read_tolerance(tolerance_text(tolerance)) == tolerance
 }
 
 fn share_text(share: Int) -> Text {

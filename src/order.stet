@@ -1,10 +1,11 @@
 // Reads an order, in which `#` starts a comment and each line is one of:
 //
 //   stock DYE...
-//   blend NAME COUNT drops DYE AMOUNT [DYE AMOUNT]... within TOLERANCE%
+//   blend NAME COUNT drops DYE AMOUNT [DYE AMOUNT]... within TOLERANCE
 //
-// A blend's amounts are either all percentages or all whole numbers of parts.
-import ./blend { Blend, Ingredient, Quantity, Target, hundred_percent, max_drops }
+// A blend's amounts are either all percentages or all whole numbers of parts. A tolerance is a
+// percentage, and may end in `rel`.
+import ./blend { Blend, Ingredient, Quantity, Target, Tolerance, hundred_percent, max_drops }
 import ./composition { Dye }
 import ./numbers
 
@@ -130,7 +131,7 @@ fn Parser.read_target(self, amounts: [Str], tolerance: Str) -> Target {
     }
   }
 
-  Target { ingredients, total, tolerance: read_percent(tolerance) }
+  Target { ingredients, total, tolerance: read_tolerance(tolerance) }
 }
 
 fn read_weight(word: Str, in_percent: Bool) -> Int {
@@ -152,10 +153,14 @@ fn read_count(word: Str, unit: Str) -> Quantity {
   fail Problem { message: "expected a whole number of {unit} from 1 to 10^18, but found {word}" }
 }
 
-fn read_percent(word: Str) -> Int {
-  numbers.read_percent(word) else fail Problem {
-    message: "expected 0% to 100%, with at most 16 decimal places, but found {word}",
-  }
+fn read_percent(word: Str) -> Int { numbers.read_percent(word) else fail bad_percent(word) }
+
+fn read_tolerance(word: Str) -> Tolerance {
+  numbers.read_tolerance(word) else fail bad_percent(word)
+}
+
+fn bad_percent(word: Str) -> Problem {
+  Problem { message: "expected 0% to 100%, with at most 16 decimal places, but found {word}" }
 }
 
 // Names are printed in the plan, where they mustn't be able to control the terminal.

@@ -88,7 +88,7 @@ fn add_composition(edit out: Text, contents: Composition, dyes: [Text]) {
 }
 
 fn add_blend(edit out: Text, blend: Blend, drops: Drops, dyes: [Text]) {
-  tolerance = numbers.percent_text(blend.target.tolerance)
+  tolerance = numbers.tolerance_text(blend.target.tolerance)
   out.add("  {blend.name}: {count_text(drops.count)}, within {tolerance}\n")
   for wanted in blend.target.ingredients {
     share = drops.contents.share(wanted.dye)

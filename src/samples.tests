@@ -29,12 +29,17 @@ pub fn pieces(total: Int, cuts: [u64]) -> List<Int> {
 
 pub const percent = hundred_percent / 100
 
-// Has one weight for each dye, which is 0 if the target leaves it out.
+// Has one weight for each dye, which is 0 if the target leaves it out. The tolerance is in
+// points.
 pub fn target(weights: [Int], tolerance: Int) -> Target {
   var ingredients = List<Ingredient>()
   for dye, weight in weights {
     if weight > 0 { ingredients.push(Ingredient { dye, weight }) }
   }
 
-  Target { ingredients, total: weights.sum(), tolerance }
+  Target { ingredients, total: weights.sum(), tolerance: :points(tolerance) }
+}
+
+pub fn relative_target(weights: [Int], tolerance: Int) -> Target {
+  Target { ..target(weights, 0), tolerance: :relative(tolerance) }
 }

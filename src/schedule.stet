@@ -20,8 +20,9 @@ pub type Schedule {
   claim every dye, limit in @stock_if_separate { @outcome.used(dye) <= limit }
   claim are_positions(@made_separately, @order.blends.size)
 
-// The blend has a tolerance of 0, and no mixes give exactly its concentrations.
-pub data Impossible { blend: Text }
+// No fractions that a composition can hold are within the blend's tolerance. If it must be exact,
+// no longer ones are either.
+pub data Impossible { blend: Text, must_be_exact: Bool }
 
 pub fn make(take order: Order) -> Schedule {
   claim if succeeds { result.order == old order }
@@ -30,7 +31,11 @@ pub fn make(take order: Order) -> Schedule {
   claim never panics except ["deep recursion"]
   claim terminates
   claim if fails refused {
-    any blend in (old order).blends { blend.name == refused.blend and is_impossible(blend.target) }
+    any blend in (old order).blends {
+      blend.name == refused.blend
+        and is_impossible(blend.target)
+        and refused.must_be_exact == blend.target.must_be_exact()
+    }
   }
 
   claim if succeeds {
@@ -47,7 +52,9 @@ pub fn make(take order: Order) -> Schedule {
         and is_shortest(request.contents, order.blends[i].target)
     }
 
-    contents = fractions.shortest(blend.target) else fail Impossible { blend: blend.name }
+    contents = fractions.shortest(blend.target)
+      else fail Impossible { blend: blend.name, must_be_exact: blend.target.must_be_exact() }
+
     requests.push(Request { contents, drops: blend.drops })
   }
 

@@ -17,6 +17,7 @@ test "two blends share a half" {
 test "a blend that can't be exact is named" {
   expect make(order.parse("stock a b\nblend third 1 drop a 1 b 2 within 0%")) fails Impossible {
     blend: "third",
+    must_be_exact: true,
   }
 }
 
