@@ -14,9 +14,12 @@ pub type Percentage = Int where 0 <= it <= hundred_percent
 // How far a dye may be off: in percentage points, or as a percentage of its own wanted strength.
 pub type Tolerance = points(Percentage) | relative(Percentage)
 
-pub data Ingredient { dye: Dye, weight: Weight }
+// Which tolerance applies to a dye: the blend's, or one of its own.
+pub type Leeway = usual | own(Tolerance)
 
-// Each ingredient should make up `weight / total` of the blend, give or take the tolerance.
+pub data Ingredient { dye: Dye, weight: Weight, leeway: Leeway = :usual }
+
+// Each ingredient should make up `weight / total` of the blend, give or take its tolerance.
 pub data Target { ingredients: List<Ingredient>, total: Weight, tolerance: Tolerance }
   where every i in 1..ingredients.size { ingredients[i - 1].dye < ingredients[i].dye },
     ingredients.sum(ingredient => ingredient.weight) == total
@@ -27,7 +30,7 @@ pub data Blend { name: Text, drops: Quantity, target: Target }
 // weight / total. Both sides are multiplied out.
 pub spec fn is_close(share: Int, wanted: Ingredient, target: Target) -> Bool {
   error = (share * target.total - wanted.weight * whole) * hundred_percent
-  allowed = match target.tolerance {
+  allowed = match (if wanted.leeway is :own(tolerance) { tolerance } else { target.tolerance }) {
     :points(percentage) => percentage * target.total * whole
     :relative(percentage) => percentage * wanted.weight * whole
   }
@@ -35,7 +38,7 @@ pub spec fn is_close(share: Int, wanted: Ingredient, target: Target) -> Bool {
   -allowed <= error <= allowed
 }
 
-// Each dye of the target is within the tolerance, and the drop has no other dye.
+// Each dye of the target is within its tolerance, and the drop has no other dye.
 pub spec fn is_within_tolerance(drop: Composition, target: Target) -> Bool {
   (every wanted in target.ingredients {
     is_close(share_in(drop.parts, wanted.dye), wanted, target)
@@ -53,7 +56,14 @@ pub fn Target.accepts(self, drop: Composition) -> Bool {
     if error.abs() > @slack(wanted) { return false }
   }
 
-  drop.parts.all(part => @lists(part.dye))
+  drop.parts.all(part => position_of(part.dye, @ingredients) is not none)
+}
+
+pub fn Target.tolerance_for(self, wanted: Ingredient) -> Tolerance {
+  match wanted.leeway {
+    :usual => @tolerance
+    :own(tolerance) => tolerance
+  }
 }
 
 // The most that `share * total` may differ from `weight * whole`.
@@ -63,7 +73,7 @@ pub fn Target.slack(self, wanted: Ingredient) -> i128 {
     is_close(share, wanted, self) == (-result <= share * @total - wanted.weight * whole <= result)
   }
 
-  product = match @tolerance {
+  product = match @tolerance_for(wanted) {
     :points(percentage) => i128(percentage) * @total
     :relative(percentage) => i128(percentage) * wanted.weight
   }
@@ -73,11 +83,16 @@ pub fn Target.slack(self, wanted: Ingredient) -> i128 {
 }
 
 // Whether nothing but the wanted strengths themselves will do.
-pub fn Target.must_be_exact(self) -> Bool { @tolerance is :points(0) | :relative(0) }
+pub fn Target.must_be_exact(self) -> Bool {
+  @ingredients.all(wanted => @tolerance_for(wanted) is :points(0) | :relative(0))
+}
 
-fn Target.lists(self, dye: Dye) -> Bool {
-  claim result == any wanted in @ingredients { wanted.dye == dye }
+// Finds a dye among ingredients that are in the stock's order.
+pub fn position_of(dye: Dye, ingredients: [Ingredient]) -> Size? {
+  proved require every i in 1..ingredients.size { ingredients[i - 1].dye < ingredients[i].dye }
+  claim (result is not none) == any wanted in ingredients { wanted.dye == dye }
+  claim if result is some(at) { at < ingredients.size and ingredients[at].dye == dye }
 
-  at = @ingredients.partition_point(wanted => wanted.dye < dye)
-  @ingredients.get(at) is some(wanted) and wanted.dye == dye
+  at = ingredients.partition_point(wanted => wanted.dye < dye)
+  if ingredients.get(at) is some(wanted) and wanted.dye == dye { at } else { none }
 }

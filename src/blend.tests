@@ -1,4 +1,4 @@
-import ./samples { percent, ratio, relative_target, target }
+import ./samples { percent, ratio, relative_target, target, with_leeways }
 
 test "the tolerance includes its ends, and nothing past them" {
   for weights in [[30, 70], [20, 80], [30 * percent, 70 * percent]] {
@@ -32,4 +32,17 @@ test "a faint dye may be missing at 100%rel, and at nothing less" {
   weights = [1, hundred_percent - 1]
   expect relative_target(weights, 100 * percent).accepts(ratio([0, 1]))
   expect not relative_target(weights, 100 * percent - 1).accepts(ratio([0, 1]))
+}
+
+test "a dye's own tolerance replaces the blend's, whether it's tighter or looser" {
+  // The first dye is 10 points off, and the others are 5.
+  drop = ratio([2, 1, 1])
+  for usual in [5 * percent, 50 * percent] {
+    for own in [Tolerance.points(10 * percent), :relative(25 * percent)] {
+      expect with_leeways(target([4, 3, 3], usual), [:own(own), :usual, :usual]).accepts(drop)
+    }
+
+    tighter = Leeway.own(:points(10 * percent - 1))
+    expect not with_leeways(target([4, 3, 3], usual), [tighter, :usual, :usual]).accepts(drop)
+  }
 }

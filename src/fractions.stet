@@ -7,7 +7,7 @@ import ./composition {
 }
 import ./rounding { Quota }
 
-// The shares of one dye that are within the tolerance, including both ends.
+// The shares of one dye that are within its tolerance, including both ends.
 data Allowed { low: Int, high: Int } where 0 <= low <= whole, 0 <= high <= 2 * whole
 
 // Returns the shallowest composition that's within the tolerance, and the nearest of those.
@@ -47,11 +47,13 @@ pub spec fn is_shortest(drop: Composition, target: Target) -> Bool {
 }
 
 // No composition is within the tolerance, and the target isn't made of binary fractions, even past
-// `max_depth`. That never happens with a tolerance of more than 0 points.
+// `max_depth`. That never happens if every tolerance is more than 0 points.
 pub spec fn is_impossible(target: Target) -> Bool {
   (every drop: Composition { not is_within_tolerance(drop, target) })
     and (every bits: Size { not is_exact(target, bits) })
-    and target.tolerance is :points(0) | :relative(_)
+    and any wanted in target.ingredients {
+      target.tolerance_for(wanted) is :points(0) | :relative(_)
+    }
 }
 
 // Each dye's concentration is a binary fraction with at most this many bits after its point.

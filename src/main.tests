@@ -50,6 +50,8 @@ test "a blend that no fractions fit refuses the whole order, for a true reason" 
       blend whisper 1 drop gold 1 water 999999999999999999 within 1%rel
       """)
       == refusal(1, no_fractions_for("whisper"))
+    expect run_command("", input: "stock a b\nblend third 1 drop a 1 b 2 within 0% except a 9%")
+      == refusal(1, no_fractions_for("third"))
     expect run_command("", input: "stock a b\nblend third 1 drop a 1 b 2 within 0%rel")
       == refusal(1, "equal mixes can't make third exactly, so it needs a tolerance above 0%")
   })

@@ -1,11 +1,13 @@
 // Reads an order, in which `#` starts a comment and each line is one of:
 //
 //   stock DYE...
-//   blend NAME COUNT drops DYE AMOUNT [DYE AMOUNT]... within TOLERANCE
+//   blend NAME COUNT drops (DYE AMOUNT)... within TOLERANCE [except (DYE TOLERANCE)...]
 //
 // A blend's amounts are either all percentages or all whole numbers of parts. A tolerance is a
 // percentage, and may end in `rel`.
-import ./blend { Blend, Ingredient, Quantity, Target, Tolerance, hundred_percent, max_drops }
+import ./blend {
+  Blend, Ingredient, Quantity, Target, Tolerance, hundred_percent, max_drops, position_of,
+}
 import ./composition { Dye }
 import ./numbers
 
@@ -54,13 +56,8 @@ fn Parser.read_line(edit self, line: Str) {
   match words {
     [] => {}
     ["stock", _, ..] => for name in words[1..] { @add_dye(name) }
-    ["blend", name, count, "drop" | "drops", _, _, .., "within", tolerance] => {
-      @add_blend(name, count, words[4..words.size - 2], tolerance)
-    }
     ["stock"] => fail Problem { message: "expected the names of some dyes" }
-    ["blend", ..] => fail Problem {
-      message: "expected a line like: blend pink 4 drops red 30% water 70% within 1%",
-    }
+    ["blend", ..] => @add_blend(words)
     else => fail Problem { message: "a line has to begin with stock or blend" }
   }
 }
@@ -74,7 +71,15 @@ fn Parser.add_dye(edit self, name: Str) {
   @dyes[name] = @dyes.size
 }
 
-fn Parser.add_blend(edit self, name: Str, count: Str, amounts: [Str], tolerance: Str) {
+fn Parser.add_blend(edit self, words: [Str]) {
+  end = find_except(words) else words.size
+  [_, name, count, "drop" | "drops", _, _, .., "within", tolerance] = words[..end] else {
+    more = if words.has("except") { " except red 5%rel" } else { "" }
+    fail Problem {
+      message: "expected a line like: blend pink 4 drops red 30% water 70% within 1%{more}",
+    }
+  }
+
   check_name(name)
   if not @blend_names.add(name) {
     fail Problem { message: "there's already a blend named {name}" }
@@ -85,8 +90,23 @@ fn Parser.add_blend(edit self, name: Str, count: Str, amounts: [Str], tolerance:
     fail Problem { message: "the order comes to more than 10^18 drops" }
   }
 
-  @blends.push(Blend { name, drops, target: @read_target(amounts, tolerance) })
+  var target = @read_target(words[4..end - 2], tolerance)
+  if end < words.size { target = @with_exceptions(target, words[end + 1..]) }
+  @blends.push(Blend { name, drops, target })
   @total_drops += drops
+}
+
+// Finds where a blend's exceptions start. A dye may be called `except` or `within` too, so this
+// goes back from the end in pairs. It then only looks where a tolerance or an amount would be.
+fn find_except(words: [Str]) -> Size? {
+  claim if result is some(at) { at < words.size and (words.size - at) % 2 == 1 }
+
+  for pairs in 0..(words.size - 1) / 2 {
+    at = words.size - 1 - 2 * pairs
+    if words[at] == "except" and words[at - 2] == "within" { return at }
+  }
+
+  none
 }
 
 // `amounts` has each dye's name, followed by its amount.
@@ -132,6 +152,31 @@ fn Parser.read_target(self, amounts: [Str], tolerance: Str) -> Target {
   }
 
   Target { ingredients, total, tolerance: read_tolerance(tolerance) }
+}
+
+// `pairs` has each dye's name, followed by its own tolerance.
+fn Parser.with_exceptions(self, target: Target, pairs: [Str]) -> Target {
+  require pairs.size % 2 == 0
+
+  if pairs.is_empty() {
+    fail Problem { message: "expected a dye and its tolerance after except" }
+  }
+
+  var ingredients = copy target.ingredients
+  for at in 0..pairs.size by 2 {
+    name = pairs[at]
+    if @dyes.get(name) is some(dye) and position_of(dye, ingredients) is some(position) {
+      edit leeway = ingredients[position].leeway
+      match leeway {
+        :usual => leeway = :own(read_tolerance(pairs[at + 1]))
+        :own(_) => fail Problem { message: "{name} is named twice after except" }
+      }
+    } else {
+      fail Problem { message: "{name} is named after except, but isn't in this blend" }
+    }
+  }
+
+  Target { ..target, ingredients }
 }
 
 fn read_weight(word: Str, in_percent: Bool) -> Int {

@@ -1,4 +1,4 @@
-import ./samples { percent, target }
+import ./samples { percent, target, with_leeways }
 
 test "an order with every kind of line" {
   order = parse("""
@@ -25,6 +25,32 @@ test "an order may be empty" { expect parse("") == Order { dyes: [], blends: [] 
 
 test "a dye may have the name of a keyword" {
   expect parse("stock within\nblend blend 1 drop within 1 within 1%").blends.size == 1
+}
+
+fn target_in(stock: Str, recipe: Str) -> Target {
+  parse("stock {stock}\nblend x 1 drop {recipe}").blends[0].target
+}
+
+test "dyes after except have their own tolerances, in any order" {
+  expect target_in("a b c", "c 3 a 1 b 2 within 2% except c 1% a 5%rel")
+    == with_leeways(target([1, 2, 3], 2 * percent), [
+      :own(:relative(5 * percent)),
+      :usual,
+      :own(:points(percent)),
+    ])
+}
+
+test "dyes that are called within and except aren't taken for the keywords" {
+  amounts = each("within 25% except 75%", "except 75% within 25%")
+  usual = target([25 * percent, 75 * percent], 2 * percent)
+  own = blend.Leeway.own(:points(percent))
+  expect target_in("within except", "{amounts} within 2%") == usual
+  expect target_in("within except", "{amounts} within 2% except within 1%")
+    == with_leeways(usual, [own, :usual])
+  expect target_in("within except", "{amounts} within 2% except except 1%")
+    == with_leeways(usual, [:usual, own])
+  expect target_in("within except", "{amounts} within 2% except within 1% except 1%")
+    == with_leeways(usual, [own, own])
 }
 
 fn mistake_in(line: Str) -> Text {
@@ -91,4 +117,16 @@ test "amounts that don't make a whole are refused" {
     == "a blend can't have both percentages and parts"
   expect mistake_in("blend x 1 drop a 100% b 0% within 1%")
     == "leave a dye out instead of asking for 0% of it"
+}
+
+test "a wrong exception is refused" {
+  start = "blend x 1 drop a 1 within 1% except"
+  expect mistake_in(start) == "expected a dye and its tolerance after except"
+  expect mistake_in("{start} a 1% a 1%") == "a is named twice after except"
+  expect mistake_in("{start} b 1%") == "b is named after except, but isn't in this blend"
+  expect mistake_in("{start} c 1%") == "c is named after except, but isn't in this blend"
+  expect mistake_in("{start} a 1")
+    == "expected 0% to 100%, with at most 16 decimal places, but found 1"
+  expect mistake_in("{start} {each("a", "1%", "a 1% b", "a 1% except b 1%")}")
+    == "expected a line like: blend pink 4 drops red 30% water 70% within 1% except red 5%rel"
 }

@@ -1,6 +1,6 @@
 // Writes a schedule out for the user.
 import unicode
-import ./blend { Blend, Target, hundred_percent }
+import ./blend { Blend, Leeway, Target, hundred_percent }
 import ./composition { Composition, whole }
 import ./dispenser { Drops }
 import ./numbers
@@ -96,13 +96,20 @@ fn add_blend(edit out: Text, blend: Blend, drops: Drops, dyes: [Text]) {
     numbers.add_fraction(edit out, share)
     out.add(" = ")
     numbers.add_share_percent(edit out, share)
-    out.add(" (wanted {weight_text(wanted.weight, blend.target)})\n")
+    out.add(" (wanted {weight_text(wanted.weight, blend.target)}{leeway_text(wanted.leeway)})\n")
   }
 }
 
 fn weight_text(weight: Int, target: Target) -> Text {
   if target.total == hundred_percent { return numbers.percent_text(weight) }
   "{weight} in {target.total}"
+}
+
+fn leeway_text(leeway: Leeway) -> Text {
+  match leeway {
+    :usual => ""
+    :own(tolerance) => ", within {numbers.tolerance_text(tolerance)}"
+  }
 }
 
 fn add_waste(edit out: Text, well: Size, drops: Drops, dyes: [Text]) {

@@ -1,5 +1,5 @@
 // Short ways to write and generate values, for the other tests.
-import ./blend { Ingredient, Target, hundred_percent }
+import ./blend { Ingredient, Leeway, Target, hundred_percent }
 import ./composition { Composition, Part, whole }
 
 // Has one number for each dye. They have to add up to a power of two.
@@ -42,4 +42,12 @@ pub fn target(weights: [Int], tolerance: Int) -> Target {
 
 pub fn relative_target(weights: [Int], tolerance: Int) -> Target {
   Target { ..target(weights, 0), tolerance: :relative(tolerance) }
+}
+
+// Has one leeway for each of the target's ingredients.
+pub fn with_leeways(usual: Target, leeways: [Leeway]) -> Target {
+  ingredients =
+    List.filled_by(leeways.size, i => { Ingredient { ..usual.ingredients[i], leeway: leeways[i] } })
+
+  Target { ..usual, ingredients }
 }
