@@ -14,15 +14,16 @@ pub type Percentage = Int where 0 <= it <= hundred_percent
 // How far a dye may be off: in percentage points, or as a percentage of its own wanted strength.
 pub type Tolerance = points(Percentage) | relative(Percentage)
 
-// Which tolerance applies to a dye: the blend's, or one of its own.
-pub type Leeway = usual | own(Tolerance)
+// Which tolerance applies to a dye: the blend's, one of its own, or none because it's the rest.
+pub type Leeway = usual | own(Tolerance) | rest
 
 pub data Ingredient { dye: Dye, weight: Weight, leeway: Leeway = :usual }
 
 // Each ingredient should make up `weight / total` of the blend, give or take its tolerance.
 pub data Target { ingredients: List<Ingredient>, total: Weight, tolerance: Tolerance }
   where every i in 1..ingredients.size { ingredients[i - 1].dye < ingredients[i].dye },
-    ingredients.sum(ingredient => ingredient.weight) == total
+    ingredients.sum(ingredient => ingredient.weight) == total,
+    ingredients.count(ingredient => ingredient.leeway is :rest) <= 1
 
 pub data Blend { name: Text, drops: Quantity, target: Target }
 
@@ -35,7 +36,7 @@ pub spec fn is_close(share: Int, wanted: Ingredient, target: Target) -> Bool {
     :relative(percentage) => percentage * wanted.weight * whole
   }
 
-  -allowed <= error <= allowed
+  wanted.leeway is :rest or -allowed <= error <= allowed
 }
 
 // Each dye of the target is within its tolerance, and the drop has no other dye.
@@ -63,12 +64,14 @@ pub fn Target.tolerance_for(self, wanted: Ingredient) -> Tolerance {
   match wanted.leeway {
     :usual => @tolerance
     :own(tolerance) => tolerance
+    :rest => :points(hundred_percent)  // No strength is further off than that.
   }
 }
 
 // The most that `share * total` may differ from `weight * whole`.
 pub fn Target.slack(self, wanted: Ingredient) -> i128 {
-  claim 0 <= result <= max(@total, wanted.weight) * whole
+  proved require wanted.weight <= @total
+  claim 0 <= result <= @total * whole
   claim every share in 0..=whole {
     is_close(share, wanted, self) == (-result <= share * @total - wanted.weight * whole <= result)
   }
@@ -84,7 +87,9 @@ pub fn Target.slack(self, wanted: Ingredient) -> i128 {
 
 // Whether nothing but the wanted strengths themselves will do.
 pub fn Target.must_be_exact(self) -> Bool {
-  @ingredients.all(wanted => @tolerance_for(wanted) is :points(0) | :relative(0))
+  @ingredients.all(wanted => {
+    wanted.leeway is :rest or @tolerance_for(wanted) is :points(0) | :relative(0)
+  })
 }
 
 // Finds a dye among ingredients that are in the stock's order.

@@ -46,3 +46,9 @@ test "a dye's own tolerance replaces the blend's, whether it's tighter or looser
     expect not with_leeways(target([4, 3, 3], usual), [tighter, :usual, :usual]).accepts(drop)
   }
 }
+
+test "any strength of the rest will do, even none" {
+  wanted = with_leeways(target([1, 1, 2], 0), [:usual, :own(:points(100 * percent)), :rest])
+  expect wanted.accepts(ratio([1, 3, 0])) and wanted.accepts(ratio([1, 0, 3]))
+  expect not wanted.accepts(ratio([0, 2, 2]))
+}

@@ -10,7 +10,8 @@ import ./rounding { Quota }
 // The shares of one dye that are within its tolerance, including both ends.
 data Allowed { low: Int, high: Int } where 0 <= low <= whole, 0 <= high <= 2 * whole
 
-// Returns the shallowest composition that's within the tolerance, and the nearest of those.
+// Returns the shallowest composition that's within the tolerance. If there are several, it's the
+// one that's made up with the rest, or else the nearest.
 pub fn shortest(target: Target) -> Composition? {
   claim never panics
   claim terminates
@@ -22,7 +23,9 @@ pub fn shortest(target: Target) -> Composition? {
       if is_within_tolerance(other, target) { other.depth() >= depth }
     }
 
-    if can_fill_a_drop(allowed, depth) { return nearest(target, allowed, depth) }
+    if can_fill_a_drop(allowed, depth) {
+      return made_up_with_rest(target) else nearest(target, allowed, depth)
+    }
 
     // Any drop of this depth that was within the tolerance would have shown a way to fill one.
     prove every other: Composition {
@@ -98,6 +101,35 @@ fn can_fill_a_drop(allowed: [Allowed], depth: Depth) -> Bool {
   }
 
   least <= 1 << depth and most >= 1 << depth
+}
+
+// Gives each other dye its own shortest share, and the rest what's left. Returns none if there's no
+// rest, or if those shares are more than a drop.
+fn made_up_with_rest(target: Target) -> Composition? {
+  rest = try target.ingredients.find_where(wanted => wanted.leeway is :rest)
+  var shares = List<Int>(), left = whole
+  for wanted in target.ingredients {
+    share = if wanted.leeway is :rest { 0 } else { shortest_share(wanted, target) }
+    if share > left { return none }
+    shares.push(share)
+    left -= share
+  }
+
+  shares[rest] = left
+  compose(target, shares)
+}
+
+// Returns the shortest fraction that's within a dye's tolerance, which there has to be. Only 0 and
+// 1 can tie, since any other two that are as short have a shorter one between them.
+fn shortest_share(wanted: Ingredient, target: Target) -> Int {
+  range = allowed_share(wanted, target)
+  if range.high >= whole and 2 * wanted.weight >= target.total { return whole }
+  for depth in 0..max_depth {
+    (low, high) = range.numerators(depth)
+    if low <= high { return low << (max_depth - depth) }
+  }
+
+  range.low
 }
 
 // By how much a share is too large, in units of 1 / (whole × the target's total).

@@ -1,6 +1,6 @@
 import big { Integer }
 import ./blend { Percentage, Weight, hundred_percent }
-import ./samples { percent, pieces, ratio, relative_target, target }
+import ./samples { percent, pieces, ratio, relative_target, target, with_leeways }
 
 test "a tighter tolerance takes more bits" {
   expect shortest(target([30, 70], 30 * percent)) == ratio([0, 1])
@@ -36,6 +36,30 @@ test "a relative tolerance takes more bits for a fainter dye, up to 60" {
   faintest = [1, hundred_percent - 1]
   expect shortest(relative_target(faintest, 14 * percent)) == ratio([1, whole - 1])
   expect shortest(relative_target(faintest, 13 * percent)) is none
+}
+
+// The last dye is the rest, and the others have these tolerances in points.
+fn shortest_with_rest(weights: [Int], tolerances: [Int]) -> Composition? {
+  leeways = tolerances.map(points => blend.Leeway.own(:points(points * percent))) + [:rest]
+  shortest(with_leeways(target(weights, 0), leeways))
+}
+
+test "with a rest, each other dye takes its own shortest fraction, however deep the others go" {
+  expect shortest_with_rest([30, 3, 67], [5, 1]) == ratio([8, 1, 23])
+  expect shortest_with_rest([30, 3, 67], [30, 1]) == ratio([0, 1, 31])
+}
+
+test "if both 0 and 1 fit, a dye takes the nearer, or 1 at a tie" {
+  expect shortest_with_rest([49, 51], [60]) == ratio([0, 1])
+  expect shortest_with_rest([50, 50], [60]) == ratio([1, 0])
+  expect shortest_with_rest([51, 49], [60]) == ratio([1, 0])
+}
+
+test "if those are more than a drop, it takes the nearest, and the rest's error counts" {
+  expect shortest_with_rest([50, 3, 47], [50, 1]) == ratio([16, 1, 15])
+
+  // Each dye's own shortest is 1/2, but three dyes need quarters.
+  expect shortest_with_rest([33, 33, 33, 1], [20, 20, 20]) == ratio([2, 1, 1, 0])
 }
 
 // The largest error of any dye, in units of 1 / (the sum of the numerators × that of the weights).

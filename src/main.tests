@@ -7,6 +7,7 @@ const sample_order = """
   blend pink 14 drops red 30.5% water 69.5% within 0.1%
   blend slate 1 drop red 1 blue 2 water 6 within 2%
   blend half 3 drops blue 1 water 1 within 0%
+  blend wine 2 drops red 30% blue 0.5% water rest within 2% except blue 5%rel
   """
 
 fn with_tool(scene: fn()) {
@@ -37,6 +38,11 @@ test "a bad order prints a reason, and no plan" with scenarios {
       == refusal(1, "line 2: \\x1bb isn't in the stock above")
     expect run_command("", input: "stock a b\nblend third 1 drop a 1 b 2 within 0%")
       == refusal(1, "equal mixes can't make third exactly, so it needs a tolerance above 0%")
+    expect run_command("", input: """
+      stock red water
+      blend pink 1 drop red 30% water rest within 2% except water 1%
+      """)
+      == refusal(1, "line 2: water is the rest, so it can't have a tolerance")
     scenarios.write_file("binary", [u8(0xff)])
     expect run_command("binary") == refusal(1, "the order isn't UTF-8 text")
   })
@@ -52,6 +58,8 @@ test "a blend that no fractions fit refuses the whole order, for a true reason" 
       == refusal(1, no_fractions_for("whisper"))
     expect run_command("", input: "stock a b\nblend third 1 drop a 1 b 2 within 0% except a 9%")
       == refusal(1, no_fractions_for("third"))
+    expect run_command("", input: "stock a b\nblend pink 1 drop a 30% b rest within 0%")
+      == refusal(1, "equal mixes can't make pink exactly, so it needs a tolerance above 0%")
     expect run_command("", input: "stock a b\nblend third 1 drop a 1 b 2 within 0%rel")
       == refusal(1, "equal mixes can't make third exactly, so it needs a tolerance above 0%")
   })

@@ -3,8 +3,8 @@
 //   stock DYE...
 //   blend NAME COUNT drops (DYE AMOUNT)... within TOLERANCE [except (DYE TOLERANCE)...]
 //
-// A blend's amounts are either all percentages or all whole numbers of parts. A tolerance is a
-// percentage, and may end in `rel`.
+// A blend's amounts are either all whole numbers of parts, or all percentages, of which one may be
+// `rest`. A tolerance is a percentage, and may end in `rel`.
 import ./blend {
   Blend, Ingredient, Quantity, Target, Tolerance, hundred_percent, max_drops, position_of,
 }
@@ -119,15 +119,23 @@ fn Parser.read_target(self, amounts: [Str], tolerance: Str) -> Target {
 
   if amounts.size % 2 != 0 { fail Problem { message: "each dye needs one amount" } }
 
-  in_percent = amounts[1].ends_with("%")
-  var ingredients = List<Ingredient>(), total = 0
+  // The first number says which kind they all are. A rest that's alone is 100%.
+  first_number = if amounts[1] == "rest" { 3 } else { 1 }
+  in_percent = first_number > amounts.size or amounts[first_number].ends_with("%")
+  var ingredients = List<Ingredient>(), total = 0, rest: Dye? = none
   for at in 0..amounts.size by 2 {
     invariant total == ingredients.sum(ingredient => ingredient.weight) and total <= hundred_percent
-    invariant at == 0 or total > 0
+    invariant at == 0 or total > 0 or rest is not none
     invariant every wanted in ingredients { wanted.dye < @dyes.size }
 
     name = amounts[at]
     dye = @dyes.get(name) else fail Problem { message: "{name} isn't in the stock above" }
+    if amounts[at + 1] == "rest" {
+      if rest is not none { fail Problem { message: "only one dye can be the rest" } }
+      rest = dye
+      continue
+    }
+
     weight = read_weight(amounts[at + 1], in_percent)
     ingredients.push(Ingredient { dye, weight })
     total += weight
@@ -135,6 +143,16 @@ fn Parser.read_target(self, amounts: [Str], tolerance: Str) -> Target {
       limit = if in_percent { "100%" } else { "10^18 parts" }
       fail Problem { message: "the amounts add up to more than {limit}" }
     }
+  }
+
+  if rest is some(dye) {
+    if not in_percent {
+      fail Problem { message: "a blend of parts can't have a rest" }
+    }
+
+    if total == hundred_percent { fail Problem { message: "nothing is left for the rest" } }
+    ingredients.push(Ingredient { dye, weight: hundred_percent - total, leeway: :rest })
+    total = hundred_percent
   }
 
   if in_percent and total < hundred_percent {
@@ -170,6 +188,7 @@ fn Parser.with_exceptions(self, target: Target, pairs: [Str]) -> Target {
       match leeway {
         :usual => leeway = :own(read_tolerance(pairs[at + 1]))
         :own(_) => fail Problem { message: "{name} is named twice after except" }
+        :rest => fail Problem { message: "{name} is the rest, so it can't have a tolerance" }
       }
     } else {
       fail Problem { message: "{name} is named after except, but isn't in this blend" }

@@ -53,6 +53,22 @@ test "dyes that are called within and except aren't taken for the keywords" {
     == with_leeways(usual, [own, own])
 }
 
+test "the rest is what the others leave, in any position" {
+  amounts = each("b rest a 30% c 0.5%", "a 30% b rest c 0.5%", "a 30% c 0.5% b rest")
+  expect target_in("a b c", "{amounts} within 2%")
+    == with_leeways(target([30 * percent, percent / 2 * 139, percent / 2], 2 * percent), [
+      :usual,
+      :rest,
+      :usual,
+    ])
+}
+
+test "a rest that's alone is 100%, and a dye may be called rest" {
+  all = target([100 * percent], 0)
+  expect target_in("rest", "rest rest within 0%") == with_leeways(all, [:rest])
+  expect target_in("rest", "rest 100% within 0%") == all
+}
+
 fn mistake_in(line: Str) -> Text {
   _ = parse("stock a b\r\nblend first 1 drop a 1 within 0%\r\n{line}") catch mistake {
     expect mistake.line == 3
@@ -129,4 +145,14 @@ test "a wrong exception is refused" {
     == "expected 0% to 100%, with at most 16 decimal places, but found 1"
   expect mistake_in("{start} {each("a", "1%", "a 1% b", "a 1% except b 1%")}")
     == "expected a line like: blend pink 4 drops red 30% water 70% within 1% except red 5%rel"
+}
+
+test "a wrong rest is refused" {
+  expect mistake_in("blend x 1 drop a rest b rest within 1%") == "only one dye can be the rest"
+  expect mistake_in("blend x 1 drop a rest a 1% within 1%") == "a is in this blend twice"
+  amounts = each("a rest b 1", "a 1 b rest", "a {hundred_percent} b rest")
+  expect mistake_in("blend x 1 drop {amounts} within 1%") == "a blend of parts can't have a rest"
+  expect mistake_in("blend x 1 drop a rest b 100% within 1%") == "nothing is left for the rest"
+  expect mistake_in("blend x 1 drop a 30% b rest within 1% except b 1%")
+    == "b is the rest, so it can't have a tolerance"
 }

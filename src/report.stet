@@ -109,6 +109,7 @@ fn leeway_text(leeway: Leeway) -> Text {
   match leeway {
     :usual => ""
     :own(tolerance) => ", within {numbers.tolerance_text(tolerance)}"
+    :rest => ", the rest"
   }
 }
 
