@@ -22,8 +22,20 @@ type Parts = Int where 1 <= it < 1_000_000_000_000_000_000
 type Unit = percent(Places) | parts(Parts)
 type Cuts = List<u64> where it.size <= 5
 
-// Its tolerance is `tolerance / 10^places` percent.
-data Wish { unit: Unit, cuts: Cuts, drops: FewDrops, tolerance: Digits, places: Places }
+// A tolerance of `digits / 10^places` percent.
+data Limit { digits: Digits, places: Places, is_relative: Bool = false }
+
+type DyeNumber = Int where 0 <= it < 6
+
+// An exception or a rest that the blend can't have isn't written in the order.
+data Wish {
+  unit: Unit,
+  cuts: Cuts,
+  drops: FewDrops,
+  tolerance: Limit,
+  exceptions: [Limit?; 6] = [none; 6],
+  rest: DyeNumber? = none,
+}
 
 // Writes `digits / 10^places` percent, with no zeros to spare.
 fn percent_word(digits: Int, places: Int) -> Text {
@@ -44,7 +56,17 @@ fn Wish.weights(self) -> List<Int> {
   List.filled(dyes.size - weights.size, 0) + weights
 }
 
-fn Wish.tolerance_word(self) -> Text { percent_word(@tolerance, @places) }
+fn Limit.word(self) -> Text {
+  "{percent_word(@digits, @places)}{if @is_relative { "rel" } else { "" }}"
+}
+
+fn Wish.is_rest(self, dye: Int) -> Bool {
+  @unit is :percent(_) and @rest is some(rest) and rest == dye
+}
+
+fn Wish.exception(self, dye: Int) -> Limit? {
+  if @is_rest(dye) or @weights()[dye] == 0 { none } else { @exceptions[dye] }
+}
 
 fn Wish.amount_word(self, weight: Int) -> Text {
   if @unit is :percent(places) { percent_word(weight, places) } else { "{weight}" }
@@ -56,20 +78,33 @@ fn product(factors: [Int]) -> Integer {
   total
 }
 
-fn Wish.allows(self, amount: Int, weight: Int) -> Bool {
+fn Wish.allows(self, amount: Int, dye: Int) -> Bool {
+  weight = @weights()[dye]
+  limit = @exception(dye) else @tolerance
   error = product([amount, @total()]).sub(product([weight, full])).abs()
-  error.mul_int(100 * 10.pow(@places)).compare(product([@tolerance, @total(), full])) <= 0
+  allowed = product([limit.digits, if limit.is_relative { weight } else { @total() }, full])
+  @is_rest(dye) or error.mul_int(100 * 10.pow(limit.places)).compare(allowed) <= 0
+}
+
+// What the report should say after a dye's amount.
+fn Wish.remark(self, dye: Int) -> Text {
+  if @is_rest(dye) { return " the rest" }
+  if @exception(dye) is some(limit) { " within {limit.word()}" } else { "" }
 }
 
 fn report_for(wishes: [Wish]) -> Text {
   var text = "stock {dyes.join(" ")}\n"
   for i, wish in wishes {
     text.add("blend {i} {wish.drops} drops")
+    var exceptions = ""
     for dye, weight in reverse wish.weights() {
-      if weight > 0 { text.add(" {dyes[dye]} {wish.amount_word(weight)}") }
+      if weight == 0 { continue }
+      text.add(" {dyes[dye]} {if wish.is_rest(dye) { "rest" } else { wish.amount_word(weight) }}")
+      if wish.exception(dye) is some(limit) { exceptions.add(" {dyes[dye]} {limit.word()}") }
     }
 
-    text.add(" within {wish.tolerance_word()}\n")
+    text.add(" within {wish.tolerance.word()}")
+    text.add(if exceptions.is_empty() { "\n" } else { " except{exceptions}\n" })
   }
 
   wanted = order.parse(text)
@@ -164,7 +199,7 @@ fn Bench.check_deliveries(self, wishes: [Wish], lines: [List<Text>]) {
   for i, wish in wishes {
     drop = @cups[i][0]
     expect @cups[i] == List.filled(wish.drops, drop)
-    expect lines[at].join(" ") == "{i} {drops_phrase(wish.drops)} within {wish.tolerance_word()}"
+    expect lines[at].join(" ") == "{i} {drops_phrase(wish.drops)} within {wish.tolerance.word()}"
     at += 1
     for dye, weight in wish.weights() {
       if weight == 0 {
@@ -172,12 +207,12 @@ fn Bench.check_deliveries(self, wishes: [Wish], lines: [List<Text>]) {
         continue
       }
 
-      expect wish.allows(drop[dye], weight)
+      expect wish.allows(drop[dye], dye)
       [name, strength, "=", percent, "wanted", _, ..] = lines[at] else panic("{lines[at]}")
       expect name == dyes[dye] and fraction(strength) == drop[dye]
       expect is_percent_of(percent, drop[dye])
       out_of = if wish.unit is :parts(total) { " in {total}" } else { "" }
-      expect lines[at][5..].join(" ") == "{wish.amount_word(weight)}{out_of}"
+      expect lines[at][5..].join(" ") == "{wish.amount_word(weight)}{out_of}{wish.remark(dye)}"
       at += 1
     }
   }
@@ -254,8 +289,30 @@ fn check_report(wishes: [Wish]) {
   bench.check_verdict(printed)
 }
 
+// A relative tolerance may be too fine for any fractions. One that allows 2^-60 either way never
+// is.
+fn Wish.is_too_fine(self) -> Bool {
+  weights = @weights()
+  not weights.size.all_below(dye => {
+    floor = Int(i128(weights[dye]) * full / @total())
+    weights[dye] == 0 or (@allows(floor, dye) and @allows(floor + 1, dye))
+  })
+}
+
+// Leaves out the blends that are refused, once it has checked that they may be.
+fn possible(wishes: [Wish]) -> List<Wish> {
+  wishes.filter(wish => {
+    _ = report_for([wish]) catch schedule.Impossible(_) {
+      expect wish.is_too_fine()
+      return false
+    }
+
+    true
+  })
+}
+
 test "following the printed steps gives the printed results" (wishes: List<Wish>) {
-  check_report(wishes)
+  check_report(possible(wishes))
 }
 
 test "it also does for a long order, which wastes and saves hundreds of drops" {
@@ -264,8 +321,24 @@ test "it also does for a long order, which wastes and saves hundreds of drops" {
     unit: if i % 2 == 0 { :percent(i % 3) } else { :parts(i) },
     cuts: [rng.next(), rng.next(), rng.next()],
     drops: 1 + i % 3,
-    tolerance: 5,
-    places: 1,
+    tolerance: Limit { digits: 5, places: 1 },
+  }))
+}
+
+test "it also does for a long order with relative tolerances, exceptions and rests" {
+  var rng = random.new(4)
+  check_report(List.filled_by(150, i => {
+    var exceptions: [Limit?; 6] = [none; 6]
+    exceptions[rng.below(6)] = Limit { digits: 5, places: 0, is_relative: true }
+    exceptions[rng.below(6)] = Limit { digits: 1 + rng.below(100), places: 1 }
+    Wish {
+      unit: if i % 3 == 0 { :parts(i + 1) } else { :percent(1) },
+      cuts: [rng.next(), rng.next(), rng.next()],
+      drops: 1 + i % 3,
+      tolerance: Limit { digits: 10, places: 0, is_relative: i % 2 == 0 },
+      exceptions,
+      rest: rng.below(6),
+    }
   }))
 }
 
@@ -276,8 +349,7 @@ test "it also does for short orders, in which some blends are made separately" {
       unit: :parts(16),
       cuts: [rng.next(), rng.next(), rng.next()],
       drops: 1 + rng.below(2),
-      tolerance: 1,
-      places: 0,
+      tolerance: Limit { digits: 1, places: 0 },
     })
 
     check_report(wishes)
@@ -293,12 +365,12 @@ test "it also does with every dye, the longest amounts and the finest tolerance"
     unit: if i % 2 == 0 { :percent(16) } else { :parts(10.pow(18) - 1) },
     cuts: List.filled_by(dyes.size - 1, _ => rng.next()),
     drops: 1 + i,
-    tolerance: 1,
-    places: 16,
+    tolerance: Limit { digits: 1, places: 16 },
   }))
 }
 
-test "the last column is what an order for each blend would use" (wishes: List<Wish>) {
+test "the last column is what an order for each blend would use" (drawn: List<Wish>) {
+  wishes = possible(drawn)
   alone = wishes.map(wish => stock_rows(report_for([wish])))
   for dye, row in stock_rows(report_for(wishes)) {
     expect number(row[row.size - 1]) == alone.sum(rows => number(rows[dye][1]))

@@ -51,6 +51,24 @@ awk 'BEGIN {
 # Many dyes in each blend, at the finest tolerance.
 generate 2000 3 2000 1e-16% | expect_totals ': 6 delivered'
 
+# Many dyes after except. Each faint dye has to be rounded up, and water makes up for them all. This
+# would be quadratic if each exception were searched for, or if water gave way a unit at a time.
+awk 'BEGIN {
+  dyes = 100000
+  print "stock water"
+  for (d = 0; d < dyes; d++) print "stock d" d
+  for (b = 0; b < 2; b++) {
+    printf "blend b%d 1 drop water %s", b, b == 0 ? "rest" : "50%"
+    for (d = 0; d < dyes; d++) printf " d%d 0.0005%%", d
+    printf " within 50%% except"
+    for (d = dyes - 1; d >= 0; d--) printf " d%d 60%%rel", d
+    print ""
+  }
+}' > order
+"$PROGRAM" order > report
+[ "$(grep -c '^    d[0-9]* 1/131072 = .*, within 60%rel)$' report)" -eq 200000 ]
+[ "$(grep -c '^    water 971/4096 = ' report)" -eq 2 ]
+
 # The most drops, at the finest tolerance.
 expect_totals ': 1000000000000000000 delivered' <<END
 stock a b c
