@@ -52,9 +52,10 @@ pub spec fn is_within_tolerance(drop: Composition, target: Target) -> Bool {
 pub fn Target.accepts(self, drop: Composition) -> Bool {
   claim result == is_within_tolerance(drop, self)
 
-  for wanted in @ingredients {
+  slacks = @slacks()
+  for i, wanted in @ingredients {
     error = i128(drop.share(wanted.dye)) * @total - i128(wanted.weight) * whole
-    if error.abs() > @slack(wanted) { return false }
+    if error.abs() > slacks[i] { return false }
   }
 
   drop.parts.all(part => position_of(part.dye, @ingredients) is not none)
@@ -68,20 +69,34 @@ pub fn Target.tolerance_for(self, wanted: Ingredient) -> Tolerance {
   }
 }
 
-// The most that `share * total` may differ from `weight * whole`.
-pub fn Target.slack(self, wanted: Ingredient) -> i128 {
-  proved require wanted.weight <= @total
-  claim 0 <= result <= @total * whole
-  claim every share in 0..=whole {
-    is_close(share, wanted, self) == (-result <= share * @total - wanted.weight * whole <= result)
+// A share is close if `share * total` differs from `weight * whole` by at most the slack.
+pub spec fn is_slack(slack: Int, wanted: Ingredient, target: Target) -> Bool {
+  0 <= slack <= target.total * whole and every share in 0..=whole {
+    is_close(share, wanted, target)
+      == (-slack <= share * target.total - wanted.weight * whole <= slack)
   }
+}
 
-  product = match @tolerance_for(wanted) {
-    :points(percentage) => i128(percentage) * @total
-    :relative(percentage) => i128(percentage) * wanted.weight
-  }
+pub fn Target.slacks(self) -> List<i128> {
+  claim result.size == @ingredients.size
+  claim every i, wanted in @ingredients { is_slack(result[i], wanted, self) }
 
-  // Multiplying that by `whole` needs 180 bits, so it's divided in two steps.
+  // The blend's tolerance is the same for every dye if it's in points, and it's slow to work out.
+  usual = if @tolerance is :points(percentage) { part_of(@total, percentage) } else { none }
+  @ingredients.map(wanted => {
+    if wanted.leeway is :usual and usual is some(slack) { return slack }
+    match @tolerance_for(wanted) {
+      :points(percentage) => part_of(@total, percentage)
+      :relative(percentage) => part_of(wanted.weight, percentage)
+    }
+  })
+}
+
+fn part_of(weight: Weight, percentage: Percentage) -> i128 {
+  claim result == percentage * weight * whole / hundred_percent
+
+  // The product of all three needs 180 bits, so it's divided in two steps.
+  product = i128(percentage) * weight
   product / hundred_percent * whole + product % hundred_percent * whole / hundred_percent
 }
 

@@ -1,7 +1,7 @@
 // Turns a target's concentrations into binary fractions.
 part proofs/nearest, proofs/shortest
 
-import ./blend { Ingredient, Target, is_close, is_within_tolerance }
+import ./blend { Ingredient, Target, is_close, is_slack, is_within_tolerance }
 import ./composition {
   Composition, Depth, Part, are_in_order, fits, max_depth, share_in, total, whole,
 }
@@ -17,14 +17,14 @@ pub fn shortest(target: Target) -> Composition? {
   claim terminates
   claim if result is some(drop) { is_shortest(drop, target) } else { is_impossible(target) }
 
-  allowed = target.ingredients.map(wanted => allowed_share(wanted, target))
+  allowed = allowed_shares(target)
   for depth in 0..max_depth + 1 {
     invariant every other: Composition {
       if is_within_tolerance(other, target) { other.depth() >= depth }
     }
 
     if can_fill_a_drop(allowed, depth) {
-      return made_up_with_rest(target) else nearest(target, allowed, depth)
+      return made_up_with_rest(target, allowed) else nearest(target, allowed, depth)
     }
 
     // Any drop of this depth that was within the tolerance would have shown a way to fill one.
@@ -64,12 +64,19 @@ pub spec fn is_exact(target: Target, bits: Size) -> Bool {
   every wanted in target.ingredients { wanted.weight * (1 << bits) % target.total == 0 }
 }
 
-fn allowed_share(wanted: Ingredient, target: Target) -> Allowed {
-  proved require wanted.weight <= target.total
+fn allowed_shares(target: Target) -> List<Allowed> {
+  claim never panics
+  claim are_allowed(result, target)
+
+  slacks = target.slacks()
+  List.filled_by(slacks.size, i => allowed_share(target.ingredients[i], target, slacks[i]))
+}
+
+fn allowed_share(wanted: Ingredient, target: Target, slack: i128) -> Allowed {
+  proved require wanted.weight <= target.total and is_slack(slack, wanted, target)
   claim never panics
   claim is_allowed(result, wanted, target)
 
-  slack = target.slack(wanted)
   exact = i128(wanted.weight) * whole
   Allowed {
     low: Int((max(exact - slack, 0) + target.total - 1) / target.total),
@@ -105,11 +112,11 @@ fn can_fill_a_drop(allowed: [Allowed], depth: Depth) -> Bool {
 
 // Gives each other dye its own shortest share, and the rest what's left. Returns none if there's no
 // rest, or if those shares are more than a drop.
-fn made_up_with_rest(target: Target) -> Composition? {
+fn made_up_with_rest(target: Target, allowed: [Allowed]) -> Composition? {
   rest = try target.ingredients.find_where(wanted => wanted.leeway is :rest)
   var shares = List<Int>(), left = whole
-  for wanted in target.ingredients {
-    share = if wanted.leeway is :rest { 0 } else { shortest_share(wanted, target) }
+  for i, wanted in target.ingredients {
+    share = if i == rest { 0 } else { shortest_share(wanted, target, allowed[i]) }
     if share > left { return none }
     shares.push(share)
     left -= share
@@ -121,8 +128,7 @@ fn made_up_with_rest(target: Target) -> Composition? {
 
 // Returns the shortest fraction that's within a dye's tolerance, which there has to be. Only 0 and
 // 1 can tie, since any other two that are as short have a shorter one between them.
-fn shortest_share(wanted: Ingredient, target: Target) -> Int {
-  range = allowed_share(wanted, target)
+fn shortest_share(wanted: Ingredient, target: Target, range: Allowed) -> Int {
   if range.high >= whole and 2 * wanted.weight >= target.total { return whole }
   for depth in 0..max_depth {
     (low, high) = range.numerators(depth)

@@ -20,6 +20,7 @@ pub fn round(quotas: [Quota], size: Int) -> List<Int> {
   offset = common_offset(quotas, size)
   var numbers = quotas.map(quota => quota.moved(offset))
   var with_room = List<Size>()
+  with_room.reserve(quotas.size)
   for i, quota in quotas {
     if quota.moved(offset + 1) > numbers[i] { with_room.push(i) }
   }
