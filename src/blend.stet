@@ -49,6 +49,15 @@ pub spec fn is_within_tolerance(drop: Composition, target: Target) -> Bool {
     })
 }
 
+// A dye that's held to less than its own strength is never left out.
+pub proof fn held_dye_is_present(drop: Composition, target: Target, wanted: Ingredient) {
+  require is_within_tolerance(drop, target), target.ingredients.has(wanted)
+  claim match target.tolerance_for(wanted) {
+    :points(percentage) => percentage * target.total >= wanted.weight * hundred_percent
+    :relative(percentage) => percentage == hundred_percent
+  } or share_in(drop.parts, wanted.dye) > 0
+}
+
 pub fn Target.accepts(self, drop: Composition) -> Bool {
   claim result == is_within_tolerance(drop, self)
 
@@ -81,6 +90,8 @@ pub fn Target.slacks(self) -> List<i128> {
   claim result.size == @ingredients.size
   claim every i, wanted in @ingredients { is_slack(result[i], wanted, self) }
 
+  prove every wanted in @ingredients { wanted.weight <= @total }
+
   // The blend's tolerance is the same for every dye if it's in points, and it's slow to work out.
   usual = if @tolerance is :points(percentage) { part_of(@total, percentage) } else { none }
   @ingredients.map(wanted => {
@@ -94,6 +105,7 @@ pub fn Target.slacks(self) -> List<i128> {
 
 fn part_of(weight: Weight, percentage: Percentage) -> i128 {
   claim result == percentage * weight * whole / hundred_percent
+  claim 0 <= result <= weight * whole
 
   // The product of all three needs 180 bits, so it's divided in two steps.
   product = i128(percentage) * weight

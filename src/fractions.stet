@@ -23,8 +23,12 @@ pub fn shortest(target: Target) -> Composition? {
       if is_within_tolerance(other, target) { other.depth() >= depth }
     }
 
+    invariant depth == 0 or not can_fill(allowed, depth - 1)
+
     if can_fill_a_drop(allowed, depth) {
-      return made_up_with_rest(target, allowed) else nearest(target, allowed, depth)
+      drop = made_up_with_rest(target, allowed) else return nearest(target, allowed, depth)
+      proof made_up_fits(drop, allowed, target, depth)
+      return drop
     }
 
     // Any drop of this depth that was within the tolerance would have shown a way to fill one.
@@ -37,16 +41,58 @@ pub fn shortest(target: Target) -> Composition? {
     }
   }
 
+  proof deepest_is_enough(allowed, target)
   none
 }
 
-// The drop is within the tolerance, no shallower one is, and none as shallow is nearer.
+// The drop is within the tolerance, and no shallower one is. It's made up with the rest if it can
+// be, and otherwise none as shallow is nearer.
 pub spec fn is_shortest(drop: Composition, target: Target) -> Bool {
   is_within_tolerance(drop, target)
     and (every other: Composition {
       if is_within_tolerance(other, target) { drop.depth() <= other.depth() }
     })
-    and is_nearest(drop, target, drop.depth())
+    and (is_made_up_with_rest(drop, target)
+      or (cannot_be_made_up(target) and is_nearest(drop, target, drop.depth())))
+}
+
+// There's a rest, and each other dye has its own shortest share.
+pub spec fn is_made_up_with_rest(drop: Composition, target: Target) -> Bool {
+  has_rest(target) and every wanted in target.ingredients {
+    wanted.leeway is :rest or is_own_shortest(share_in(drop.parts, wanted.dye), wanted, target)
+  }
+}
+
+pub spec fn has_rest(target: Target) -> Bool {
+  any wanted in target.ingredients { wanted.leeway is :rest }
+}
+
+// There's no rest, or the other dyes' own shortest shares add up to more than a drop.
+pub spec fn cannot_be_made_up(target: Target) -> Bool {
+  not has_rest(target)
+    or any shares: List<Int> { are_own_shortest(shares, target) and shares.sum() > whole }
+}
+
+// These are the dyes' own shortest shares, with 0 for the rest.
+pub spec fn are_own_shortest(shares: [Int], target: Target) -> Bool {
+  shares.size == target.ingredients.size and every i, wanted in target.ingredients {
+    if wanted.leeway is :rest { shares[i] == 0 } else { is_own_shortest(shares[i], wanted, target) }
+  }
+}
+
+// The share is within the dye's tolerance, and no other that is has fewer bits. If both 0 and 1
+// are, it's the nearer, or 1 at a tie.
+pub spec fn is_own_shortest(share: Int, wanted: Ingredient, target: Target) -> Bool {
+  0 <= share <= whole
+    and is_close(share, wanted, target)
+    and (every other in 0..=whole {
+      every depth in 0..=max_depth {
+        if is_close(other, wanted, target) and other % unit(depth) == 0 { share % unit(depth) == 0 }
+      }
+    })
+    and if is_close(0, wanted, target) and is_close(whole, wanted, target) {
+      share == if 2 * wanted.weight >= target.total { whole } else { 0 }
+    }
 }
 
 // No composition is within the tolerance, and the target isn't made of binary fractions, even past
@@ -86,6 +132,8 @@ fn allowed_share(wanted: Ingredient, target: Target, slack: i128) -> Allowed {
 
 // The least and the greatest numerator of this depth that are allowed. If none is, they cross.
 fn Allowed.numerators(self, depth: Depth) -> (Int, Int) {
+  claim result.0 == lowest(self, depth) and result.1 == highest(self, depth)
+
   shift = max_depth - depth
   ((@low + (1 << shift) - 1) >> shift, @high >> shift)
 }
@@ -101,7 +149,6 @@ fn can_fill_a_drop(allowed: [Allowed], depth: Depth) -> Bool {
     invariant most == allowed[..at].sum(done => highest(done, depth))
 
     (low, high) = range.numerators(depth)
-    prove low == lowest(range, depth) and high == highest(range, depth)
     if low > high { return false }
     least += low
     most += high
@@ -113,28 +160,50 @@ fn can_fill_a_drop(allowed: [Allowed], depth: Depth) -> Bool {
 // Gives each other dye its own shortest share, and the rest what's left. Returns none if there's no
 // rest, or if those shares are more than a drop.
 fn made_up_with_rest(target: Target, allowed: [Allowed]) -> Composition? {
-  rest = try target.ingredients.find_where(wanted => wanted.leeway is :rest)
-  var shares = List<Int>(), left = whole
-  for i, wanted in target.ingredients {
-    share = if i == rest { 0 } else { shortest_share(wanted, target, allowed[i]) }
-    if share > left { return none }
-    shares.push(share)
-    left -= share
+  proved require are_allowed(allowed, target) and every range in allowed { range.low <= range.high }
+  claim never panics
+  claim terminates
+  claim if result is some(drop) {
+    is_within_tolerance(drop, target) and is_made_up_with_rest(drop, target)
+  } else {
+    cannot_be_made_up(target)
   }
 
-  shares[rest] = left
+  rest = try target.ingredients.find_where(wanted => wanted.leeway is :rest)
+  var shares = List.filled_by(allowed.size, i => {
+    if i == rest { 0 } else { shortest_share(target.ingredients[i], target, allowed[i]) }
+  })
+
+  proof only_one_rest(target, rest)
+  prove are_own_shortest(shares, target)
+  var left = i128(whole)
+  for share in shares { left -= share }
+  if left < 0 { return none }
+
+  shares[rest] = Int(left)
   compose(target, shares)
 }
 
 // Returns the shortest fraction that's within a dye's tolerance, which there has to be. Only 0 and
 // 1 can tie, since any other two that are as short have a shorter one between them.
 fn shortest_share(wanted: Ingredient, target: Target, range: Allowed) -> Int {
+  proved require is_allowed(range, wanted, target) and range.low <= range.high
+  proved require wanted.weight <= target.total
+  claim never panics
+  claim is_own_shortest(result, wanted, target)
+
   if range.high >= whole and 2 * wanted.weight >= target.total { return whole }
   for depth in 0..max_depth {
+    invariant every shorter in 0..depth { lowest(range, shorter) > highest(range, shorter) }
+
     (low, high) = range.numerators(depth)
-    if low <= high { return low << (max_depth - depth) }
+    if low <= high {
+      proof first_is_shortest(range, depth)
+      return low << (max_depth - depth)
+    }
   }
 
+  proof first_is_shortest(range, max_depth)
   range.low
 }
 
@@ -153,17 +222,32 @@ pub spec fn is_off_by_at_most(drop: Composition, target: Target, limit: Int) -> 
     })
 }
 
-// No composition of this depth that's within the tolerance has a smaller worst error.
+// The total by which the dyes' errors are over `limit`.
+pub spec fn excess(shares: [Int], target: Target, limit: Int) -> Int {
+  range_list(0, min(shares.size, target.ingredients.size))
+    .sum(i => over(error(shares[i], target.ingredients[i], target), limit))
+}
+
+pub spec fn over(amount: Int, limit: Int) -> Int { max(0, max(amount, -amount) - limit) }
+
+// No composition of this depth that's within the tolerance has a smaller worst error, or less
+// excess over any limit. So none has a smaller next worst error either, and so on: were the two the
+// same down to some error, and the other's next one smaller, it would have less excess over that
+// one.
 pub spec fn is_nearest(drop: Composition, target: Target, depth: Depth) -> Bool {
   every other: Composition {
     every limit: i128 {
-      if fits(other.parts, depth)
-          and is_within_tolerance(other, target)
-          and is_off_by_at_most(other, target, limit) {
-        is_off_by_at_most(drop, target, limit)
+      if fits(other.parts, depth) and is_within_tolerance(other, target) {
+        is_as_near(drop, other, target, limit)
       }
     }
   }
+}
+
+pub spec fn is_as_near(drop: Composition, other: Composition, target: Target, limit: Int) -> Bool {
+  (if is_off_by_at_most(other, target, limit) { is_off_by_at_most(drop, target, limit) })
+    and excess(shares_of(drop, target), target, limit)
+      <= excess(shares_of(other, target), target, limit)
 }
 
 // Returns the nearest composition of this depth in which every dye has an allowed share.
@@ -177,13 +261,23 @@ fn nearest(target: Target, allowed: [Allowed], depth: Depth) -> Composition {
   quotas =
     List.filled_by(allowed.size, i => { quota(target.ingredients[i], target, allowed[i], depth) })
 
-  var shares = rounding.round(quotas, 1 << depth)
-  for edit share in shares { share <<= max_depth - depth }
-  compose(target, shares)
+  prove are_quotas(quotas, allowed, target, depth)
+  proof quotas_add_up(quotas, allowed, target, depth)
+  numerators = rounding.round(quotas, 1 << depth)
+  shares = numerators.map(numerator => numerator << (max_depth - depth))
+  prove shares == numerators.map(numerator => numerator * unit(depth))
+  proof rounding_is_balanced(numerators, quotas, allowed, target, depth)
+  drop = compose(target, shares)
+  proof balanced_is_nearest(drop, allowed, target, depth)
+  drop
 }
 
 // The numerator that a dye would ideally have at this depth, and those that it may have.
 fn quota(wanted: Ingredient, target: Target, range: Allowed, depth: Depth) -> Quota {
+  proved require wanted.weight <= target.total and lowest(range, depth) <= highest(range, depth)
+  claim never panics
+  claim is_quota(result, wanted, target, range, depth)
+
   scaled = i128(wanted.weight) * (1 << depth)
   (low, high) = range.numerators(depth)
   Quota { floor: Int(scaled / target.total), remainder: Int(scaled % target.total), low, high }

@@ -126,7 +126,8 @@ fn Parser.read_target(self, amounts: [Str], tolerance: Str) -> Target {
   for at in 0..amounts.size by 2 {
     invariant total == ingredients.sum(ingredient => ingredient.weight) and total <= hundred_percent
     invariant at == 0 or total > 0 or rest is not none
-    invariant every wanted in ingredients { wanted.dye < @dyes.size }
+    invariant every wanted in ingredients { wanted.dye < @dyes.size and wanted.leeway is :usual }
+    invariant if rest is some(dye) { dye < @dyes.size }
 
     name = amounts[at]
     dye = @dyes.get(name) else fail Problem { message: "{name} isn't in the stock above" }
@@ -145,6 +146,7 @@ fn Parser.read_target(self, amounts: [Str], tolerance: Str) -> Target {
     }
   }
 
+  prove ingredients.count(ingredient => ingredient.leeway is :rest) == 0
   if rest is some(dye) {
     if not in_percent {
       fail Problem { message: "a blend of parts can't have a rest" }
@@ -159,7 +161,11 @@ fn Parser.read_target(self, amounts: [Str], tolerance: Str) -> Target {
     fail Problem { message: "the amounts add up to only {numbers.percent_text(total)}" }
   }
 
+  prove every wanted in ingredients { wanted.dye < @dyes.size }
+  prove ingredients.count(ingredient => ingredient.leeway is :rest) <= 1
   ingredients.sort_by(ingredient => ingredient.dye)
+  prove ingredients.count(ingredient => ingredient.leeway is :rest) <= 1
+  prove ingredients.sum(ingredient => ingredient.weight) == total and 1 <= total <= hundred_percent
   for i in 1..ingredients.size {
     invariant every k in 1..i { ingredients[k - 1].dye < ingredients[k].dye }
 
