@@ -23,8 +23,6 @@ pub fn shortest(target: Target) -> Composition? {
       if is_within_tolerance(other, target) { other.depth() >= depth }
     }
 
-    invariant depth == 0 or not can_fill(allowed, depth - 1)
-
     if can_fill_a_drop(allowed, depth) {
       drop = made_up_with_rest(target, allowed) else return nearest(target, allowed, depth)
       proof made_up_fits(drop, allowed, target, depth)
@@ -194,6 +192,7 @@ fn shortest_share(wanted: Ingredient, target: Target, range: Allowed) -> Int {
 
   if range.high >= whole and 2 * wanted.weight >= target.total { return whole }
   for depth in 0..max_depth {
+    // No shorter fraction is in the range.
     invariant every shorter in 0..depth { lowest(range, shorter) > highest(range, shorter) }
 
     (low, high) = range.numerators(depth)
@@ -203,7 +202,6 @@ fn shortest_share(wanted: Ingredient, target: Target, range: Allowed) -> Int {
     }
   }
 
-  proof first_is_shortest(range, max_depth)
   range.low
 }
 

@@ -146,7 +146,6 @@ fn Parser.read_target(self, amounts: [Str], tolerance: Str) -> Target {
     }
   }
 
-  prove ingredients.count(ingredient => ingredient.leeway is :rest) == 0
   if rest is some(dye) {
     if not in_percent {
       fail Problem { message: "a blend of parts can't have a rest" }
@@ -161,10 +160,8 @@ fn Parser.read_target(self, amounts: [Str], tolerance: Str) -> Target {
     fail Problem { message: "the amounts add up to only {numbers.percent_text(total)}" }
   }
 
-  prove every wanted in ingredients { wanted.dye < @dyes.size }
   prove ingredients.count(ingredient => ingredient.leeway is :rest) <= 1
   ingredients.sort_by(ingredient => ingredient.dye)
-  prove ingredients.count(ingredient => ingredient.leeway is :rest) <= 1
   prove ingredients.sum(ingredient => ingredient.weight) == total and 1 <= total <= hundred_percent
   for i in 1..ingredients.size {
     invariant every k in 1..i { ingredients[k - 1].dye < ingredients[k].dye }

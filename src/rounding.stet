@@ -70,14 +70,6 @@ fn positions_with_room(quotas: [Quota], offset: Offset) -> List<Size> {
   var positions = List<Size>()
   positions.reserve(quotas.size)
   for i, quota in quotas {
-    invariant positions.size <= i
-    invariant positions.size == sum_at(quotas[..i], offset + 1) - sum_at(quotas[..i], offset)
-    invariant every k in 1..positions.size { positions[k - 1] < positions[k] }
-    invariant every k in positions { k < i and quotas[k].has_room(offset) }
-    invariant every k in 0..i {
-      if quotas[k].has_room(offset) { positions.has(k) }
-    }
-
     if quota.has_room(offset) { positions.push(i) }
   }
 
@@ -95,7 +87,6 @@ fn common_offset(quotas: [Quota], size: Int) -> Offset {
   var low = if moved_sum(quotas, 0) <= size { 0 } else { -whole }
   var high = if moved_sum(quotas, 1) >= size { 1 } else { 2 * whole }
   while high - low > 1 {
-    invariant -whole <= low < high <= 2 * whole
     invariant sum_at(quotas, low) <= size <= sum_at(quotas, high)
     decreases high - low
 

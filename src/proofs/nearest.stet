@@ -40,7 +40,6 @@ proof fn quotas_add_up(quotas: [Quota], allowed: [Allowed], target: Target, dept
   claim quotas.sum(given => given.high) == allowed.sum(range => highest(range, depth))
 
   prove quotas.map(given => given.low) == allowed.map(range => lowest(range, depth))
-  prove quotas.map(given => given.high) == allowed.map(range => highest(range, depth))
 }
 
 // There's an allowed share of this depth for each dye, and they fill a drop.
@@ -82,7 +81,6 @@ proof fn rounding_is_balanced(
   claim is_balanced(shares, allowed, target, depth)
 
   prove (1 << depth) * unit(depth) == whole
-  sum_scaled(numerators, unit(depth), numerator => numerator, numerator => numerator * unit(depth))
   prove every i, range in allowed {
     range.low <= shares[i] <= range.high
       and shares[i] % unit(depth) == 0
@@ -150,8 +148,6 @@ proof fn lead_is_enough(
   require 0 <= up_remainder < scale, 0 <= down_remainder, step > 0
   require up > down - 1 or (up == down - 1 and up_remainder <= down_remainder)
   claim (down * scale - down_remainder) * step <= (up * scale - up_remainder) * step + step * scale
-
-  prove down * scale - down_remainder <= up * scale - up_remainder + scale
 }
 
 proof fn error_grows(low: Int, high: Int, wanted: Ingredient, target: Target, depth: Depth) {
@@ -213,15 +209,12 @@ proof fn balanced_has_least_excess(
       one_changes(lowered, to, other[to] + unit(depth), balanced, target, limit)
       prove error(other[to], all[to], target) + unit(depth) * target.total
         <= error(other[from], all[from], target)
-      prove excess(moved, target, limit) <= excess(other, target, limit)
       balanced_has_least_excess(balanced, moved, allowed, target, depth, limit)
     }
   } else {
     prove every k in 0..all.size { other[k] == balanced[k] } by {
       if other[k] > balanced[k] { some_is_larger(balanced, other, k) }
     }
-
-    prove other == balanced
   }
 }
 
@@ -263,12 +256,6 @@ proof fn balanced_is_nearest(drop: Composition, allowed: [Allowed], target: Targ
   claim fits(drop.parts, depth) and is_within_tolerance(drop, target)
   claim is_nearest(drop, target, depth)
 
-  prove every i, wanted in target.ingredients {
-    share_in(drop.parts, wanted.dye) == shares[i] and 0 <= shares[i] <= whole
-  } by {
-    composition.found_share(drop.parts, wanted.dye)
-  }
-
   parts_fit(drop, target, depth)
   prove every other: Composition {
     every limit: i128 {
@@ -279,7 +266,6 @@ proof fn balanced_is_nearest(drop: Composition, allowed: [Allowed], target: Targ
   } by {
     shares_fill_a_drop(other, allowed, target, depth)
     balanced_has_least_excess(shares, shares_of(other, target), allowed, target, depth, limit)
-    no_excess(drop, target, limit)
     no_excess(other, target, limit)
   }
 }

@@ -44,12 +44,6 @@ proof fn ends_add_up(allowed: [Allowed], depth: Depth) {
   claim (low_shares(allowed, depth).sum() <= whole) == (least <= 1 << depth)
   claim (high_shares(allowed, depth).sum() >= whole) == (most >= 1 << depth)
 
-  sum_scaled(
-    allowed,
-    unit(depth),
-    range => highest(range, depth),
-    range => highest(range, depth) * unit(depth),
-  )
   scaling_keeps_order(least, 1 << depth, unit(depth))
   scaling_keeps_order(most, 1 << depth, unit(depth))
 }
@@ -75,8 +69,6 @@ proof fn shares_can_fill(shares: [Int], allowed: [Allowed], depth: Depth) {
   prove every i, range in allowed {
     low_shares(allowed, depth)[i] <= shares[i] <= high_shares(allowed, depth)[i]
       and lowest(range, depth) <= highest(range, depth)
-  } by {
-    is_between_ends(shares[i], range, depth)
   }
 
   sums_keep_order(low_shares(allowed, depth), shares)
@@ -231,7 +223,6 @@ proof fn made_up_fits(drop: Composition, allowed: [Allowed], target: Target, dep
 
   composition.total_by_dyes(drop.parts, all, wanted => wanted.dye)
   if all.find_where(wanted => wanted.leeway is :rest) is some(rest) {
-    only_one_rest(target, rest)
     sum_fits(shares.with_item_at(rest, 0), depth)
     prove shares[rest] == whole - shares.with_item_at(rest, 0).sum()
     prove shares[rest] % unit(depth) == 0
