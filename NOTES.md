@@ -43,8 +43,8 @@ None.
 - With a rest, each other dye takes the shortest fraction that its own tolerance allows. If both 0
   and 1 fit, that's the nearer, or 1 at a tie. If those add up to more than 1, the blend gets the
   nearest fractions instead, and the rest's error counts like any other.
-- These are mistakes: two rests, a rest with parts, nothing left for the rest, `except` with no pair,
-  and after `except` a dye that's named twice, isn't in the blend or is its rest.
+- These are mistakes: two rests, a rest with parts, nothing left for the rest, `except` with no
+  pair, and after `except` a dye that's named twice, isn't in the blend or is its rest.
 - A dye may be called `rest`, `within` or `except`. The `except` that starts the exceptions is the
   last one that comes after `within` and a word, and has only pairs of words after it.
 - The report shows a tolerance beside each dye that's named after `except`, even if it's the same as

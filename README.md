@@ -1,7 +1,7 @@
 # dilute
 
 Plans how to make blends of dye on a dispenser that can only merge two equal drops and split the
-result in half. It picks the shortest binary fractions within each blend's tolerance, reads a mixing
+result in half. It picks the shortest binary fractions within each dye's tolerance, reads a mixing
 tree from their bits, and uses the drops that one blend leaves over to make the next.
 
 Build it with `stet release -o out/dilute`. It reads an order from a file or from standard input:
@@ -55,19 +55,38 @@ Later blends can still use its spare drops, and those that it passed over.
 
 ## Orders
 - `stock DYE...` names pure dyes, above the blends that use them. Water is a dye like any other.
-- `blend NAME COUNT drops DYE AMOUNT... within TOLERANCE%` asks for a blend. Its amounts are either
-  percentages that add up to 100%, or whole numbers of parts. The tolerance is in percentage points,
-  and applies to each dye.
+- `blend NAME COUNT drops DYE AMOUNT... within TOLERANCE` asks for a blend. Its amounts are either
+  percentages that add up to 100%, or whole numbers of parts. The tolerance applies to each dye.
+- A tolerance such as `2%` is in percentage points. One such as `5%rel` is that much of the dye's
+  own wanted strength, so 0.5% may be 0.475% to 0.525%. Both ends are included.
+- `except DYE TOLERANCE...` may follow. Each pair replaces the blend's tolerance for that dye,
+  whether it's tighter or looser.
+- Among percentages, one dye's amount may be `rest`. It's wanted at 100% less the others, and has no
+  tolerance: any strength will do, even none.
 - `#` starts a comment.
 
-**A dye that's wanted at no more than the tolerance may be left out altogether.** For example,
-`red 1% water 99% within 1%` gives pure water.
+For example, `blend jade 2 drops blue 30% gold 0.5% water rest within 2% except gold 5%rel` gives:
+
+    jade: 2 drops, within 2%
+      blue 5/16 = 31.25% (wanted 30%)
+      gold 5/1024 = 0.48828125% (wanted 0.5%, within 5%rel)
+      water 699/1024 = 68.26171875% (wanted 69.5%, the rest)
+
+A blend gets the shortest fractions that keep every dye within its tolerance. With a rest, each
+other dye takes the shortest fraction that its own tolerance allows, and the rest takes what's left.
+If those come to more than 1, or there's no rest, it gets the nearest of the shortest fractions.
+
+**A dye that's wanted at no more than its tolerance may be left out altogether.** For example,
+`red 1% water 99% within 1%` gives pure water. To hold a faint dye, use `%rel`, as in
+`except red 10%rel`. One that's held to less than 100%rel is never left out.
 
 Names are compared byte for byte, even if they look alike. So `café` with its accent encoded in two
 ways, or `red` with and without a zero-width space, are different names.
 
 A percentage has at most 16 decimal places. A blend's parts, and an order's drops, add up to at most
-10^18. Any tolerance above 0% can be met.
+10^18. A fraction's denominator is at most 2^60, and if no such fractions fit a blend, the whole
+order is refused. That can happen with a tolerance of 0%, or with a tight `%rel` on a faint dye. It
+never does if all of a blend's tolerances are in points and above 0%.
 
 The exit code is 1 for an order that's wrong or can't be made, 2 for a bad command line or an
 unreadable file, and 3 if the output couldn't be written. If its reader stops early, as `head` does,
@@ -79,13 +98,16 @@ grow in proportion to the plan.
 
 ## What's checked
 It's **proved** that reading an order never panics, and that for every order that's been read:
-- Planning ends without a panic, and gives a plan. The one exception is an order with a blend whose
-  tolerance is 0% and whose amounts aren't binary fractions of any length. That's refused, with the
-  name of such a blend.
-- Every blend is delivered in the quantity ordered, with each dye within its tolerance and no other
-  dye in it.
-- Its fractions are the shortest that the tolerance allows. Of those that are as short, none has a
-  smaller error in its worst dye.
+- Planning ends without a panic, and gives a plan. The one exception is an order with a blend that
+  no fractions with denominators up to 2^60 fit. That's refused, with the name of such a blend. Its
+  amounts then aren't binary fractions of any length, and it has a tolerance that's 0% or relative.
+- Every blend is delivered in the quantity ordered, with each dye within the tolerance that applies
+  to it, and no other dye in it. A dye that's held to less than its own strength is never left out.
+- Its fractions are the shortest that keep every dye within its tolerance.
+- With a rest, each other dye has the shortest fraction that its own tolerance allows, unless those
+  add up to more than 1. If both 0 and 1 fit, it has the nearer, or 1 at a tie.
+- Otherwise, no fractions that fit and are as short have a smaller worst error. Nor do their errors
+  go over any limit by less in total, which is how the next worst errors are covered too.
 - Each dye is conserved exactly: the stock used equals what's delivered plus what's wasted. So is
   the number of drops.
 - No drop is used twice, or before it exists.
@@ -106,12 +128,14 @@ report is written. They assume that memory and the stack don't run out (the plan
 
 These are **only tested**:
 - The order is read as it was written, and a wrong one gets the right message and exit code.
-  Generated orders are read back with all kinds of spacing, comments and line breaks.
+  Generated orders are read back with all kinds of spacing, comments and line breaks. `%rel`,
+  `except` and `rest` are read in examples, and in the orders of the next test.
 - The report shows what the dispenser recorded, and writing it doesn't panic. One test follows the
   printed steps a drop at a time, in its own arithmetic, and compares the outcome with the rest of
   the report, including the tolerances, the wanted amounts and the last lines. It has up to six
-  dyes, in percentages and in parts, down to the finest tolerance. One report for nearly 10^18 drops
-  is worked by hand.
+  dyes, in percentages and in parts, with every kind of tolerance, down to the finest. One report
+  for nearly 10^18 drops is worked by hand.
+- A refusal gives the right one of its two reasons.
 - The last line names just the blends that were put on the list, in order.
 - A blend that's planned alone takes what the command would print for an order of just that blend.
 - Later blends use the spares that a separate blend left or passed over. The partly shared plan is
@@ -120,7 +144,10 @@ These are **only tested**:
   planner achieves today, which isn't known to be the least.
 - The fast search for spare drops agrees with a plain one. It tries 256 spares for one side of a
   mix, and finds an exact match however old it is.
-- A tie in rounding goes to the dye that's first in the stock.
+- A tie for the nearest fractions gives more to the dye that's first in the stock. The fractions for
+  up to five dyes are compared with a search of all those with denominators up to 32.
+- Orders with no `%rel`, `except` or `rest` get the reports that they got before those were added.
+  Some whole reports and the five plates are pinned.
 
 ## The code
 An order goes through these modules in src/:
@@ -128,7 +155,7 @@ An order goes through these modules in src/:
 | Module | Its job |
 |-|-|
 | order, blend | Reads the order, and says when a drop is close enough to a blend |
-| fractions, composition | Chooses the fractions, and keeps them as integer vectors |
+| fractions, rounding, composition | Chooses the fractions, and keeps them as integer vectors |
 | planner, spares, summary | Builds the trees, and finds spare drops to use in them |
 | savings, undo_map | Counts what sharing has saved, and takes back an attempt to share |
 | plan, dispenser | Defines the steps, and carries them out |

@@ -13,6 +13,7 @@ import ./schedule
 //   stock red blue water
 //   blend pink 4 drops red 30% water 70% within 1%
 //   blend slate 1 drop red 1 blue 2 water 6 within 0.5%
+//   blend sky 2 drops blue 30% red 0.5% water rest within 2% except red 5%rel
 data Options {
   order: cli.FileOrDash?,  // the order's file, or else standard input
 }
