@@ -1,7 +1,19 @@
 # Notes
 
 ## Open questions about the spec
-None.
+**Can `--reuse-wells` reuse a well that still holds waste?** Today it doesn't. The ticket says that
+the plan has finished with a well after the last step that takes from it, but a spare drop may be
+left there, and no step empties a well. For example:
+
+    stock red blue water
+    blend pink 1 drop red 1 water 1 within 0%
+    blend sky 2 drops blue 1 water 1 within 0%
+
+By the ticket's words, sky is mixed in #1, on top of pink's spare drop, and so gets red in it. That
+breaks rules 2 and 3, so a well with waste in it stays taken, and this order needs 2 wells, not 1.
+That's so even for a mix of the same composition, which only a blend that's made separately can
+have, since it would then draw on an earlier blend's spare. If wells can be emptied along the way,
+fewer would do, but the plan would need a step that says when.
 
 ## Rules that must always hold
 1. Every blend that I ordered is delivered, in the quantity that I asked for.
@@ -16,6 +28,9 @@ None.
 7. A blend is made separately only where sharing it would have taken the blends so far over the
    limit of rule 5, and the report names exactly those blends.
 8. An order with no `%rel`, `except` or `rest` gets the report that it got before those were added.
+9. `--reuse-wells` changes only the wells' numbers, the order of the waste, and the last line. The
+   steps, their order and the stock are the same. Without it, a report is as it was before that
+   option was added, byte for byte.
 
 ## Other rules
 - Blends are made in the order that they're listed, and each may use the spares of those before it.
@@ -34,6 +49,11 @@ None.
 - Every report has a "Sharing saves" line, even for 0 drops. It's the total of "if separate" less
   the stock used, at any size. If any blends were made separately, one more line names them, in the
   order listed.
+- With `--reuse-wells`, a mix that would start a new well takes the lowest-numbered one that's empty
+  and that neither it nor a later step uses for its old drops, or else the next new one. That goes
+  for a blend that's made separately too. A mix that tops up a well still tops up that well.
+- The waste is then listed by the new numbers, and "Needs 2 wells." comes last, even after the
+  blends that were made separately. It counts the different wells that the report names.
 - A tolerance is in percentage points, or with `%rel` a percentage of the dye's own wanted strength.
   Both ends are included. The blend's applies to each dye but its rest and those after `except`.
 - The rest is wanted at 100% less the others, and may get any strength, even none.
