@@ -1,4 +1,4 @@
-// dilute [ORDER]
+// dilute [--reuse-wells] [ORDER]
 //
 // Reads an order from a file or standard input, and prints the plan that makes it.
 import cli
@@ -16,6 +16,7 @@ import ./schedule
 //   blend sky 2 drops blue 30% red 0.5% water rest within 2% except red 5%rel
 data Options {
   order: cli.FileOrDash?,  // the order's file, or else standard input
+  reuse_wells: Bool,       // mix in emptied wells again, and say how many wells the plan needs
 }
 
 Options is cli.Cli { order as "ORDER" }
@@ -39,7 +40,7 @@ fn main() -> u8 {
     return give_up(exit_bad_order, reason_for(impossible))
   }
 
-  io.with_stdout(print => report.write(planned, print)) catch e {
+  io.with_stdout(print => report.write(planned, print, options.reuse_wells)) catch e {
     return give_up(exit_output_lost, "the output is incomplete: {e}")
   }
 

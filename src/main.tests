@@ -32,6 +32,29 @@ test "the order comes from a file or from standard input" with scenarios {
   })
 }
 
+test "--reuse-wells goes before or after the file, or with standard input" with scenarios {
+  with_tool(() => {
+    reused = run_command("--reuse-wells order")
+    expect reused.exit_code == 0 and reused.stderr == ""
+    expect reused.stdout.ends_with(" wells.\n")
+      and not run_command("order").stdout.contains("Needs")
+    expect run_command("order --reuse-wells") == reused
+    expect run_command("--reuse-wells", input: sample_order) == reused
+    expect run_command("- --reuse-wells", input: sample_order) == reused
+    expect run_command("--help").stdout.contains("--reuse-wells  mix in emptied wells again")
+  })
+}
+
+test "--reuse-wells doesn't change a mistake or a refusal" with scenarios {
+  with_tool(() => {
+    expect run_command("--reuse-wells", input: "stock a a")
+      == refusal(1, "line 1: a is already in the stock")
+    expect run_command("--reuse-wells", input: "stock a b\nblend third 1 drop a 1 b 2 within 0%")
+      == refusal(1, "equal mixes can't make third exactly, so it needs a tolerance above 0%")
+    expect run_command("--reuse-wells x") == refusal(2, "\"x\": no such file or folder")
+  })
+}
+
 test "a bad order prints a reason, and no plan" with scenarios {
   with_tool(() => {
     expect run_command("", input: "stock a\nblend x 1 drop \u{1b}b 1 within 1%")

@@ -5,24 +5,28 @@ import ./composition { Composition, whole }
 import ./dispenser { Drops }
 import ./numbers
 import ./order { Order }
-import ./plan { Source, Step }
+import ./plan { Source, Step, Well }
 import ./schedule { Schedule }
+import ./tray { Tray }
 
 // Passes the report to `print` a piece at a time, since it can be far longer than the order.
-pub fn write<E>(schedule: Schedule, print: fn([u8]) fails E) {
+pub fn write<E>(schedule: Schedule, print: fn([u8]) fails E, reuse_wells: Bool = false) {
   order = schedule.order
   outcome = schedule.outcome
+  reused: Tray? = if reuse_wells { tray.fit(schedule.steps, outcome.wells) } else { none }
   write_section("Steps", schedule.steps.size, print, (edit out, at) => {
     out.add("  {at + 1}. ")
-    add_step(edit out, schedule.steps[at], order, outcome.wells)
+    add_step(edit out, schedule.steps[at], order, outcome.wells, reused)
   })
 
   write_section("\nDelivered", order.blends.size, print, (edit out, at) => {
     add_blend(edit out, order.blends[at], outcome.delivered[at], order.dyes)
   })
 
-  write_section("\nWaste", outcome.wells.size, print, (edit out, well) => {
-    add_waste(edit out, well, outcome.wells[well], order.dyes)
+  place_count = reused?.occupants.size else outcome.wells.size
+  write_section("\nWaste", place_count, print, (edit out, place) => {
+    well = if reused is some(fitted) { fitted.occupants[place] } else { place }
+    add_waste(edit out, well_number(well, reused), outcome.wells[well], order.dyes)
   })
 
   print("\nStock, in drops\n{stock_table(schedule)}\n{verdict(schedule)}\n")
@@ -30,6 +34,15 @@ pub fn write<E>(schedule: Schedule, print: fn([u8]) fails E) {
     names = schedule.made_separately.map(at => order.blends[at].name).join(" ")
     print("Made separately, since sharing would take more of some dye: {names}\n")
   }
+
+  if reuse_wells {
+    print("Needs {place_count} {if place_count == 1 { "well" } else { "wells" }}.\n")
+  }
+}
+
+// The number that the user sees. Unless wells are reused, each has a place to itself.
+fn well_number(well: Well, reused: Tray?) -> Int {
+  if reused is some(fitted) { fitted.places[well] + 1 } else { well + 1 }
 }
 
 // Prints a heading, and then the lines that `add_item` adds for each item, if there are any.
@@ -51,19 +64,19 @@ fn write_section<E>(
   if is_empty { print("  none\n") }
 }
 
-fn add_step(edit out: Text, step: Step, order: Order, wells: [Drops]) {
+fn add_step(edit out: Text, step: Step, order: Order, wells: [Drops], reused: Tray?) {
   match step {
     :mix(mix) => {
       out.add("mix {mix.times} x (")
-      add_source(edit out, mix.left, order.dyes)
+      add_source(edit out, mix.left, order.dyes, reused)
       out.add(" + ")
-      add_source(edit out, mix.right, order.dyes)
-      out.add(") -> {2 * mix.times} in #{mix.into + 1}: ")
+      add_source(edit out, mix.right, order.dyes, reused)
+      out.add(") -> {2 * mix.times} in #{well_number(mix.into, reused)}: ")
       add_composition(edit out, wells[mix.into].contents, order.dyes)
     }
     :deliver(delivery) => {
       out.add("deliver {delivery.drops} from ")
-      add_source(edit out, delivery.from, order.dyes)
+      add_source(edit out, delivery.from, order.dyes, reused)
       out.add(" as {order.blends[delivery.blend].name}")
     }
   }
@@ -72,10 +85,10 @@ fn add_step(edit out: Text, step: Step, order: Order, wells: [Drops]) {
 }
 
 // A well can't be mistaken for a dye, since no name has a #.
-fn add_source(edit out: Text, source: Source, dyes: [Text]) {
+fn add_source(edit out: Text, source: Source, dyes: [Text], reused: Tray?) {
   match source {
     :stock(dye) => out.add(dyes[dye])
-    :well(well) => out.add("#{well + 1}")
+    :well(well) => out.add("#{well_number(well, reused)}")
   }
 }
 
@@ -113,9 +126,9 @@ fn leeway_text(leeway: Leeway) -> Text {
   }
 }
 
-fn add_waste(edit out: Text, well: Size, drops: Drops, dyes: [Text]) {
+fn add_waste(edit out: Text, number: Int, drops: Drops, dyes: [Text]) {
   if drops.count == 0 { return }
-  out.add("  {drops.count} in #{well + 1}: ")
+  out.add("  {drops.count} in #{number}: ")
   add_composition(edit out, drops.contents, dyes)
   out.push('\n')
 }
