@@ -92,7 +92,7 @@ fn Wish.remark(self, dye: Int) -> Text {
   if @exception(dye) is some(limit) { " within {limit.word()}" } else { "" }
 }
 
-fn report_for(wishes: [Wish]) -> Text {
+fn report_for(wishes: [Wish], reuse_wells: Bool = false) -> Text {
   var text = "stock {dyes.join(" ")}\n"
   for i, wish in wishes {
     text.add("blend {i} {wish.drops} drops")
@@ -109,7 +109,7 @@ fn report_for(wishes: [Wish]) -> Text {
 
   wanted = order.parse(text)
   var bytes = List<u8>()
-  report.write(schedule.make(wanted), piece => bytes.extend(piece))
+  report.write(schedule.make(wanted), piece => bytes.extend(piece), reuse_wells)
   bytes.into_text() else panic("a report is text")
 }
 
@@ -177,7 +177,9 @@ fn Bench.follow(edit self, step: [Text]) {
         (a, b) = (@pick_up(left), @pick_up(right))
         mixed = List.filled_by(dyes.size, dye => (a[dye] + b[dye]) / 2)
         expect mixed.sum() == full and mixed == drop_of(step[11..])
-        @wells.get_or_insert(well, []).append([mixed, mixed])
+        edit held = @wells.get_or_insert(well, [])
+        expect held.all(drop => drop == mixed)
+        held.append([mixed, mixed])
       }
     }
     [_, "deliver", count, "from", source, "as", name] => {
@@ -275,8 +277,7 @@ fn Bench.check_verdict(self, printed: Str) {
   }
 }
 
-fn check_report(wishes: [Wish]) {
-  printed = report_for(wishes)
+fn follow_report(wishes: [Wish], printed: Str) -> Bench {
   var bench = Bench {}
   for at, step in section(printed, "Steps") {
     expect step[0] == "{at + 1}."
@@ -286,7 +287,59 @@ fn check_report(wishes: [Wish]) {
   bench.check_deliveries(wishes, section(printed, "Delivered"))
   bench.check_waste(section(printed, "Waste"))
   bench.check_stock(stock_rows(printed))
-  bench.check_verdict(printed)
+  bench
+}
+
+// The new number for each old one, as a user would work them out from the report without the
+// option.
+fn numbers_by_hand(printed: Str) -> Map<Text, Int> {
+  steps = section(printed, "Steps")
+  var last_taken = Map<Text, Int>(), numbers = Map<Text, Int>()
+  for at, step in steps {
+    last_taken[step[4]] = at
+    if step[1] == "mix" { last_taken[step[6]] = at }
+  }
+
+  for line in section(printed, "Waste") { last_taken[line[2]] = steps.size }
+  var busy_until = List<Int>()
+  for at, step in steps {
+    if step[1] != "mix" or numbers.has(step[10]) { continue }
+    lowest = busy_until.find_where(last => last < at) else busy_until.size
+    busy_until.grow_to(lowest + 1, 0)
+    busy_until[lowest] = last_taken[step[10]]
+    numbers[step[10]] = lowest + 1
+  }
+
+  numbers
+}
+
+// The report that --reuse-wells should give, made by editing the one without it.
+fn renumbered_by_hand(printed: Str) -> Text {
+  numbers = numbers_by_hand(printed)
+  parts = printed.split('#').list()
+  var text = Text(parts[0])
+  for piece in parts[1..] {
+    digits = piece.skip(0, ascii_set("0123456789"))
+    text.add("#{numbers["#{piece[..digits]}"]}{piece[digits..]}")
+  }
+
+  waste = (text.cut_text("Waste\n").1 else panic("it has no such section")).cut_text("\n\n").0
+  in_order = waste.lines().sorted_by(line => {
+    if line.cut('#').1 is some(rest) { number(rest.cut(':').0) } else { 0 }
+  })
+
+  count = Set.of(numbers.values()).size
+  text.replace("Waste\n{waste}", "Waste\n{in_order.join("\n")}")
+    + if count == 1 { "Needs 1 well.\n" } else { "Needs {count} wells.\n" }
+}
+
+fn check_report(wishes: [Wish]) {
+  printed = report_for(wishes)
+  follow_report(wishes, printed).check_verdict(printed)
+
+  reused = report_for(wishes, reuse_wells: true)
+  _ = follow_report(wishes, reused)
+  expect reused == renumbered_by_hand(printed)
 }
 
 // A relative tolerance may be too fine for any fractions. One that allows 2^-60 either way never

@@ -1,4 +1,4 @@
-// Whole reports with --reuse-wells, as the owner gave them.
+// Whole reports with --reuse-wells, as the owner gave them, and then some with waste in the way.
 import ./order
 import ./report
 import ./schedule
@@ -331,4 +331,39 @@ test "a plan with no mixes needs no wells" {
     Needs 0 wells.
 
     """
+}
+
+test "a spare drop that's never used doesn't get into a later blend" {
+  printed = report_for("""
+    stock red blue water
+    blend pink 1 drop red 1 water 1 within 0%
+    blend sky 2 drops blue 1 water 1 within 0%
+    """)
+
+  expect printed.starts_with("""
+    Steps
+      1. mix 1 x (red + water) -> 2 in #1: red 1/2, water 1/2
+      2. deliver 1 from #1 as pink
+      3. mix 1 x (blue + water) -> 2 in #2: blue 1/2, water 1/2
+      4. deliver 2 from #2 as sky
+    """)
+
+  expect printed.contains("Waste\n  1 in #1: red 1/2, water 1/2\n\n")
+  expect printed.ends_with("Needs 2 wells.\n")
+}
+
+test "a blend that's made separately isn't mixed with an earlier spare, even of the same dyes" {
+  printed = report_for("""
+    stock red blue water
+    blend sky 2 drops blue 5 water 3 within 0%
+    blend mauve 1 drop red 6 blue 3 water 7 within 0%
+    """)
+
+  expect printed.contains("6. mix 1 x (blue + water) -> 2 in #4: blue 1/2, water 1/2\n")
+  expect printed.contains("Waste\n  1 in #1: blue 1/2, water 1/2\n")
+  expect printed.ends_with("of some dye: mauve\nNeeds 7 wells.\n")
+}
+
+test "an empty order needs no wells" {
+  expect report_for("").ends_with("Sharing saves 0 drops.\nNeeds 0 wells.\n")
 }

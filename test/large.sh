@@ -30,6 +30,27 @@ expect_totals() {
 # Many blends.
 generate 4 120000 4 0.1% | expect_totals ': 420000 delivered' '^Sharing saves [1-9]'
 
+# The same with wells reused. Only the numbers may change, and the last line has to count them.
+generate 4 120000 4 0.1% > order
+"$PROGRAM" order > report
+"$PROGRAM" --reuse-wells order > reused
+without_wells() { sed 's/#[0-9]*/#/g; /^Needs /d; /^Waste$/,/^$/d' "$1" | cksum; }
+waste_in() { sed -n '/^Waste$/,/^$/s/#[0-9]*//p' "$1" | sort | cksum; }
+[ "$(without_wells reused)" = "$(without_wells report)" ]
+[ "$(waste_in reused)" = "$(waste_in report)" ]
+named=$(grep -o '#[0-9]*' reused | awk '!seen[$0]++ { count++ } END { print count }')
+[ "$(tail -n 1 reused)" = "Needs $named wells." ]
+
+# Many wells that keep their waste, so that the lowest free one is ever further on. This would be
+# quadratic if each mix searched the tray for it.
+awk 'BEGIN {
+  print "stock water"
+  for (b = 0; b < 100000; b++) {
+    print "stock d" b
+    print "blend b" b " 7 drops d" b " 1 water 7 within 0%"
+  }
+}' | "$PROGRAM" --reuse-wells | tail -n 1 | grep -qx 'Needs 100001 wells\.'
+
 # A saving of over a million drops. Each blend takes 51 alone, and together they take 30,040.
 awk 'BEGIN {
   print "stock gold water"
