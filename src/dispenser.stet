@@ -35,6 +35,7 @@ pub type Fault =
 pub fn run(order: Order, steps: [Step]) -> Dispenser {
   claim if succeeds { result.fulfills(order) and result.conserves_every_dye() }
   claim if succeeds { never_overdraws(steps) and result.is_record_of(steps) }
+  claim if succeeds { result.wells.size == plan.well_count(steps) }
   claim if succeeds {
     result.conserves_drops() and result.stock_used.sum() == plan.stock_taken(steps)
   }

@@ -74,6 +74,15 @@ pub spec fn well_count(steps: [Step]) -> Int {
   if last is :mix(mix) and mix.into == before { before + 1 } else { before }
 }
 
+// Wells are numbered in the order that they're first filled, and none is drawn on before that.
+pub spec fn fills_wells_in_order(steps: [Step]) -> Bool {
+  every at in 0..steps.size {
+    (if steps[at] is :mix(mix) { mix.into <= well_count(steps[..at]) }) and every well: Well {
+      if taken_by(steps[at], :well(well)) > 0 { well < well_count(steps[..at]) }
+    }
+  }
+}
+
 pub spec fn delivery_count(steps: [Step]) -> Int { steps.count(step => step is :deliver(_)) }
 
 pub spec fn held(steps: [Step], well: Well) -> Int { made(steps, well) - taken(steps, :well(well)) }

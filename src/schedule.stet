@@ -16,6 +16,7 @@ pub type Schedule {
   claim @outcome.fulfills(@order) and @outcome.conserves_every_dye()
   claim @outcome.conserves_drops()
   claim never_overdraws(@steps) and @outcome.is_record_of(@steps)
+  claim plan.fills_wells_in_order(@steps) and @outcome.wells.size == plan.well_count(@steps)
   claim @stock_if_separate.size == @order.dyes.size
   claim every dye, limit in @stock_if_separate { @outcome.used(dye) <= limit }
   claim are_positions(@made_separately, @order.blends.size)

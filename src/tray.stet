@@ -1,6 +1,8 @@
 // Fits a plan on a smaller tray, by letting its wells take turns in the same place.
+part tray_rules, proofs/tray
+
 import ./dispenser { Drops }
-import ./plan { Source, Step, Well }
+import ./plan { Source, Step, Well, held, made_by, taken_by, well_count }
 
 // A well's position on the tray.
 pub type Place = Size
@@ -13,35 +15,102 @@ pub type Tray {
 // Puts each well in the lowest place that's free when it's first filled. `at_end` is what the steps
 // leave in each well.
 pub fn fit(steps: [Step], at_end: [Drops]) -> Tray {
+  proved require is_end_of(at_end, steps)
+  claim never panics
+  claim terminates
+  claim result.places.size == at_end.size and are_occupants(result.occupants, result.places)
+  claim every at in 0..steps.size { takes_lowest_free(steps, at, result.places) }
+  claim keeps_wells_apart(steps, result.places)
+
+  // All the waste can be found by going through the places.
+  claim every well, drops in at_end {
+    if drops.count > 0 { result.occupants[result.places[well]] == well }
+  }
+
   freed_by = freeing_steps(steps, at_end)
   var places = List<Place>(), occupants = List<Well>(), free = Heap<Place>()
   for at, step in steps {
+    invariant places.size == well_count(steps[..at]) and occupants.size <= places.size
+    invariant are_latest(occupants, places, freed_by, at)
+    invariant is_heap(free.items(), (a, b) => a < b)
+    invariant are_free_places(free.items(), occupants, freed_by, at)
+    invariant every i in 0..at { takes_lowest_free(steps, i, places) }
+
+    proof well_count_grows(steps, at + 1, steps.size)
+    spec earlier = places
+
     // This comes first, so that a mix never goes in a place that it frees.
     if step is :mix(mix) and mix.into == places.size {
-      if free.pop((a, b) => a < b) is some(place) {
-        places.push(place)
-        occupants[place] = mix.into
-      } else {
-        places.push(occupants.size)
-        occupants.push(mix.into)
+      spec were_free = free.items()
+      place = free.pop((a, b) => a < b) else occupants.size
+      proof lowest_is_free(steps, at_end, freed_by, at, places, occupants, were_free, place)
+      proof new_well_is_not_freed(steps, at_end, freed_by, at)
+      prove every other: Place {
+        free.items().count(item => item == other)
+          == were_free.count(item => item == other)
+            - if other == place and place < occupants.size { 1 } else { 0 }
+      }
+
+      places.push(place)
+      if place == occupants.size { occupants.push(mix.into) } else { occupants[place] = mix.into }
+      prove places[..mix.into] == earlier
+    }
+
+    prove are_latest(occupants, places, freed_by, at)
+    prove are_free_places(free.items(), occupants, freed_by, at)
+    prove takes_lowest_free(steps, at, places)
+    prove every i in 0..at { takes_lowest_free(steps, i, places) } by {
+      still_lowest(steps, i, earlier, places)
+    }
+
+    prove every well in 0..freed_by.size {
+      if freed_by[well] == at { draws_on(step, well) }
+    }
+
+    prove every well: Well {
+      if draws_on(step, well) {
+        well < places.size and (freed_by[well] != at or occupants[places[well]] == well)
       }
     }
 
-    for source in sources(step) {
+    spec before = free.items()
+    for i, source in sources(step) {
+      invariant is_heap(free.items(), (a, b) => a < b)
+      invariant every place: Place {
+        free.items().count(item => item == place)
+          == before.count(item => item == place)
+            + if place < occupants.size
+                and freed_by[occupants[place]] == at
+                and sources(step)[..i].has(:well(occupants[place])) {
+                  1
+                } else {
+                  0
+                }
+      }
+
       if source is some(:well(well)) and freed_by[well] == at {
         free.push(places[well], (a, b) => a < b)
       }
     }
   }
 
+  proof wells_are_apart(steps, places)
   Tray { places, occupants }
 }
 
 // For each well, the step that takes its last drop. A well that's left with waste has none, since
 // nothing empties it, and its drops would get into whatever was mixed there next.
 fn freeing_steps(steps: [Step], at_end: [Drops]) -> List<Size?> {
+  proved require is_end_of(at_end, steps)
+  claim never panics
+  claim terminates
+  claim are_freeing_steps(result, steps, steps.size, at_end)
+
   var freed_by = List<Size?>.filled(at_end.size, none)
   for at, step in steps {
+    invariant are_freeing_steps(freed_by, steps, at, at_end)
+
+    proof well_count_grows(steps, at, steps.size)
     for source in sources(step) {
       if source is some(:well(well)) and at_end[well].count == 0 { freed_by[well] = at }
     }

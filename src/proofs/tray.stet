@@ -1,0 +1,182 @@
+// Why each well gets the lowest free place, and why that keeps the wells apart. None of this runs.
+part of tray
+
+spec fn is_freed(freed_by: [Size?], at: Int, well: Int) -> Bool {
+  0 <= well < freed_by.size and freed_by[well] is some(last) and last < at
+}
+
+// What `freeing_steps` has found for a well, once it has looked at the first `count` steps.
+spec fn is_last_draw(found: Size?, steps: [Step], count: Int, well: Well) -> Bool {
+  count <= steps.size
+    and if found is some(last) {
+      last < count
+        and draws_on(steps[last], well)
+        and every later in last + 1..count { not draws_on(steps[later], well) }
+    } else {
+      every at in 0..count { not draws_on(steps[at], well) }
+    }
+}
+
+spec fn are_freeing_steps(freed_by: [Size?], steps: [Step], count: Int, at_end: [Drops]) -> Bool {
+  freed_by.size == at_end.size and every well in 0..freed_by.size {
+    if at_end[well].count == 0 {
+      is_last_draw(freed_by[well], steps, count, well)
+    } else {
+      freed_by[well] is none
+    }
+  }
+}
+
+proof fn freed_is_finished(freed_by: [Size?], steps: [Step], at_end: [Drops], at: Size) {
+  require is_end_of(at_end, steps), are_freeing_steps(freed_by, steps, steps.size, at_end)
+  claim every well in 0..freed_by.size {
+    is_freed(freed_by, at, well) == is_finished(steps, at, well)
+  }
+}
+
+// Each well is the latest in its place, or has been freed.
+spec fn are_latest(occupants: [Well], places: [Place], freed_by: [Size?], at: Int) -> Bool {
+  are_occupants(occupants, places)
+    and every well, place in places { occupants[place] == well or is_freed(freed_by, at, well) }
+}
+
+// These are the places whose latest well has been freed, once each.
+spec fn are_free_places(free: [Place], occupants: [Well], freed_by: [Size?], at: Int) -> Bool {
+  every place: Place {
+    free.count(item => item == place)
+      == if place < occupants.size and is_freed(freed_by, at, occupants[place]) { 1 } else { 0 }
+  }
+}
+
+proof fn lowest_is_free(
+  steps: [Step],
+  at_end: [Drops],
+  freed_by: [Size?],
+  at: Size,
+  places: [Place],
+  occupants: [Well],
+  free: [Place],
+  place: Place,
+) {
+  require is_end_of(at_end, steps), are_freeing_steps(freed_by, steps, steps.size, at_end)
+  require places.size <= freed_by.size
+  require are_latest(occupants, places, freed_by, at),
+    are_free_places(free, occupants, freed_by, at)
+  require if free.size == 0 {
+    place == occupants.size
+  } else {
+    free.has(place) and every other in free { place <= other }
+  }
+
+  claim if free.size > 0 {
+    place < occupants.size and is_freed(freed_by, at, occupants[place])
+  }
+
+  claim is_free(steps, at, places, place)
+  claim every lower in 0..place { not is_free(steps, at, places, lower) }
+
+  freed_is_finished(freed_by, steps, at_end, at)
+  prove if free.size > 0 { free.count(item => item == place) > 0 }
+  prove every lower in 0..place { not is_free(steps, at, places, lower) } by {
+    prove free.count(item => item == lower) == 0
+    prove not is_finished(steps, at, occupants[lower])
+  }
+}
+
+proof fn new_well_is_not_freed(steps: [Step], at_end: [Drops], freed_by: [Size?], at: Size) {
+  require is_end_of(at_end, steps), are_freeing_steps(freed_by, steps, steps.size, at_end)
+  require at < steps.size
+  claim not is_freed(freed_by, at, well_count(steps[..at]))
+
+  if freed_by.get(well_count(steps[..at])) is some(some(last)) and last < at {
+    well_count_grows(steps, last, at)
+  }
+}
+
+proof fn still_lowest(steps: [Step], at: Size, earlier: [Place], places: [Place]) {
+  require takes_lowest_free(steps, at, earlier), earlier.is_prefix_of(places)
+  claim takes_lowest_free(steps, at, places)
+
+  if at < steps.size and steps[at] is :mix(mix) and mix.into < earlier.size {
+    prove places[..mix.into] == earlier[..mix.into]
+  }
+}
+
+proof fn well_count_grows(steps: [Step], from: Int, to: Int) {
+  require 0 <= from <= to <= steps.size
+  decreases to
+  claim well_count(steps[..from]) <= well_count(steps[..to])
+
+  if from < to { well_count_grows(steps, from, to - 1) }
+}
+
+// A well that the plan has finished with stays empty.
+proof fn stays_empty(steps: [Step], since: Size, at: Size, well: Well) {
+  require plan.never_overdraws(steps), is_finished(steps, since, well), since <= at < steps.size
+  claim held(steps[..at], well) == 0 and not names(steps[at], well)
+
+  prove plan.taken(steps[at..], :well(well)) == 0
+  prove plan.taken(steps[..at + 1], :well(well)) <= plan.made(steps[..at], well)
+  prove plan.made(steps[at..], well) == 0
+}
+
+proof fn starts_empty(steps: [Step], at: Size, well: Well) {
+  require plan.fills_wells_in_order(steps), at <= steps.size, well >= well_count(steps[..at])
+  decreases at
+  claim held(steps[..at], well) == 0
+
+  if at > 0 { starts_empty(steps, at - 1, well) }
+}
+
+// The step that first fills the well.
+spec fn start_of(steps: [Step], well: Well, count: Size) -> Size {
+  decreases count
+  claim if count <= steps.size and well < well_count(steps[..count]) {
+    result < count
+      and well_count(steps[..result]) == well
+      and steps[result] is :mix(mix)
+      and mix.into == well
+  }
+
+  if count == 0 or count > steps.size { return 0 }
+  if well < well_count(steps[..count - 1]) { start_of(steps, well, count - 1) } else { count - 1 }
+}
+
+proof fn pair_is_apart(steps: [Step], places: [Place], at: Size, older: Well, newer: Well) {
+  require plan.fills_wells_in_order(steps), plan.never_overdraws(steps), at < steps.size
+  require older < newer < places.size,
+    places.size == well_count(steps),
+    places[older] == places[newer]
+  require every i in 0..steps.size { takes_lowest_free(steps, i, places) }
+  claim any well in [older, newer] { held(steps[..at], well) == 0 and not names(steps[at], well) }
+
+  start = start_of(steps, newer, steps.size)
+  prove takes_lowest_free(steps, start, places)
+  if at < start {
+    well_count_grows(steps, at + 1, start)
+    starts_empty(steps, at, newer)
+    prove not names(steps[at], newer)
+  } else {
+    stays_empty(steps, start, at, older)
+  }
+}
+
+proof fn wells_are_apart(steps: [Step], places: [Place]) {
+  require plan.fills_wells_in_order(steps),
+    plan.never_overdraws(steps),
+    places.size == well_count(steps)
+  require every at in 0..steps.size { takes_lowest_free(steps, at, places) }
+  claim keeps_wells_apart(steps, places)
+
+  prove every at in 0..steps.size {
+    every well in 0..places.size {
+      every other in 0..places.size {
+        if other != well and places[other] == places[well] and names(steps[at], well) {
+          held(steps[..at], other) == 0 and not names(steps[at], other)
+        }
+      }
+    }
+  } by {
+    pair_is_apart(steps, places, at, min(well, other), max(well, other))
+  }
+}
