@@ -45,57 +45,48 @@ pub fn fit(steps: [Step], at_end: [Drops]) -> Tray {
       place = free.pop((a, b) => a < b) else occupants.size
       proof lowest_is_free(steps, at_end, freed_by, at, places, occupants, were_free, place)
       proof new_well_is_not_freed(steps, at_end, freed_by, at)
-      prove every other: Place {
-        free.items().count(item => item == other)
-          == were_free.count(item => item == other)
-            - if other == place and place < occupants.size { 1 } else { 0 }
-      }
-
       places.push(place)
       if place == occupants.size { occupants.push(mix.into) } else { occupants[place] = mix.into }
-      prove places[..mix.into] == earlier
     }
 
-    prove are_latest(occupants, places, freed_by, at)
-    prove are_free_places(free.items(), occupants, freed_by, at)
     prove takes_lowest_free(steps, at, places)
     prove every i in 0..at { takes_lowest_free(steps, i, places) } by {
       still_lowest(steps, i, earlier, places)
     }
 
-    prove every well in 0..freed_by.size {
-      if freed_by[well] == at { draws_on(step, well) }
-    }
-
-    prove every well: Well {
-      if draws_on(step, well) {
-        well < places.size and (freed_by[well] != at or occupants[places[well]] == well)
-      }
-    }
-
-    spec before = free.items()
-    for i, source in sources(step) {
-      invariant is_heap(free.items(), (a, b) => a < b)
-      invariant every place: Place {
-        free.items().count(item => item == place)
-          == before.count(item => item == place)
-            + if place < occupants.size
-                and freed_by[occupants[place]] == at
-                and sources(step)[..i].has(:well(occupants[place])) {
-                  1
-                } else {
-                  0
-                }
-      }
-
-      if source is some(:well(well)) and freed_by[well] == at {
-        free.push(places[well], (a, b) => a < b)
-      }
-    }
+    add_freed(edit free, step, at, freed_by, places, proof_only(occupants))
   }
 
   proof wells_are_apart(steps, places)
   Tray { places, occupants }
+}
+
+// Adds the places that this step frees.
+fn add_freed(
+  edit free: Heap<Place>,
+  step: Step,
+  at: Size,
+  freed_by: [Size?],
+  places: [Place],
+  occupants: ProofOnly<List<Well>>,
+) {
+  proved require are_latest(occupants, places, freed_by, at)
+    and can_free(step, at, freed_by, places)
+  proved require is_heap(free.items(), (a, b) => a < b)
+  proved require are_free_places(free.items(), occupants, freed_by, at)
+  claim never panics
+  claim terminates
+  claim is_heap(free.items(), (a, b) => a < b)
+  claim are_free_places(free.items(), occupants, freed_by, at + 1)
+
+  for i, source in sources(step) {
+    invariant is_heap(free.items(), (a, b) => a < b)
+    invariant are_free_during(free.items(), occupants, freed_by, at, sources(step)[..i])
+
+    if source is some(:well(well)) and freed_by[well] == at {
+      free.push(places[well], (a, b) => a < b)
+    }
+  }
 }
 
 // For each well, the step that takes its last drop. A well that's left with waste has none, since

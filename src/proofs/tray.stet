@@ -27,13 +27,6 @@ spec fn are_freeing_steps(freed_by: [Size?], steps: [Step], count: Int, at_end: 
   }
 }
 
-proof fn freed_is_finished(freed_by: [Size?], steps: [Step], at_end: [Drops], at: Size) {
-  require is_end_of(at_end, steps), are_freeing_steps(freed_by, steps, steps.size, at_end)
-  claim every well in 0..freed_by.size {
-    is_freed(freed_by, at, well) == is_finished(steps, at, well)
-  }
-}
-
 // Each well is the latest in its place, or has been freed.
 spec fn are_latest(occupants: [Well], places: [Place], freed_by: [Size?], at: Int) -> Bool {
   are_occupants(occupants, places)
@@ -46,6 +39,36 @@ spec fn are_free_places(free: [Place], occupants: [Well], freed_by: [Size?], at:
     free.count(item => item == place)
       == if place < occupants.size and is_freed(freed_by, at, occupants[place]) { 1 } else { 0 }
   }
+}
+
+// The same partway through a step, when just these of its sources have been looked at.
+spec fn are_free_during(
+  free: [Place],
+  occupants: [Well],
+  freed_by: [Size?],
+  at: Int,
+  seen: [Source?],
+) -> Bool {
+  every place: Place {
+    is_listed = place < occupants.size
+      and is_freed(
+        freed_by,
+        if seen.has(:well(occupants[place])) { at + 1 } else { at },
+        occupants[place],
+      )
+    free.count(item => item == place) == if is_listed { 1 } else { 0 }
+  }
+}
+
+// The step only draws on wells that have a place, and only frees wells that it draws on.
+spec fn can_free(step: Step, at: Size, freed_by: [Size?], places: [Place]) -> Bool {
+  places.size <= freed_by.size
+    and (every well: Well {
+      if draws_on(step, well) { well < places.size }
+    })
+    and every well, last in freed_by {
+      if last == at { draws_on(step, well) }
+    }
 }
 
 proof fn lowest_is_free(
@@ -74,13 +97,6 @@ proof fn lowest_is_free(
 
   claim is_free(steps, at, places, place)
   claim every lower in 0..place { not is_free(steps, at, places, lower) }
-
-  freed_is_finished(freed_by, steps, at_end, at)
-  prove if free.size > 0 { free.count(item => item == place) > 0 }
-  prove every lower in 0..place { not is_free(steps, at, places, lower) } by {
-    prove free.count(item => item == lower) == 0
-    prove not is_finished(steps, at, occupants[lower])
-  }
 }
 
 proof fn new_well_is_not_freed(steps: [Step], at_end: [Drops], freed_by: [Size?], at: Size) {
@@ -96,10 +112,6 @@ proof fn new_well_is_not_freed(steps: [Step], at_end: [Drops], freed_by: [Size?]
 proof fn still_lowest(steps: [Step], at: Size, earlier: [Place], places: [Place]) {
   require takes_lowest_free(steps, at, earlier), earlier.is_prefix_of(places)
   claim takes_lowest_free(steps, at, places)
-
-  if at < steps.size and steps[at] is :mix(mix) and mix.into < earlier.size {
-    prove places[..mix.into] == earlier[..mix.into]
-  }
 }
 
 proof fn well_count_grows(steps: [Step], from: Int, to: Int) {
@@ -116,8 +128,6 @@ proof fn stays_empty(steps: [Step], since: Size, at: Size, well: Well) {
   claim held(steps[..at], well) == 0 and not names(steps[at], well)
 
   prove plan.taken(steps[at..], :well(well)) == 0
-  prove plan.taken(steps[..at + 1], :well(well)) <= plan.made(steps[..at], well)
-  prove plan.made(steps[at..], well) == 0
 }
 
 proof fn starts_empty(steps: [Step], at: Size, well: Well) {
@@ -151,11 +161,9 @@ proof fn pair_is_apart(steps: [Step], places: [Place], at: Size, older: Well, ne
   claim any well in [older, newer] { held(steps[..at], well) == 0 and not names(steps[at], well) }
 
   start = start_of(steps, newer, steps.size)
-  prove takes_lowest_free(steps, start, places)
   if at < start {
     well_count_grows(steps, at + 1, start)
     starts_empty(steps, at, newer)
-    prove not names(steps[at], newer)
   } else {
     stays_empty(steps, start, at, older)
   }
