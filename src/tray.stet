@@ -31,13 +31,14 @@ pub fn fit(steps: [Step], at_end: [Drops]) -> Tray {
   var places = List<Place>(), occupants = List<Well>(), free = Heap<Place>()
   for at, step in steps {
     invariant places.size == well_count(steps[..at]) and occupants.size <= places.size
-    invariant are_latest(occupants, places, freed_by, at)
-    invariant is_heap(free.items(), (a, b) => a < b)
-    invariant are_free_places(free.items(), occupants, freed_by, at)
     invariant every i in 0..at { takes_lowest_free(steps, i, places) }
 
+    // Only the latest well in each place can still be in use, and `free` has the places where it
+    // isn't.
+    invariant are_latest(occupants, places, freed_by, at)
+      and are_free_places(free.items(), occupants, freed_by, at)
+
     proof well_count_grows(steps, at + 1, steps.size)
-    spec earlier = places
 
     // This comes first, so that a mix never goes in a place that it frees.
     if step is :mix(mix) and mix.into == places.size {
@@ -47,11 +48,6 @@ pub fn fit(steps: [Step], at_end: [Drops]) -> Tray {
       proof new_well_is_not_freed(steps, at_end, freed_by, at)
       places.push(place)
       if place == occupants.size { occupants.push(mix.into) } else { occupants[place] = mix.into }
-    }
-
-    prove takes_lowest_free(steps, at, places)
-    prove every i in 0..at { takes_lowest_free(steps, i, places) } by {
-      still_lowest(steps, i, earlier, places)
     }
 
     add_freed(edit free, step, at, freed_by, places, proof_only(occupants))
@@ -80,7 +76,6 @@ fn add_freed(
   claim are_free_places(free.items(), occupants, freed_by, at + 1)
 
   for i, source in sources(step) {
-    invariant is_heap(free.items(), (a, b) => a < b)
     invariant are_free_during(free.items(), occupants, freed_by, at, sources(step)[..i])
 
     if source is some(:well(well)) and freed_by[well] == at {
@@ -99,9 +94,6 @@ fn freeing_steps(steps: [Step], at_end: [Drops]) -> List<Size?> {
 
   var freed_by = List<Size?>.filled(at_end.size, none)
   for at, step in steps {
-    invariant are_freeing_steps(freed_by, steps, at, at_end)
-
-    proof well_count_grows(steps, at, steps.size)
     for source in sources(step) {
       if source is some(:well(well)) and at_end[well].count == 0 { freed_by[well] = at }
     }

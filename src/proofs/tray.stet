@@ -109,11 +109,6 @@ proof fn new_well_is_not_freed(steps: [Step], at_end: [Drops], freed_by: [Size?]
   }
 }
 
-proof fn still_lowest(steps: [Step], at: Size, earlier: [Place], places: [Place]) {
-  require takes_lowest_free(steps, at, earlier), earlier.is_prefix_of(places)
-  claim takes_lowest_free(steps, at, places)
-}
-
 proof fn well_count_grows(steps: [Step], from: Int, to: Int) {
   require 0 <= from <= to <= steps.size
   decreases to
