@@ -49,9 +49,9 @@ fewer would do, but the plan would need a step that says when.
 - Every report has a "Sharing saves" line, even for 0 drops. It's the total of "if separate" less
   the stock used, at any size. If any blends were made separately, one more line names them, in the
   order listed.
-- With `--reuse-wells`, a mix that would start a new well takes the lowest-numbered one that's empty
-  and that neither it nor a later step uses for its old drops, or else the next new one. That goes
-  for a blend that's made separately too. A mix that tops up a well still tops up that well.
+- With `--reuse-wells`, a mix that would start a new well takes the lowest-numbered one whose last
+  drop an earlier step took, and that isn't waiting to be topped up, or else the next new one. That
+  goes for a blend that's made separately too, whose "new wells" may be emptied ones.
 - The waste is then listed by the new numbers, and "Needs 2 wells." comes last, even after the
   blends that were made separately. It counts the different wells that the report names.
 - A tolerance is in percentage points, or with `%rel` a percentage of the dye's own wanted strength.

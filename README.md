@@ -47,11 +47,35 @@ a well, where drops wait until they're used. Here, rose is made entirely from pi
 
 A plan never takes more of any dye than making the blends separately would. If sharing throughout
 would, each blend in turn shares only if the blends so far then stay within that limit. Any other is
-made as an order for just that blend would be, and is named in a last line:
+made as an order for just that blend would be, and is named at the end of the report:
 
     Made separately, since sharing would take more of some dye: mauve moss
 
 Later blends can still use its spare drops, and those that it passed over.
+
+## A smaller tray
+Nearly every mix starts a new well. With `--reuse-wells`, before or after the order's file, such a
+mix goes in the lowest-numbered well that the plan has finished with, if there is one. That's never
+a well that it takes from. A mix that tops up a well still tops up that well.
+
+    out/dilute --reuse-wells <<END
+    stock red water
+    blend pink 8 drops red 1 water 7 within 0%
+    END
+
+That takes two wells, where it would have taken three:
+
+    Steps
+      1. mix 1 x (red + water) -> 2 in #1: red 1/2, water 1/2
+      2. mix 2 x (water + #1) -> 4 in #2: red 1/4, water 3/4
+      3. mix 4 x (water + #2) -> 8 in #1: red 1/8, water 7/8
+      4. deliver 8 from #1 as pink
+
+The steps and the stock are the same. The whole report uses the new numbers, the waste is listed in
+their order, and it ends with one more line, such as `Needs 2 wells.`
+
+**A well that's left with waste is never reused,** since its spare drop would get into the next mix.
+So the tray needs at least one well for each line under "Waste".
 
 ## Orders
 - `stock DYE...` names pure dyes, above the blends that use them. Water is a dye like any other.
@@ -94,7 +118,7 @@ it's 141.
 
 The plans are good, but not always the cheapest possible. An order of 100,000 four-dye blends takes
 about 1 s and 220 MB, or 1.5 s if sharing has to be decided for each blend. Both time and memory
-grow in proportion to the plan.
+grow in proportion to the plan. `--reuse-wells` adds very little to either.
 
 ## What's checked
 It's **proved** that reading an order never panics, and that for every order that's been read:
@@ -118,13 +142,18 @@ It's **proved** that reading an order never panics, and that for every order tha
   on the list of such blends, exactly when sharing it would take the blends so far over that limit.
   It then takes just what it would alone, and the attempt leaves no steps behind.
 - The number in the "Sharing saves" line is the total "if separate" less the stock used.
+- Renumbering for `--reuse-wells` ends without a panic. Each new well gets the lowest number whose
+  earlier wells have no waste, and aren't taken from by that step or a later one.
+- Whenever a step then uses a well, any other with the same number is empty, and isn't used by that
+  step. So a mix never lands on other drops. The numbers have no gaps, and a well that's left with
+  waste is the last to have its number.
 
 Each plan is also **checked on every run** by the simulated dispenser, which is where the report's
 numbers come from. It's proved to accept every plan that the planner makes.
 
-The proofs start at the order as it was read, and apart from that one number, they stop before the
-report is written. They assume that memory and the stack don't run out (the planner recurses about
-120 calls deep), and that Stet's library does what it says, such as sorting.
+The proofs start at the order as it was read, and apart from the number in "Sharing saves", they
+stop before the report is written. They assume that memory and the stack don't run out (the planner
+recurses about 120 calls deep), and that Stet's library does what it says, such as sorting.
 
 These are **only tested**:
 - The order is read as it was written, and a wrong one gets the right message and exit code.
@@ -135,8 +164,11 @@ These are **only tested**:
   the report, including the tolerances, the wanted amounts and the last lines. It has up to six
   dyes, in percentages and in parts, with every kind of tolerance, down to the finest. One report
   for nearly 10^18 drops is worked by hand.
+- With `--reuse-wells`, the report prints the new numbers, lists the waste by them and counts them,
+  and nothing else changes. That test follows these reports too, and compares each with the plain
+  one, renumbered by a simpler method. Without the option, the pinned reports are as they were.
 - A refusal gives the right one of its two reasons.
-- The last line names just the blends that were put on the list, in order.
+- The "Made separately" line names just the blends that were put on the list, in order.
 - A blend that's planned alone takes what the command would print for an order of just that blend.
 - Later blends use the spares that a separate blend left or passed over. The partly shared plan is
   compared with a plain version, which tries each blend on a copy of the planner.
@@ -160,6 +192,7 @@ An order goes through these modules in src/:
 | savings, undo_map | Counts what sharing has saved, and takes back an attempt to share |
 | plan, dispenser | Defines the steps, and carries them out |
 | schedule | Chooses between sharing throughout and deciding for each blend |
+| tray | Renumbers the wells for `--reuse-wells` |
 | report, numbers | Prints the result |
 
 The terms that the claims use are beside their code or in the `_rules` files, and the lemmas are in
