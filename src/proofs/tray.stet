@@ -27,6 +27,13 @@ spec fn are_freeing_steps(freed_by: [Size?], steps: [Step], count: Int, at_end: 
   }
 }
 
+proof fn freed_is_finished(freed_by: [Size?], steps: [Step], at_end: [Drops], at: Size) {
+  require is_end_of(at_end, steps), are_freeing_steps(freed_by, steps, steps.size, at_end)
+  claim every well in 0..freed_by.size {
+    is_freed(freed_by, at, well) == is_finished(steps, at, well)
+  }
+}
+
 // Each well is the latest in its place, or has been freed.
 spec fn are_latest(occupants: [Well], places: [Place], freed_by: [Size?], at: Int) -> Bool {
   are_occupants(occupants, places)
@@ -97,6 +104,18 @@ proof fn lowest_is_free(
 
   claim is_free(steps, at, places, place)
   claim every lower in 0..place { not is_free(steps, at, places, lower) }
+
+  // What the code calls freed is what the rule calls finished.
+  freed_is_finished(freed_by, steps, at_end, at)
+
+  // A place that's listed has been freed.
+  prove if free.size > 0 { free.count(item => item == place) > 0 }
+
+  // A lower place isn't listed, so its latest well is still in use.
+  prove every lower in 0..place { not is_free(steps, at, places, lower) } by {
+    prove free.count(item => item == lower) == 0
+    prove not is_finished(steps, at, occupants[lower])
+  }
 }
 
 proof fn new_well_is_not_freed(steps: [Step], at_end: [Drops], freed_by: [Size?], at: Size) {
@@ -104,6 +123,7 @@ proof fn new_well_is_not_freed(steps: [Step], at_end: [Drops], freed_by: [Size?]
   require at < steps.size
   claim not is_freed(freed_by, at, well_count(steps[..at]))
 
+  // An earlier step that freed it would have drawn on a well that hadn't been filled.
   if freed_by.get(well_count(steps[..at])) is some(some(last)) and last < at {
     well_count_grows(steps, last, at)
   }
