@@ -6,7 +6,9 @@ spec fn is_end_of(at_end: [Drops], steps: [Step]) -> Bool {
   plan.fills_wells_in_order(steps)
     and plan.never_overdraws(steps)
     and at_end.size == well_count(steps)
-    and every well in 0..at_end.size { at_end[well].count == held(steps, well) }
+    and every well: Well {
+      if well < at_end.size { at_end[well].count == held(steps, well) }
+    }
 }
 
 spec fn draws_on(step: Step, well: Well) -> Bool { taken_by(step, :well(well)) > 0 }

@@ -18,19 +18,20 @@ spec fn is_last_draw(found: Size?, steps: [Step], count: Int, well: Well) -> Boo
 }
 
 spec fn are_freeing_steps(freed_by: [Size?], steps: [Step], count: Int, at_end: [Drops]) -> Bool {
-  freed_by.size == at_end.size and every well in 0..freed_by.size {
-    if at_end[well].count == 0 {
-      is_last_draw(freed_by[well], steps, count, well)
-    } else {
-      freed_by[well] is none
-    }
+  freed_by.size == at_end.size and every well: Well {
+    well >= freed_by.size
+      or if at_end[well].count == 0 {
+        is_last_draw(freed_by[well], steps, count, well)
+      } else {
+        freed_by[well] is none
+      }
   }
 }
 
 proof fn freed_is_finished(freed_by: [Size?], steps: [Step], at_end: [Drops], at: Size) {
   require is_end_of(at_end, steps), are_freeing_steps(freed_by, steps, steps.size, at_end)
-  claim every well in 0..freed_by.size {
-    is_freed(freed_by, at, well) == is_finished(steps, at, well)
+  claim every well: Well {
+    if well < freed_by.size { is_freed(freed_by, at, well) == is_finished(steps, at, well) }
   }
 }
 
