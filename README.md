@@ -123,37 +123,38 @@ grow in proportion to the plan. `--reuse-wells` adds very little to either.
 ## What's checked
 It's **proved** that reading an order never panics, and that for every order that's been read:
 - Planning ends without a panic, and gives a plan. The one exception is an order with a blend that
-  no fractions with denominators up to 2^60 fit. That's refused, with the name of such a blend. Its
-  amounts then aren't binary fractions of any length, and it has a tolerance that's 0% or relative.
+  no fractions with denominators up to 2^60 fit, which is refused with that blend's name. That
+  takes a tolerance that's 0% or relative, and amounts that equal mixes can't make exactly.
 - Every blend is delivered in the quantity ordered, with each dye within the tolerance that applies
-  to it, and no other dye in it. A dye that's held to less than its own strength is never left out.
+  to it, and no other dye in it. A dye whose tolerance is less than its wanted strength is never
+  left out.
 - Its fractions are the shortest that keep every dye within its tolerance.
 - With a rest, each other dye has the shortest fraction that its own tolerance allows, unless those
   add up to more than 1. If both 0 and 1 fit, it has the nearer, or 1 at a tie.
-- Otherwise, no fractions that fit and are as short have a smaller worst error. Nor do their errors
-  go over any limit by less in total, which is how the next worst errors are covered too.
+- If they do add up to more, or there's no rest, the blend has the nearest of the shortest fractions
+  that fit: those with the smallest worst error, then the smallest next worst, and so on.
 - Each dye is conserved exactly: the stock used equals what's delivered plus what's wasted. So is
   the number of drops.
 - No drop is used twice, or before it exists.
 - The stock, waste and strengths that the dispenser records are those that the steps give.
-- The stock "if separate" is the total of what the planner takes for each blend alone, and no plan
-  takes more of any dye than that, whether all, some or none of its blends share.
-- Every blend shares if that takes no more of any dye. Otherwise a blend is made separately, and put
-  on the list of such blends, exactly when sharing it would take the blends so far over that limit.
-  It then takes just what it would alone, and the attempt leaves no steps behind.
-- The number in the "Sharing saves" line is the total "if separate" less the stock used.
-- Renumbering for `--reuse-wells` ends without a panic. Each new well gets the lowest number whose
-  earlier wells have no waste, and aren't taken from by that step or a later one.
-- Whenever a step then uses a well, any other with the same number is empty, and isn't used by that
-  step. So a mix never lands on other drops. The numbers have no gaps, and a well that's left with
-  waste is the last to have its number.
+- No plan takes more of any dye than "if separate", which is the total of what the planner takes
+  for each blend alone. "Sharing saves" is that total less the stock used.
+- Every blend shares if that takes no more of any dye.
+- When the planner has to decide for a blend, it makes it separately, and lists it as such, exactly
+  when sharing would take the blends so far over that limit. The blend then takes just what it would
+  alone. That each blend in turn is put to this decision is only tested.
+- Renumbering for `--reuse-wells` ends without a panic. A mix that would start a new well goes in
+  the lowest-numbered one that's unused or finished with, and no number is skipped.
+- A well is reused only once it's empty, and never by a mix that takes from it. So unrelated drops
+  never meet, and a well that's left with waste is never reused.
 
 Each plan is also **checked on every run** by the simulated dispenser, which is where the report's
 numbers come from. It's proved to accept every plan that the planner makes.
 
-The proofs start at the order as it was read, and apart from the number in "Sharing saves", they
-stop before the report is written. They assume that memory and the stack don't run out (the planner
-recurses about 120 calls deep), and that Stet's library does what it says, such as sorting.
+The proofs start at the order as it was read, and stop before the report is printed. They say that
+sharing never costs stock, but not that it saves any. They assume that memory and the stack don't
+run out (the planner recurses about 120 calls deep), and that Stet's library does what it says, such
+as sorting.
 
 These are **only tested**:
 - The order is read as it was written, and a wrong one gets the right message and exit code.
@@ -170,8 +171,9 @@ These are **only tested**:
 - A refusal gives the right one of its two reasons.
 - The "Made separately" line names just the blends that were put on the list, in order.
 - A blend that's planned alone takes what the command would print for an order of just that blend.
-- Later blends use the spares that a separate blend left or passed over. The partly shared plan is
-  compared with a plain version, which tries each blend on a copy of the planner.
+- Later blends use the spares that a separate blend left or passed over, though of several with the
+  same composition, they reach only the two newest. The partly shared plan is compared with a plain
+  version, which tries each blend in turn on a copy of the planner.
 - How much sharing saves. The stock for five plates of 96 blends is pinned to the drop, at what the
   planner achieves today, which isn't known to be the least.
 - The fast search for spare drops agrees with a plain one. It tries 256 spares for one side of a
