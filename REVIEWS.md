@@ -52,3 +52,48 @@ These follow README.md and NOTES.md, but could hurt a user. The worst is first.
    are accepted as two dyes. A person who follows the steps can't tell which is meant.
 5. **Does a well have a capacity?** None is assumed, so a million drops of half red and half water
    go in #1, and the report says `Needs 1 well.`
+
+## 2027-01-09, at c8a0d32
+**No bug was found.** This review used the release build, and looked where the one above didn't.
+That review's five questions still stand.
+
+### What was tried
+- 3,000 orders that were built to share badly, with and without `--reuse-wells`. In 754 some blends
+  were made separately, 8,578 in all, and 149 of those orders left over 256 spares. Each such blend
+  had the steps of an order for it alone, and the stock was within the limit after every blend. The
+  wells' numbers were right, and the plain reports matched those of `stet build`'s program.
+- 3,000 blends of 6 to 300 dyes, full of ties and with mixed tolerances, against a model that rounds
+  a unit at a time. Every tie went to the dye that's first in the stock.
+- 20,000 spellings of a percentage, with long runs of zeros and exponents. Each was read exactly or
+  rightly refused. Also no-break spaces, `#` in a name, names in other scripts, and an order cut
+  short at every byte.
+- A terminal, one that hangs up, non-blocking pipes, signals while printing, a limit on file size, a
+  128 KB stack, odd file names, and an order that's replaced during the run or has the report
+  appended to it.
+- Large orders meant to slow the search for spares: near-identical blends of 12 to 5,000 dyes,
+  gradients, grids, serial dilutions, and 100,000 small blends after a very wide one. The worst was
+  1,000 identical blends of 500 dyes at 1e-10%, with 6 s and 1.6 GB (7 below).
+
+### For the owner to decide
+6. **Is it all right that ordering less can take more stock?** This order takes 8 drops of stock.
+   With 2 drops of each blend it takes 6, and less of both dyes. The 96 blends of 1 above, at 0.1%,
+   take 454 drops for one of each, and 441 for two. README.md says that plans aren't always the
+   cheapest, but a user who cuts an order to save dye wouldn't expect this.
+
+       stock a b
+       blend p 1 drop a 5 b 3 within 0%
+       blend q 1 drop a 21 b 11 within 0%
+
+7. **Does memory matter for large orders that share well?** README.md says that time and memory grow
+   in proportion to the plan. They follow the plan for making every blend separately, which can be
+   far longer than the one that's printed. With `n=4` this order has 313,099 steps and takes 221 MB.
+   With `n=12` it has 314,860 and takes 785 MB, or 1.2 GB at 0.001%.
+
+       awk -v n=12 'BEGIN { for (d = 1; d <= n; d++) { print "stock d" d; r = r " d" d " " d }
+         for (i = 1; i <= 100000; i++) print "blend x" i, "1 drop" r, "within 0.1%" }'
+
+8. **Should a last line with no line ending get a warning?** A file that's cut short can still be a
+   valid order. If this line loses `rel`, or everything from `except` on, sky has no red in it, and
+   the exit code is 0. The warning of 3 above would catch this case too.
+
+       blend sky 2 drops blue 30% red 0.5% water rest within 2% except red 5%rel
