@@ -257,13 +257,32 @@ fn drops_phrase(count: Int) -> Text {
   if count == 1 { "1 drop" } else { "{count} drops" }
 }
 
+// A line for each cup that lacks a dye which its blend lists.
+fn Bench.warnings(self, wishes: [Wish]) -> Text {
+  var lines = ""
+  for i, wish in wishes {
+    var lacking = ""
+    for dye, weight in wish.weights() {
+      if weight > 0 and @cups[i][0][dye] == 0 { lacking.add(" {dyes[dye]}") }
+    }
+
+    if not lacking.is_empty() { lines.add("Warning: left out of {i}:{lacking}\n") }
+  }
+
+  lines
+}
+
 // The last lines have to agree with the drops on the bench, and with the table's last column.
-fn Bench.check_verdict(self, printed: Str) {
+fn Bench.check_verdict(self, wishes: [Wish], printed: Str) {
+  warnings = @warnings(wishes)
+  expect printed.ends_with(warnings)
+
   used = @stock_used.sum()
   delivered = @cups.values().sum(drops => drops.size)
   wasted = @wells.values().sum(drops => drops.size)
   saved = stock_rows(printed).sum(row => number(row[row.size - 1])) - used
-  (before, names) = printed.cut_text("Made separately, since sharing would take more of some dye: ")
+  (before, names) = printed.trim_suffix(warnings)
+    .cut_text("Made separately, since sharing would take more of some dye: ")
   [.., totals, sharing] = before.lines() else panic("a report has more lines than that")
 
   expect used == delivered + wasted
@@ -335,7 +354,7 @@ fn renumbered_by_hand(printed: Str) -> Text {
 
 fn check_report(wishes: [Wish]) {
   printed = report_for(wishes)
-  follow_report(wishes, printed).check_verdict(printed)
+  follow_report(wishes, printed).check_verdict(wishes, printed)
 
   reused = report_for(wishes, reuse_wells: true)
   _ = follow_report(wishes, reused)
