@@ -27,10 +27,10 @@ fewer would do, but the plan would need a step that says when.
    only if none with denominators up to 2^60 do.
 7. A blend is made separately only where sharing it would have taken the blends so far over the
    limit of rule 5, and the report names exactly those blends.
-8. An order with no `%rel`, `except` or `rest` gets the report that it got before those were added.
+8. The warnings name exactly the dyes that a blend lists and doesn't get, even its rest.
 9. `--reuse-wells` changes only the wells' numbers, the order of the waste, and the last line. The
-   steps, their order and the stock are the same. Without it, a report is as it was before that
-   option was added, byte for byte.
+   steps, their order and the stock are the same.
+10. Apart from what rule 8 calls for, an order gets the report that it always has, byte for byte.
 
 ## Other rules
 - Blends are made in the order that they're listed, and each may use the spares of those before it.
@@ -49,11 +49,13 @@ fewer would do, but the plan would need a step that says when.
 - Every report has a "Sharing saves" line, even for 0 drops. It's the total of "if separate" less
   the stock used, at any size. If any blends were made separately, one more line names them, in the
   order listed.
+- The warnings follow those lines, one for each blend in the order listed, with its dyes in the
+  stock's order.
 - With `--reuse-wells`, a mix that would start a new well takes the lowest-numbered one whose last
   drop an earlier step took, and that isn't waiting to be topped up, or else the next new one. That
   goes for a blend that's made separately too, whose "new wells" may be emptied ones.
 - The waste is then listed by the new numbers, and "Needs 2 wells." comes last, even after the
-  blends that were made separately. It counts the different wells that the report names.
+  warnings. It counts the different wells that the report names.
 - A tolerance is in percentage points, or with `%rel` a percentage of the dye's own wanted strength.
   Both ends are included. The blend's applies to each dye but its rest and those after `except`.
 - The rest is wanted at 100% less the others, and may get any strength, even none.

@@ -101,8 +101,13 @@ other dye takes the shortest fraction that its own tolerance allows, and the res
 If those come to more than 1, or there's no rest, it gets the nearest of the shortest fractions.
 
 **A dye that's wanted at no more than its tolerance may be left out altogether.** For example,
-`red 1% water 99% within 1%` gives pure water. To hold a faint dye, use `%rel`, as in
-`except red 10%rel`. One that's held to less than 100%rel is never left out.
+`red 1% water 99% within 1%` gives pure water. The exit code is still 0, but the report ends with a
+line for each blend that gets none of a dye that it lists, even if that's its rest:
+
+    Warning: left out of pink: red
+
+To hold a faint dye, use `%rel`, as in `except red 10%rel`. One that's held to less than 100%rel is
+never left out.
 
 Names are compared byte for byte, even if they look alike. So `café` with its accent encoded in two
 ways, or `red` with and without a zero-width space, are different names.
@@ -128,7 +133,9 @@ It's **proved** that reading an order never panics, and that for every order tha
 - Every blend is delivered in the quantity ordered, with each dye within the tolerance that applies
   to it, and no other dye in it. A dye whose tolerance is less than its wanted strength is never
   left out.
-- Its fractions are the shortest that keep every dye within its tolerance.
+- The dyes that are found for a blend's warning are exactly those that it lists and its drops lack,
+  in the stock's order. Printing them is only tested.
+- A blend's fractions are the shortest that keep every dye within its tolerance.
 - With a rest, each other dye has the shortest fraction that its own tolerance allows, unless those
   add up to more than 1. If both 0 and 1 fit, it has the nearer, or 1 at a tie.
 - If they do add up to more, or there's no rest, the blend has the nearest of the shortest fractions
@@ -162,12 +169,12 @@ These are **only tested**:
   `except` and `rest` are read in examples, and in the orders of the next test.
 - The report shows what the dispenser recorded, and writing it doesn't panic. One test follows the
   printed steps a drop at a time, in its own arithmetic, and compares the outcome with the rest of
-  the report, including the tolerances, the wanted amounts and the last lines. It has up to six
-  dyes, in percentages and in parts, with every kind of tolerance, down to the finest. One report
-  for nearly 10^18 drops is worked by hand.
+  the report, including the tolerances, the wanted amounts, the totals and the warnings. It has up
+  to six dyes, in percentages and in parts, with every kind of tolerance, down to the finest. One
+  report for nearly 10^18 drops is worked by hand.
 - With `--reuse-wells`, the report prints the new numbers, lists the waste by them and counts them,
   and nothing else changes. That test follows these reports too, and compares each with the plain
-  one, renumbered by a simpler method. Without the option, the pinned reports are as they were.
+  one, renumbered by a simpler method.
 - A refusal gives the right one of its two reasons.
 - The "Made separately" line names just the blends that were put on the list, in order.
 - A blend that's planned alone takes what the command would print for an order of just that blend.
@@ -180,8 +187,8 @@ These are **only tested**:
   mix, and finds an exact match however old it is.
 - A tie for the nearest fractions gives more to the dye that's first in the stock. The fractions for
   up to five dyes are compared with a search of all those with denominators up to 32.
-- Orders with no `%rel`, `except` or `rest` get the reports that they got before those were added.
-  Some whole reports and the five plates are pinned.
+- Reports don't change from one version to the next, except as NOTES.md says. Some whole reports and
+  the five plates are pinned.
 
 ## The code
 An order goes through these modules in src/:

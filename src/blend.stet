@@ -70,6 +70,19 @@ pub fn Target.accepts(self, drop: Composition) -> Bool {
   drop.parts.all(part => position_of(part.dye, @ingredients) is not none)
 }
 
+// The dyes that the target lists and the drop has none of, in the stock's order.
+pub fn Target.left_out_of(self, drop: Composition) -> List<Dye> {
+  claim never panics
+  claim every dye: Dye {
+    result.has(dye)
+      == (share_in(drop.parts, dye) == 0 and any wanted in @ingredients { wanted.dye == dye })
+  }
+
+  claim every i in 1..result.size { result[i - 1] < result[i] }
+
+  @ingredients.filter(wanted => drop.share(wanted.dye) == 0).map(wanted => wanted.dye)
+}
+
 pub fn Target.tolerance_for(self, wanted: Ingredient) -> Tolerance {
   match wanted.leeway {
     :usual => @tolerance

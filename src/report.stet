@@ -35,6 +35,12 @@ pub fn write<E>(schedule: Schedule, print: fn([u8]) fails E, reuse_wells: Bool =
     print("Made separately, since sharing would take more of some dye: {names}\n")
   }
 
+  for at, blend in order.blends {
+    left_out = blend.target.left_out_of(outcome.delivered[at].contents)
+    if left_out.is_empty() { continue }
+    print("Warning: left out of {blend.name}: {left_out.map(dye => order.dyes[dye]).join(" ")}\n")
+  }
+
   if reuse_wells {
     print("Needs {place_count} {if place_count == 1 { "well" } else { "wells" }}.\n")
   }

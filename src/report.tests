@@ -46,6 +46,7 @@ test "a report, worked by hand" {
 
       Used 9 drops of stock: 6 delivered and 3 wasted.
       Sharing saves 0 drops.
+      Warning: left out of rinse: blue
 
       """
 }

@@ -244,6 +244,8 @@ test "the rest may get nothing, or everything" {
 
     Used 7 drops of stock: 4 delivered and 3 wasted.
     Sharing saves 0 drops.
+    Warning: left out of full: water
+    Warning: left out of bold: water
 
     """
 }

@@ -19,9 +19,10 @@ generate() {
     }'
 }
 
-# Plans the order on standard input, and checks the last lines. A run that fails doesn't print them.
+# Plans the order on standard input, and checks the last lines before any warnings. A run that fails
+# doesn't print them.
 expect_totals() {
-  "$PROGRAM" | tail -n 3 > totals
+  "$PROGRAM" | grep -v '^Warning: ' | tail -n 3 > totals
   for pattern in "$@"; do
     grep -q -- "$pattern" totals || { echo "expected '$pattern', but got: $(cut -c 1-200 totals)"; exit 1; }
   done
@@ -40,6 +41,12 @@ waste_in() { sed -n '/^Waste$/,/^$/s/#[0-9]*//p' "$1" | sort | cksum; }
 [ "$(waste_in reused)" = "$(waste_in report)" ]
 named=$(grep -o '#[0-9]*' reused | awk '!seen[$0]++ { count++ } END { print count }')
 [ "$(tail -n 1 reused)" = "Needs $named wells." ]
+
+# Its warnings name just the dyes that are delivered at 0.
+awk '/^  b[0-9]*: / { blend = $1 } / 0 = 0% / { print blend, $1 }' report > lacking
+awk '/^Warning: left out of / { for (i = 6; i <= NF; i++) print $5, $i }' report > warned
+[ -s lacking ]
+cmp lacking warned
 
 # Many wells that keep their waste, so that the lowest free one is ever further on. This would be
 # quadratic if each mix searched the tray for it.
