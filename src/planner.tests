@@ -203,3 +203,34 @@ test "it also does for many short orders" {
 
   expect separately >= 100
 }
+
+// Orders one more drop of each that the plan leaves over, the newest first. Each has to come from
+// its own well, with no more mixes.
+fn check_leftovers_are_used(requests: [Request]) {
+  var steps = partly_shared(requests).steps, more = List<Request>()
+  wells = carry_out(requests, steps).wells
+  var left_over = Set<Well>()
+  for step in reverse steps {
+    if step is :mix(mix) and wells[mix.into].count > 0 { left_over.add(mix.into) }
+  }
+
+  for well in left_over {
+    steps.push(:deliver(Delivery { blend: requests.size + more.size, from: :well(well), drops: 1 }))
+    more.push(Request { contents: wells[well].contents, drops: 1 })
+  }
+
+  expect partly_shared(requests + more).steps == steps
+}
+
+// The last two are made separately, and each of the three leaves a spare of `ratio([1, 1])`.
+const piling_up: List<Request> = [
+  request([3, 5, 8], 2),
+  request([3, 7, 6], 1),
+  request([5, 15, 12], 2),
+]
+
+test "every drop that's left over is used by a request for it, the newest first" (
+  samples: List<Sample>,
+) {
+  check_leftovers_are_used(each(List<Request>(), piling_up) + requests_of(samples))
+}

@@ -156,12 +156,19 @@ type Bench {
   blend: Int = 0,             // the one that's being made
   old_well_count: Int = 0,    // how many wells there were at the last delivery
   reusers: Set<Int> = Set(),  // the blends that took a drop from one of those
+
+  // The wells that held a composition when this blend started a new well for it, and that it hasn't
+  // emptied since. If there are any at its delivery, it has passed over a spare.
+  waiting: Set<Text> = Set(),
+  passers: Set<Int> = Set(),
 }
 
 fn Bench.pick_up(edit self, source: Str) -> Drop {
   if source.strip_prefix("#") is some(well) {
     if number(well) <= @old_well_count { @reusers.add(@blend) }
-    return @wells.get_or_insert(source, []).pop() else panic("{source} is empty")
+    drop = @wells.get_or_insert(source, []).pop() else panic("{source} is empty")
+    if @wells[source].is_empty() { @waiting.swap_remove(source) }
+    return drop
   }
 
   @stock_used[dye_named(source)] += 1
@@ -173,6 +180,11 @@ fn Bench.follow(edit self, step: [Text]) {
     [_, "mix", times, "x", left, "+", right, "->", made, "in", well, ..] => {
       expect number(made) == 2 * number(times)
       expect @wells.has(well) or well == "#{@wells.size + 1}"
+      if not @wells.has(well) {
+        contents = drop_of(step[11..])
+        @waiting.extend(@wells.keys().filter(other => @wells[other].has(contents)))
+      }
+
       for _ in 0..number(times) {
         (a, b) = (@pick_up(left), @pick_up(right))
         mixed = List.filled_by(dyes.size, dye => (a[dye] + b[dye]) / 2)
@@ -188,6 +200,8 @@ fn Bench.follow(edit self, step: [Text]) {
         @cups.get_or_insert(number(name), []).push(drop)
       }
 
+      if not @waiting.is_empty() { @passers.add(@blend) }
+      @waiting.clear()
       @blend += 1
       @old_well_count = @wells.size
     }
@@ -288,8 +302,11 @@ fn Bench.check_verdict(self, wishes: [Wish], printed: Str) {
   expect used == delivered + wasted
   expect totals == "Used {drops_phrase(used)} of stock: {delivered} delivered and {wasted} wasted."
   expect sharing == "Sharing saves {drops_phrase(saved)}."
+
+  // Only a blend that's made separately may start a new well while an exact spare is waiting.
+  named = (names else "").words().map(name => number(name))
+  for blend in @passers { expect named.has(blend) }
   if names is some(line) {
-    named = line.words().map(name => number(name))
     expect line
       == "{@cups.keys().filter(blend => named.has(blend)).map(blend => "{blend}").join(" ")}\n"
     for blend in named { expect not @reusers.has(blend) }
@@ -429,6 +446,24 @@ test "it also does for short orders, in which some blends are made separately" {
   }
 
   expect partly_shared >= 10
+}
+
+fn exactly(parts: Int, cuts: [u64], drops: Int) -> Wish {
+  Wish { unit: :parts(parts), cuts, drops, tolerance: Limit { digits: 1, places: 2 } }
+}
+
+test "it also does for orders that leave several spares of one composition" {
+  // The last two are made separately, and all three leave a spare of the same half and half.
+  start = [exactly(16, [3, 8], 2), exactly(16, [3, 10], 1), exactly(32, [5, 20], 2)]
+  var rng = random.new(5)
+  for _ in 0..200 {
+    check_report(
+      start + List.filled_by(1 + rng.below(5), _ => {
+        parts = 2 << rng.below(2)
+        exactly(parts, [rng.next(), u64(parts)], 1 + rng.below(3))
+      })
+    )
+  }
 }
 
 test "it also does with every dye, the longest amounts and the finest tolerance" {

@@ -55,8 +55,10 @@ pub fn Spares.roll_back(edit self) {
 pub fn Spares.add(edit self, take contents: Composition, well: Well) {
   claim never panics
   claim @lists(old contents, well) and @have_commit_of(old self)
+
+  // No spare is lost.
   claim every other: Well {
-    @count_in(other) <= (old self).count_in(other) + if other == well { 1 } else { 0 }
+    @count_in(other) == (old self).count_in(other) + if other == well { 1 } else { 0 }
   }
 
   claim every drop: Composition {
@@ -87,14 +89,14 @@ pub fn Spares.add_all(edit self, other: Spares, first_well: Well) {
   claim terminates
   claim @list_only(old self, other, first_well)
   claim every well: Well {
-    @count_in(well) <= (old self).count_in(well) + other.count_in(well - first_well)
+    @count_in(well) == (old self).count_in(well) + other.count_in(well - first_well)
   }
 
   for at in 0..other.displaced.entries.size {
     invariant @list_only(old self, other, first_well)
     invariant every well: Well {
       @count_in(well)
-        <= (old self).count_in(well)
+        == (old self).count_in(well)
           + other.displaced.entries.values()[..at].count(held_in => held_in == well - first_well)
     }
 
@@ -109,7 +111,7 @@ pub fn Spares.add_all(edit self, other: Spares, first_well: Well) {
     invariant @list_only(old self, other, first_well)
     invariant every well: Well {
       @count_in(well)
-        <= between.count_in(well) + other.by_fingerprint.entries.values()[..at]
+        == between.count_in(well) + other.by_fingerprint.entries.values()[..at]
           .count(spare => spare.well == well - first_well)
     }
 
