@@ -30,7 +30,10 @@ fewer would do, but the plan would need a step that says when.
 8. The warnings name exactly the dyes that a blend lists and doesn't get, even its rest.
 9. `--reuse-wells` changes only the wells' numbers, the order of the waste, and the last line. The
    steps, their order and the stock are the same.
-10. Apart from what rule 8 calls for, an order gets the report that it always has, byte for byte.
+10. A blend that shares never starts a new well for a composition while a spare drop of it is
+    waiting.
+11. Apart from what rules 8 and 10 call for, an order gets the report that it always has, byte for
+    byte.
 
 ## Other rules
 - Blends are made in the order that they're listed, and each may use the spares of those before it.
@@ -43,9 +46,11 @@ fewer would do, but the plan would need a step that says when.
   nothing in the plan, not even a gap in the wells' numbers.
 - Making a blend "separately" gives the steps that an order for just that blend would, in new wells.
   So it uses no earlier blend's spares, but still reuses its own.
-- Later blends can use both the spares that such a blend passed over and those that it leaves. Where
-  two are of the same composition, it's enough that one can be used. The newer is used first, and
-  takes the older one's place in the search of 256 spares below.
+- Later blends can use both the spares that such a blend passed over and those that it leaves.
+- Every spare can be used as an exact match, and of several with one composition, the newest is used
+  first. A step takes one spare, and tops up its well if it needs more.
+- A new spare takes the place of an older one of its composition in the search of 256 spares below.
+  The older one never goes back into that search, even once the newer has been used.
 - Every report has a "Sharing saves" line, even for 0 drops. It's the total of "if separate" less
   the stock used, at any size. If any blends were made separately, one more line names them, in the
   order listed.

@@ -51,7 +51,8 @@ made as an order for just that blend would be, and is named at the end of the re
 
     Made separately, since sharing would take more of some dye: mauve moss
 
-Later blends can still use its spare drops, and those that it passed over.
+Later blends can still use its spare drops, and those that it passed over. If several are of just
+the composition that a step needs, it takes the newest, and tops up that well if it needs more.
 
 ## A smaller tray
 Nearly every mix starts a new well. With `--reuse-wells`, before or after the order's file, such a
@@ -178,9 +179,10 @@ These are **only tested**:
 - A refusal gives the right one of its two reasons.
 - The "Made separately" line names just the blends that were put on the list, in order.
 - A blend that's planned alone takes what the command would print for an order of just that blend.
-- Later blends use the spares that a separate blend left or passed over, though of several with the
-  same composition, they reach only the two newest. The partly shared plan is compared with a plain
-  version, which tries each blend in turn on a copy of the planner.
+- Later blends use the spares that a separate blend left or passed over. Ordering every drop that a
+  plan leaves over takes no more mixes, and of several with one composition, the newest goes first.
+  The partly shared plan is compared with a plain version, which tries each blend in turn on a copy
+  of the planner.
 - How much sharing saves. The stock for five plates of 96 blends is pinned to the drop, at what the
   planner achieves today, which isn't known to be the least.
 - The fast search for spare drops agrees with a plain one. It tries 256 spares for one side of a
@@ -197,7 +199,7 @@ An order goes through these modules in src/:
 |-|-|
 | order, blend | Reads the order, and says when a drop is close enough to a blend |
 | fractions, rounding, composition | Chooses the fractions, and keeps them as integer vectors |
-| planner, spares, summary | Builds the trees, and finds spare drops to use in them |
+| planner, spares, summary, pile | Builds the trees, and finds spare drops to use in them |
 | savings, undo_map | Counts what sharing has saved, and takes back an attempt to share |
 | plan, dispenser | Defines the steps, and carries them out |
 | schedule | Chooses between sharing throughout and deciding for each blend |

@@ -3,6 +3,7 @@
 part spares_rules
 
 import ./composition { Composition, is_mix_of }
+import ./pile { Pile }
 import ./plan { Well }
 import ./summary { Fingerprint, Summary }
 import ./undo_map { UndoMap }
@@ -17,11 +18,11 @@ pub data Shortcut { well: Well, rest: Composition }
 data Spare { summary: Summary, contents: Composition, well: Well }
 
 // A fingerprint only finds a spare, and its contents are always compared too. If two drops do have
-// the same fingerprint, the older one is displaced, and only an exact match finds it. If a
-// displaced drop of its composition is there already, that one is left as waste.
+// the same fingerprint, the older one is displaced, and only an exact match finds it. It goes
+// on top of any others of its composition that were displaced before it.
 pub type Spares {
   by_fingerprint: UndoMap<Fingerprint, Spare>,
-  displaced: UndoMap<Composition, Well>,
+  displaced: UndoMap<Composition, Pile>,
 }
   claim are_summarized(@by_fingerprint.entries.entry_list())
   claim are_summarized(@by_fingerprint.committed())
@@ -71,10 +72,20 @@ pub fn Spares.add(edit self, take contents: Composition, well: Well) {
 
   summary = Summary(contents)
   if @by_fingerprint.entries.get(summary.fingerprint) is some(older) {
-    @displaced.put(older.contents, older.well)
+    pile_up(edit @displaced, older.contents, older.well)
   }
 
   @by_fingerprint.put(summary.fingerprint, Spare { summary, contents, well })
+}
+
+fn pile_up(edit piles: UndoMap<Composition, Pile>, contents: Composition, well: Well) {
+  claim every other: Well {
+    count_in_piles(piles.entries.values(), other)
+      == count_in_piles((old piles).entries.values(), other) + if other == well { 1 } else { 0 }
+  }
+
+  below = piles.entries.get(contents).map(pile => Frozen.of(pile))
+  piles.put(contents, Pile { top: well, below })
 }
 
 // Adds the spares of another plan, whose wells start at `first_well` in this one.
@@ -97,13 +108,22 @@ pub fn Spares.add_all(edit self, other: Spares, first_well: Well) {
     invariant every well: Well {
       @count_in(well)
         == (old self).count_in(well)
-          + other.displaced.entries.values()[..at].count(held_in => held_in == well - first_well)
+          + count_in_piles(other.displaced.entries.values()[..at], well - first_well)
     }
 
+    spec before = self
     contents = other.displaced.entries.key_at(at)
-    well = other.displaced.entries.value_at(at)
-    prove other.lists(contents, well)
-    @add(contents, first_well + well)
+    wells = other.displaced.entries.value_at(at).list()
+    for i, well in wells {
+      invariant @list_only(old self, other, first_well)
+      invariant every counted: Well {
+        @count_in(counted)
+          == before.count_in(counted) + wells[..i].count(held_in => held_in == counted - first_well)
+      }
+
+      prove other.lists(contents, well)
+      @add(contents, first_well + well)
+    }
   }
 
   spec between = self
@@ -121,7 +141,8 @@ pub fn Spares.add_all(edit self, other: Spares, first_well: Well) {
   }
 }
 
-// If there's a spare drop with these contents, returns its well, and it's no longer spare.
+// If there are spare drops with these contents, returns the newest's well, and it's no longer
+// spare.
 pub fn Spares.remove(edit self, contents: Composition) -> Well? {
   claim never panics
   claim @are_left_of(old self, result) and not @finds(contents) and @have_commit_of(old self)
@@ -139,9 +160,14 @@ pub fn Spares.remove(edit self, contents: Composition) -> Well? {
   }
 
   if @displaced.entries.is_empty() { return none }
-  well = try @displaced.entries.get(contents)
-  @displaced.swap_remove(contents)
-  well
+  Pile { top, below } = try @displaced.entries.get(contents)
+  if below is some(rest) {
+    @displaced.put(contents, rest.value)
+  } else {
+    @displaced.swap_remove(contents)
+  }
+
+  top
 }
 
 // Looks for the spare drop that saves the most stock as one side of a mix that gives `wanted`. If

@@ -143,3 +143,30 @@ test "another plan's spares are added in their new wells, displaced or not" {
   expect spares.remove(twins.0) == 5 and spares.remove(twins.1) == 6
   expect spares.remove(ratio([1, 3])) == 0
 }
+
+test "spares of one composition are used newest first, and rolling back returns them all" {
+  var spares = Spares.new()
+  for well in 0..5 { spares.add(twins.0, well) }
+  if each(false, true) { spares.add(twins.1, 5) }
+  spares.commit()
+  for _ in 0..2 {
+    for well in reverse 0..5 { expect spares.remove(twins.0) == well }
+    expect spares.remove(twins.0) is none
+    spares.roll_back()
+  }
+}
+
+test "another plan's spares of one composition stay in their order, and are the newer" {
+  var spares = useful_spare_before(0), other = Spares.new()
+  for well in 0..4 { other.add(ratio([1, 3]), well) }
+  spares.add_all(other, 1)
+  for well in reverse 0..5 { expect spares.remove(ratio([1, 3])) == well }
+}
+
+test "a displaced spare is never one side of a mix, even once the newer one is gone" {
+  var spares = useful_spare_before(0)
+  spares.add(ratio([1, 3]), 1)
+  expect spares.remove_best_side(ratio([1, 3, 4]))?.well == 1
+  expect spares.remove_best_side(ratio([1, 3, 4])) is none
+  expect spares.remove(ratio([1, 3])) == 0
+}

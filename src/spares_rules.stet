@@ -11,7 +11,7 @@ spec fn are_summarized(entries: [MapEntry<Fingerprint, Spare>]) -> Bool {
 
 // One of the spares has these contents, and is in this well.
 pub spec fn Spares.lists(self, contents: Composition, well: Well) -> Bool {
-  @displaced.entries.get(contents) == well
+  @displaced.entries.get(contents) is some(pile) and pile.wells().has(well)
     or @by_fingerprint.entries.get(Summary(contents).fingerprint) is some(spare)
       and spare.contents == contents
       and spare.well == well
@@ -25,7 +25,11 @@ pub spec fn Spares.finds(self, contents: Composition) -> Bool {
 
 pub spec fn Spares.count_in(self, well: Int) -> Int {
   @by_fingerprint.entries.values().count(spare => spare.well == well)
-    + @displaced.entries.values().count(held_in => held_in == well)
+    + count_in_piles(@displaced.entries.values(), well)
+}
+
+spec fn count_in_piles(piles: [Pile], well: Int) -> Int {
+  piles.sum(pile => pile.wells().count(held_in => held_in == well))
 }
 
 // These are the spares of `before`, less one from the well if there is one.

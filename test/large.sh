@@ -76,6 +76,18 @@ awk 'BEGIN {
   '^Made separately, .*: mauve0 mauve1 .* mauve99999$'
 [ "$(tail -n 1 totals | cut -d : -f 2 | wc -w)" -eq 100000 ]
 
+# Many spares of one composition. Each mauve is made separately and leaves a half and half, so the
+# last blends take no stock. This would be quadratic if adding or using one copied the others.
+awk 'BEGIN {
+  print "stock a b"
+  for (b = 0; b < 100000; b++) {
+    print "stock r" b " b" b " w" b
+    print "blend plum" b " 2 drops r" b " 2 b" b " 1 w" b " 1 within 0%"
+    print "blend mauve" b " 1 drop r" b " 5 b" b " 5 w" b " 4 a 1 b 1 within 0%"
+  }
+  for (b = 0; b < 50000; b++) print "blend half" b " 1 drop a 1 b 1 within 0%"
+}' | expect_totals '^Used 800000 drops of stock: 350000 delivered' '^Sharing saves 100000 drops\.$'
+
 # Many dyes in each blend, at the finest tolerance.
 generate 2000 3 2000 1e-16% | expect_totals ': 6 delivered'
 
