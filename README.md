@@ -151,6 +151,9 @@ It's **proved** that reading an order never panics, and that for every order tha
 - When the planner has to decide for a blend, it makes it separately, and lists it as such, exactly
   when sharing would take the blends so far over that limit. The blend then takes just what it would
   alone. That each blend in turn is put to this decision is only tested.
+- A blend that shares never starts a new well for a composition while a spare drop of it is waiting:
+  every drop of it that was made before then has been used by the time that blend is delivered.
+  That the newest spare goes first is only tested.
 - Renumbering for `--reuse-wells` ends without a panic. A mix that would start a new well goes in
   the lowest-numbered one that's unused or finished with, and no number is skipped.
 - A well is reused only once it's empty, and never by a mix that takes from it. So unrelated drops

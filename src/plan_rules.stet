@@ -83,6 +83,34 @@ pub spec fn fills_wells_in_order(steps: [Step]) -> Bool {
   }
 }
 
+// No blend but those in `excused` starts a new well for a composition while a spare drop of it is
+// waiting: all the drops of it that were made before then have been used by that blend's delivery.
+pub spec fn passes_over_no_spare(steps: [Step], excused: [Size]) -> Bool {
+  every at in 0..steps.size {
+    if steps[at] is :deliver(delivery) and not excused.has(delivery.blend) {
+      every well: Well {
+        must_be_used(steps[..at], well) <= taken(steps[..at + 1], :well(well))
+      }
+    }
+  }
+}
+
+// If a mix since the last delivery has started a new well for what this one holds, this is how many
+// drops had been made in this one by then.
+pub spec fn must_be_used(steps: [Step], well: Well) -> Int {
+  last = steps.last() else return 0
+  :mix(mix) = last else return 0
+  before = steps[..steps.size - 1]
+  if starts_well_like(before, mix, well) { made(before, well) } else { must_be_used(before, well) }
+}
+
+pub spec fn starts_well_like(before: [Step], mix: Mix, well: Well) -> Bool {
+  mix.into == well_count(before) and well < mix.into and every dye: Dye {
+    2 * share_after(before, :well(well), dye)
+      == share_after(before, mix.left, dye) + share_after(before, mix.right, dye)
+  }
+}
+
 pub spec fn delivery_count(steps: [Step]) -> Int { steps.count(step => step is :deliver(_)) }
 
 pub spec fn held(steps: [Step], well: Well) -> Int { made(steps, well) - taken(steps, :well(well)) }

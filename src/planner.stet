@@ -4,7 +4,10 @@ part proofs/planner
 
 import ./blend { Quantity, max_drops }
 import ./composition { Composition, Dye, share_in }
-import ./plan { Delivery, Mix, Request, Source, Step, Well, gives, makes, stock_taken, taken }
+import ./plan {
+  Delivery, Mix, Request, Source, Step, Well, gives, makes, passes_over_no_spare, stock_taken,
+  taken,
+}
 import ./savings { Savings }
 import ./spares { Spares }
 
@@ -54,14 +57,18 @@ pub fn shared(requests: [Request]) -> List<Step> {
   claim never panics except ["deep recursion"]
   claim terminates
   claim if are_few_enough(requests) { makes(result, requests) }
+  claim passes_over_no_spare(result, [])
 
   var planner = Planner { requests: proof_only(requests) }
   for blend, request in requests {
     // The steps so far are right, and every spare that they left is still in its well.
     invariant planner.requests == requests and planner.has_delivered(blend)
+    invariant planner.is_between_blends() and passes_over_no_spare(planner.steps, [])
 
     planner.spares.commit()
+    spec before = planner.steps
     planner.deliver(blend, request)
+    proof one_more_blend(planner.steps, before, [], [], requests)
   }
 
   take planner.steps
@@ -80,6 +87,7 @@ pub fn partly_shared(requests: [Request]) -> PartlyShared {
   }
 
   claim are_positions(result.made_separately, requests.size)
+  claim passes_over_no_spare(result.steps, result.made_separately)
 
   var planner = Planner { requests: proof_only(requests) }
   var saved = Savings.new(), made_separately = List<Size>()
@@ -88,6 +96,7 @@ pub fn partly_shared(requests: [Request]) -> PartlyShared {
     invariant planner.requests == requests and planner.has_delivered(blend)
     invariant planner.has_saved(saved, blend) and planner.spares.are_committed()
     invariant are_positions(made_separately, blend)
+    invariant planner.is_between_blends() and passes_over_no_spare(planner.steps, made_separately)
 
     planner.share_or_separate(blend, request, edit saved, edit made_separately)
     planner.spares.commit()
@@ -105,8 +114,10 @@ fn Planner.share_or_separate(
   edit made_separately: List<Size>,
 ) {
   proved require @is_due(blend, request) and @has_saved(saved, blend) and @spares.are_committed()
+  proved require passes_over_no_spare(@steps, made_separately)
   claim never panics except ["deep recursion"]
   claim terminates
+  claim @is_between_blends() and passes_over_no_spare(@steps, made_separately)
   claim @has_delivered(blend + 1) and @requests == old @requests and @has_saved(saved, blend + 1)
 
   // It's made separately, and listed, exactly when sharing would take the blends so far over the
@@ -133,6 +144,7 @@ fn Planner.share_or_separate(
   step_count = @steps.size
   well_count = @well_count
   @deliver(blend, request)
+  proof one_more_blend(@steps, before.steps, made_separately, made_separately, @requests)
   prove @steps == before.after_sharing(blend, request).steps
   prove every dye: Dye {
     @used(dye) == before.used(dye) + taken(@steps[step_count..], :stock(dye))
@@ -149,13 +161,14 @@ fn Planner.share_or_separate(
 
   @append_with_spares(blend, own)
   made_separately.push(blend)
+  proof one_more_blend(@steps, before.steps, old made_separately, made_separately, @requests)
 }
 
 // Plans an order for just this request.
 fn alone(request: Request) -> Planner {
   claim never panics except ["deep recursion"]
   claim terminates
-  claim result.requests == [request] and result.has_delivered(1)
+  claim result.requests == [request] and result.has_delivered(1) and result.is_between_blends()
 
   // This runs for every blend, so it starts with room for a small tree of that depth.
   room = 2 * request.contents.depth() + 1
@@ -172,6 +185,7 @@ fn Planner.append(edit self, blend: Size, own: Planner) {
   claim terminates
   claim @has_delivered(blend + 1) and is_appended(@steps, old @steps, own.steps)
   claim @requests == old @requests and identical(@spares, old @spares)
+  claim (old @steps).is_prefix_of(@steps) and if ends_a_blend(own.steps) { ends_a_blend(@steps) }
 
   spec before = self
   for at, step in own.steps {
@@ -180,6 +194,8 @@ fn Planner.append(edit self, blend: Size, own: Planner) {
       and @well_count == before.well_count
     invariant plan.is_on_course(@steps, @requests)
       and is_appended(@steps, before.steps, own.steps[..at])
+    invariant before.steps.is_prefix_of(@steps)
+    invariant if at > 0 and own.steps[at - 1] is :deliver(_) { ends_a_blend(@steps) }
 
     prove plan.can_come_next(own.steps[..at], step, own.requests)
     spec so_far = @steps
@@ -193,15 +209,15 @@ fn Planner.append(edit self, blend: Size, own: Planner) {
 
 // The same, and later blends can use the spares that it leaves.
 fn Planner.append_with_spares(edit self, blend: Size, own: Planner) {
-  proved require @can_append(blend, own)
+  proved require @can_append(blend, own) and @is_between_blends() and own.is_between_blends()
   claim never panics
   claim terminates
   claim @has_delivered(blend + 1) and is_appended(@steps, old @steps, own.steps)
-  claim @requests == old @requests
+  claim @requests == old @requests and (old @steps).is_prefix_of(@steps) and @is_between_blends()
 
   first_well = @well_count
   @append(blend, own)
-  prove every well: Well { @set_aside(well) >= own.spares.count_in(well - first_well) } by {
+  prove every well: Well { @set_aside(well) == own.spares.count_in(well - first_well) } by {
     if well < first_well { prove own.spares.count_in(well - first_well) == 0 }
   }
 
@@ -213,7 +229,16 @@ fn Planner.deliver(edit self, blend: Size, request: Request) {
   claim never panics except ["deep recursion"]
   claim terminates
   claim @has_delivered(blend + 1) and @requests == old @requests
-  claim @can_go_back_to(old self)
+  claim @can_go_back_to(old self) and @is_between_blends()
+  claim every well: Well {
+    plan.must_be_used(@steps[..@steps.size - 1], well) <= taken(@steps, :well(well))
+  }
+
+  prove @has_passed_none_over() by {
+    prove every well: Well { taken(@steps, :well(well)) >= 0 } by {
+      plan.taken_is_bounded(@steps, :well(well))
+    }
+  }
 
   from = @obtain(request.contents, request.drops)
   spec before = self
@@ -226,13 +251,17 @@ fn Planner.deliver(edit self, blend: Size, request: Request) {
 // caller. Each call asks only for a spare or for shallower compositions, so the recursion ends
 // within about 60 levels.
 fn Planner.obtain(edit self, wanted: Composition, count: Quantity) -> Source {
-  proved require @is_consistent() and @has_dyes_for(wanted)
+  proved require @is_consistent() and @has_dyes_for(wanted) and @has_passed_none_over()
   decreases if count == 1 and @spares.finds(wanted) { 0 } else { 2 * wanted.depth() + 2 }
   claim never panics except ["deep recursion"]
   claim terminates
-  claim @extends(old self) and @offers(result, wanted)
+  claim @extends(old self) and @offers(result, wanted) and @has_passed_none_over()
+  claim @has_new_spares_below(
+    old self,
+    if count == 1 and (old @spares).finds(wanted) { 0 } else { wanted.depth() + 1 },
+  )
   claim every well: Well {
-    @set_aside(well) >= (old self).set_aside(well) + from_well(result, well, count)
+    @set_aside(well) == (old self).set_aside(well) + from_well(result, well, count)
   }
 
   claim @stock_beyond_steps() + plan.from_stock(result, count)
@@ -254,15 +283,16 @@ fn Planner.obtain(edit self, wanted: Composition, count: Quantity) -> Source {
 }
 
 fn Planner.obtain_inputs(edit self, wanted: Composition, times: Quantity) -> (Source, Source) {
-  proved require @is_consistent() and @has_dyes_for(wanted)
+  proved require @is_consistent() and @has_dyes_for(wanted) and @has_passed_none_over()
   proved require wanted.parts.size > 1 and not @spares.finds(wanted)
   decreases 2 * wanted.depth() + 1
   claim never panics except ["deep recursion"]
   claim terminates
   claim @extends(old self) and @offers_sides(result.0, result.1, wanted)
+  claim @has_passed_none_over() and @has_new_spares_below(old self, wanted.depth())
   claim every well: Well {
     @set_aside(well)
-      >= (old self).set_aside(well)
+      == (old self).set_aside(well)
         + from_well(result.0, well, times)
         + from_well(result.1, well, times)
   }
@@ -298,9 +328,14 @@ fn Planner.obtain_inputs(edit self, wanted: Composition, times: Quantity) -> (So
 fn Planner.add_mix(edit self, mix: Mix, contents: ProofOnly<Composition>) {
   proved require @is_consistent() and @offers_sides(mix.left, mix.right, contents)
   proved require mix.into == @well_count or @offers(:well(mix.into), contents)
+  proved require @has_passed_none_over()
+  proved require mix.into != @well_count or every well: Well { not @spares.lists(contents, well) }
   proved require every well: Well { plan.taken_by(:mix(mix), :well(well)) <= @set_aside(well) }
   claim never panics
-  claim @extends(old self) and @offers(:well(mix.into), contents)
+  claim @extends(old self)
+    and @offers(:well(mix.into), contents)
+    and identical(@spares, old @spares)
+  claim @has_passed_none_over() and @room_for_spares(mix.into) > 0
   claim every well: Well {
     @set_aside(well)
       == (old self).set_aside(well)
@@ -311,6 +346,12 @@ fn Planner.add_mix(edit self, mix: Mix, contents: ProofOnly<Composition>) {
   claim @stock_beyond_steps()
     == (old self).stock_beyond_steps() + plan.stock_taken_by(:mix(mix)) - 1
 
+  prove every well: Well {
+    if plan.starts_well_like(@steps, mix, well) { @spares.count_in(well) == 0 }
+  } by {
+    if plan.starts_well_like(@steps, mix, well) { none_is_waiting(self, mix, contents, well) }
+  }
+
   spec before = self
   @steps.push(:mix(mix))
   if mix.into == @well_count { @well_count += 1 }
@@ -319,10 +360,12 @@ fn Planner.add_mix(edit self, mix: Mix, contents: ProofOnly<Composition>) {
 
 fn Planner.add_spare(edit self, contents: Composition, well: Well) {
   proved require @is_consistent() and @offers(:well(well), contents) and @set_aside(well) > 0
+  proved require @has_passed_none_over() and @room_for_spares(well) > 0
   claim never panics
   claim @extends(old self) and @steps == old @steps
+  claim @has_passed_none_over() and @has_new_spares_below(old self, contents.depth() + 1)
   claim every other: Well {
-    @set_aside(other) >= (old self).set_aside(other) - from_well(:well(well), other, 1)
+    @set_aside(other) == (old self).set_aside(other) - from_well(:well(well), other, 1)
   }
 
   @spares.add(contents, well)

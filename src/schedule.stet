@@ -20,6 +20,7 @@ pub type Schedule {
   claim @stock_if_separate.size == @order.dyes.size
   claim every dye, limit in @stock_if_separate { @outcome.used(dye) <= limit }
   claim are_positions(@made_separately, @order.blends.size)
+  claim plan.passes_over_no_spare(@steps, @made_separately)
 
 // No fractions that a composition can hold are within the blend's tolerance. If it must be exact,
 // no longer ones are either.

@@ -95,3 +95,22 @@ pub proof fn same_spares(a: Spares, b: Spares) {
   require a.are_same_as(b)
   claim a.are_left_of(b, none)
 }
+
+pub proof fn none_in(spares: Spares, well: Well) {
+  require every contents: Composition { not spares.lists(contents, well) }
+  claim spares.count_in(well) == 0
+
+  prove every _, spare in spares.by_fingerprint.entries { spare.well != well } by {
+    prove spares.lists(spare.contents, spare.well)
+  }
+
+  prove every contents, pile in spares.displaced.entries { not pile.wells().has(well) } by {
+    prove not spares.lists(contents, well)
+  }
+
+  prove every pile in spares.displaced.entries.values() {
+    pile.wells().count(held_in => held_in == well) == 0
+  }
+
+  prove count_in_piles(spares.displaced.entries.values(), well) == 0
+}

@@ -18,6 +18,35 @@ spec fn Planner.set_aside(self, well: Well) -> Int {
   plan.held(@steps, well) - @spares.count_in(well)
 }
 
+// How many more spares a well could have, without this blend having passed one over.
+spec fn Planner.room_for_spares(self, well: Well) -> Int {
+  plan.made(@steps, well) - plan.must_be_used(@steps, well) - @spares.count_in(well)
+}
+
+spec fn Planner.has_passed_none_over(self) -> Bool {
+  every well: Well { @room_for_spares(well) >= 0 }
+}
+
+// No blend is half made, and every drop that's in a well is one of the spares.
+spec fn Planner.is_between_blends(self) -> Bool {
+  ends_a_blend(@steps) and every well: Well { @set_aside(well) == 0 }
+}
+
+spec fn ends_a_blend(steps: [Step]) -> Bool {
+  steps.size == 0 or steps[steps.size - 1] is :deliver(_)
+}
+
+// Any spare that `before` didn't have is less deep than this.
+spec fn Planner.has_new_spares_below(self, before: Planner, depth: Int) -> Bool {
+  every contents: Composition {
+    every well: Well {
+      if @spares.lists(contents, well) {
+        before.spares.lists(contents, well) or contents.depth() < depth
+      }
+    }
+  }
+}
+
 spec fn from_well(source: Source, well: Well, drops: Int) -> Int {
   if source == :well(well) { drops } else { 0 }
 }
@@ -97,7 +126,10 @@ fn Planner.after_sharing(self, blend: Size, request: Request) -> Planner {
 }
 
 spec fn Planner.is_due(self, blend: Size, request: Request) -> Bool {
-  @has_delivered(blend) and blend < @requests.size and @requests[blend] == request
+  @has_delivered(blend)
+    and @is_between_blends()
+    and blend < @requests.size
+    and @requests[blend] == request
 }
 
 spec fn Planner.can_append(self, blend: Size, own: Planner) -> Bool {
@@ -213,4 +245,42 @@ proof fn move_is_right(
   prove plan.can_come_next(steps, moved, requests)
 
   stays_on_course(steps, moved, requests)
+}
+
+proof fn none_is_waiting(planner: Planner, mix: Mix, contents: Composition, well: Well) {
+  require planner.is_consistent(), planner.offers_sides(mix.left, mix.right, contents)
+  require not planner.spares.lists(contents, well)
+  require plan.starts_well_like(planner.steps, mix, well)
+  claim planner.spares.count_in(well) == 0
+
+  prove every other: Composition { not planner.spares.lists(other, well) } by {
+    if planner.spares.lists(other, well) { composition.same_shares(other.parts, contents.parts) }
+  }
+
+  spares.none_in(planner.spares, well)
+}
+
+// `steps` adds one blend to `before`.
+proof fn one_more_blend(
+  steps: [Step],
+  before: [Step],
+  excused: [Size],
+  now_excused: [Size],
+  requests: [Request],
+) {
+  require plan.is_on_course(steps, requests), before.is_prefix_of(steps), ends_a_blend(steps)
+  require plan.delivery_count(steps) == plan.delivery_count(before) + 1
+  require plan.passes_over_no_spare(before, excused), excused.is_prefix_of(now_excused)
+  require (any blend in now_excused { blend == plan.delivery_count(before) }) or every well: Well {
+    plan.must_be_used(steps[..steps.size - 1], well) <= taken(steps, :well(well))
+  }
+
+  claim plan.passes_over_no_spare(steps, now_excused)
+
+  prove plan.delivery_count(steps[before.size..steps.size - 1]) == 0
+  prove every at in before.size..steps.size - 1 { steps[at] is not :deliver(_) }
+  prove plan.can_come_next(steps[..steps.size - 1], steps[steps.size - 1], requests)
+  prove every at in 0..before.size {
+    steps[..at] == before[..at] and steps[..at + 1] == before[..at + 1] and steps[at] == before[at]
+  }
 }
