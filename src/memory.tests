@@ -1,5 +1,6 @@
 // Checks that memory follows the order and the plan that's printed, however much longer the plan
 // for making every blend separately would be.
+import random
 import tasks
 import ./order
 import ./report
@@ -14,7 +15,7 @@ fn report_size(text: Str) -> Int {
 
 // The test fails if this goes over the limit.
 fn run_within(memory: Int, text: Str) {
-  _ = tasks.isolated(limits: tasks.Limits { memory }, () => report_size(text))
+  expect tasks.isolated(limits: tasks.Limits { memory }, () => report_size(text)) > text.size
 }
 
 // One-drop blends that are all the same, each of 12 dyes in parts 1, 2, ... 12.
@@ -28,4 +29,28 @@ fn repeated(count: Int, tolerance: Str) -> Text {
 // The owner allows 400 MB for 100,000 of them.
 test "repeated blends take under 4 KB each, however fine their tolerance" {
   run_within(2000 * 4000, repeated(2000, each("5%", "0.001%")))
+}
+
+// Sharing throughout would cost mauve a drop of red, so each blend of the order is decided in turn.
+const plum_and_mauve = """
+  stock red blue water
+  blend plum 2 drops red 2 blue 1 water 1 within 0%
+  blend mauve 1 drop red 3 blue 3 water 2 within 0%
+  """
+
+test "memory is in proportion to the order and the report, however well the blends share" {
+  (dye_count, recipe_count) = (each(2, 8), each(1, 5, 400))
+  tolerance = each("1%", "1e-12%")
+  var rng = random.new(1)
+  recipes = List.filled_by(recipe_count, _ => {
+    List.filled_by(dye_count, dye => "d{dye} {1 + rng.below(1000)}").join(" ")
+  })
+
+  var text = "{each("", plum_and_mauve)}\n"
+  for dye in 0..dye_count { text.add("stock d{dye}\n") }
+  for i in 0..400 {
+    text.add("blend {i} 1 drop {recipes[i % recipe_count]} within {tolerance}\n")
+  }
+
+  run_within(500_000 + 6 * (text.size + report_size(text)), text)
 }
