@@ -34,6 +34,8 @@ fewer would do, but the plan would need a step that says when.
     waiting.
 11. Apart from what rules 8 and 10 call for, an order gets the report that it always has, byte for
     byte.
+12. Memory follows the order and the printed plan, and not the plan for making every blend
+    separately. 100,000 one-drop blends of the same 12 dyes take under 400 MB within 0.001%.
 
 ## Other rules
 - Blends are made in the order that they're listed, and each may use the spares of those before it.

@@ -122,9 +122,23 @@ The exit code is 1 for an order that's wrong or can't be made, 2 for a bad comma
 unreadable file, and 3 if the output couldn't be written. If its reader stops early, as `head` does,
 it's 141.
 
-The plans are good, but not always the cheapest possible. An order of 100,000 four-dye blends takes
-about 1 s and 220 MB, or 1.5 s if sharing has to be decided for each blend. Both time and memory
-grow in proportion to the plan. `--reuse-wells` adds very little to either.
+The plans are good, but not always the cheapest possible.
+
+## Time and memory
+**Memory** follows the size of the order and of the printed plan, in which a step counts for each
+dye in its mix. Two other plans are held for a while: that of one blend alone, and the one that
+shares throughout, which is dropped first if sharing has to be decided for each blend.
+
+**Time** follows the plan for making every blend separately, even where the printed one is far
+shorter, since each blend is planned alone to fill the "if separate" column. So it grows with the
+number of blends, the dyes in each and the length of their fractions, and hardly with their drops.
+Deciding for each blend about doubles it. `--reuse-wells` adds very little to time or memory.
+
+| 100,000 blends | Time | Memory |
+|-|-|-|
+| of four dyes, all different, within 0.1% | 0.9 s | 140 MB |
+| of twelve dyes, all the same, within 5% | 0.5 s | 165 MB |
+| of twelve dyes, all the same, within 0.001% | 1.3 s | 180 MB |
 
 ## What's checked
 It's **proved** that reading an order never panics, and that for every order that's been read:
@@ -160,7 +174,8 @@ It's **proved** that reading an order never panics, and that for every order tha
   never meet, and a well that's left with waste is never reused.
 
 Each plan is also **checked on every run** by the simulated dispenser, which is where the report's
-numbers come from. It's proved to accept every plan that the planner makes.
+numbers come from, apart from "if separate". It's proved to accept every plan that the planner
+makes.
 
 The proofs start at the order as it was read, and stop before the report is printed. They say that
 sharing never costs stock, but not that it saves any. They assume that memory and the stack don't
@@ -186,6 +201,8 @@ These are **only tested**:
   plan leaves over takes no more mixes, and of several with one composition, the newest goes first.
   The partly shared plan is compared with a plain version, which tries each blend in turn on a copy
   of the planner.
+- Memory follows the order and the printed plan. Orders that share well and badly are run under a
+  limit that comes from their size and their report's. The figures above were measured by hand.
 - How much sharing saves. The stock for five plates of 96 blends is pinned to the drop, at what the
   planner achieves today, which isn't known to be the least.
 - The fast search for spare drops agrees with a plain one. It tries 256 spares for one side of a
@@ -203,7 +220,7 @@ An order goes through these modules in src/:
 | order, blend | Reads the order, and says when a drop is close enough to a blend |
 | fractions, rounding, composition | Chooses the fractions, and keeps them as integer vectors |
 | planner, spares, summary, pile | Builds the trees, and finds spare drops to use in them |
-| savings, undo_map | Counts what sharing has saved, and takes back an attempt to share |
+| savings, undo_map | Counts stock and what sharing has saved, and takes back an attempt to share |
 | plan, dispenser | Defines the steps, and carries them out |
 | schedule | Chooses between sharing throughout and deciding for each blend |
 | tray | Renumbers the wells for `--reuse-wells` |

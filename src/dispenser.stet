@@ -1,5 +1,5 @@
 // The simulated dispenser. It trusts nothing in a plan: it counts every drop, and works out for
-// itself what's in each. All that the command reports comes from here.
+// itself what's in each. All that the command reports of its plan comes from here.
 part dispenser_rules, proofs/dispenser
 
 import ./blend { Blend, is_within_tolerance }

@@ -8,7 +8,7 @@ import ./plan {
   Delivery, Mix, Request, Source, Step, Well, gives, makes, passes_over_no_spare, stock_taken,
   taken,
 }
-import ./savings { Savings }
+import ./savings { Savings, Tally, drops_of }
 import ./spares { Spares }
 
 type Planner {
@@ -34,22 +34,25 @@ pub spec fn are_positions(positions: [Size], count: Int) -> Bool {
     and every i in 1..positions.size { positions[i - 1] < positions[i] }
 }
 
-// Makes each request as if it were the only one.
-pub fn separate(requests: [Request]) -> List<Step> {
+// How much of each dye the requests would take separately. The plan for that can be far longer than
+// one that shares, so this keeps only one request's steps at a time.
+pub fn stock_if_separate(requests: [Request], dye_count: Size) -> List<i128> {
   claim never panics except ["deep recursion"]
   claim terminates
-  claim if are_few_enough(requests) { makes(result, requests) }
-  claim every dye: Dye { taken(result, :stock(dye)) == stock_if_alone(requests, dye) }
+  claim result.size == dye_count
+  claim every dye, drops in result { drops == stock_if_alone(requests, dye) }
 
-  var planner = Planner { requests: proof_only(requests) }
-  for blend, request in requests {
-    invariant planner.requests == requests and planner.has_delivered(blend)
-    invariant every dye: Dye { planner.used(dye) == stock_if_alone(requests[..blend], dye) }
+  var tally = Tally()
+  for at, request in requests {
+    invariant every dye: Dye { drops_of(tally, dye) == stock_if_alone(requests[..at], dye) }
+    invariant every dye: Dye { 0 <= drops_of(tally, dye) <= at * (1 << 62) }
 
-    planner.append(blend, alone(request))
+    own = alone(request)
+    prove every dye: Dye { 0 <= own.used(dye) <= stock_taken(own.steps) }
+    savings.add_stock(edit tally, own.steps, 1)
   }
 
-  take planner.steps
+  List.filled_by(dye_count, dye => drops_of(tally, dye))
 }
 
 // Lets each request use the drops that those before it left over.

@@ -16,7 +16,10 @@ fn stock_for_plate(recipe: fn(Int, Int) -> Text) -> Stock {
 
   planned = schedule.make(order.parse(text)) catch e { panic("{e}") }
   expect planned.made_separately.is_empty()
-  Stock { shared: planned.outcome.stock_used.sum(), separate: planned.stock_if_separate.sum() }
+  Stock {
+    shared: planned.outcome.stock_used.sum(),
+    separate: planned.stock_if_separate.sum(drops => Int(drops)),
+  }
 }
 
 test "a gradient of one dye" {

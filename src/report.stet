@@ -171,6 +171,6 @@ fn verdict(schedule: Schedule) -> Text {
   "{totals}\nSharing saves {count_text(schedule.stock_if_separate.sum() - used)}."
 }
 
-fn count_text(drops: Int) -> Text {
+fn count_text(drops: i128) -> Text {
   if drops == 1 { "1 drop" } else { "{drops} drops" }
 }

@@ -3,7 +3,7 @@ import ./composition { Dye }
 import ./plan { Source, Step, taken, taken_by }
 
 // A blend has few of the stock's dyes, and the time that it takes here depends only on those.
-type Tally = Map<Dye, i128>
+pub type Tally = Map<Dye, i128>
 
 pub type Savings { by_dye: Tally }
   claim every dye: Dye { drops_of(@by_dye, dye) >= 0 }
@@ -53,11 +53,12 @@ pub fn Savings.try_add(edit self, separate: [Step], shared: [Step]) -> Bool {
   true
 }
 
-fn drops_of(tally: Tally, dye: Dye) -> i128 { tally.get(dye) else 0 }
+pub fn drops_of(tally: Tally, dye: Dye) -> i128 { tally.get(dye) else 0 }
 
-type Sign = Int where it == 1 or it == -1
+pub type Sign = Int where it == 1 or it == -1
 
-fn add_stock(edit tally: Tally, steps: [Step], sign: Sign) {
+// Counts the stock that the steps take, or with a sign of -1, takes it off the count.
+pub fn add_stock(edit tally: Tally, steps: [Step], sign: Sign) {
   proved require every dye: Dye { -(1 << 120) <= drops_of(tally, dye) <= 1 << 120 }
   claim never panics
   claim every dye: Dye {

@@ -1,5 +1,5 @@
 // Takes an order all the way to the plan that the user gets.
-import ./dispenser { Count, Dispenser, are_as_requested, are_for }
+import ./dispenser { Dispenser, are_as_requested, are_for }
 import ./fractions { is_impossible, is_shortest }
 import ./order { Order }
 import ./plan { Request, Step, makes, never_overdraws, taken }
@@ -11,7 +11,7 @@ pub type Schedule {
   pub readonly steps: List<Step>,
   pub readonly outcome: Dispenser,
   pub readonly made_separately: List<Size>,  // positions in the order
-  pub readonly stock_if_separate: List<Count>,
+  pub readonly stock_if_separate: List<i128>,
 }
   claim @outcome.fulfills(@order) and @outcome.conserves_every_dye()
   claim @outcome.conserves_drops()
@@ -89,7 +89,7 @@ fn choose(take order: Order, requests: [Request]) -> Schedule {
     }
   }
 
-  stock_if_separate = dispenser.run(order, planner.separate(requests)).stock_used
+  stock_if_separate = planner.stock_if_separate(requests, order.dyes.size)
   shared = planner.shared(requests)
   outcome = dispenser.run(order, shared)
   if order.dyes.size.all_below(dye => outcome.stock_used[dye] <= stock_if_separate[dye]) {

@@ -102,6 +102,25 @@ spec fn own_stock(request: Request, dye: Dye) -> Int {
   if is_planned { alone(request).used(dye) } else { 0 }
 }
 
+// Makes each request as if it were the only one. This shows that a plan that's right takes just
+// `stock_if_alone`, and the tests compare with it.
+fn separate(requests: [Request]) -> List<Step> {
+  claim never panics except ["deep recursion"]
+  claim terminates
+  claim if are_few_enough(requests) { makes(result, requests) }
+  claim every dye: Dye { taken(result, :stock(dye)) == stock_if_alone(requests, dye) }
+
+  var planner = Planner { requests: proof_only(requests) }
+  for blend, request in requests {
+    invariant planner.requests == requests and planner.has_delivered(blend)
+    invariant every dye: Dye { planner.used(dye) == stock_if_alone(requests[..blend], dye) }
+
+    planner.append(blend, alone(request))
+  }
+
+  take planner.steps
+}
+
 // The steps take no more of any dye than the first `count` requests would separately.
 spec fn Planner.is_within_limit(self, count: Int) -> Bool {
   0 <= count <= @requests.size
