@@ -71,6 +71,23 @@ test "a bad order prints a reason, and no plan" with scenarios {
   })
 }
 
+test "an amount in %rel is told that %rel is only for a tolerance" with scenarios {
+  with_tool(() => {
+    reason = "can't be an amount, since %rel is only for a tolerance"
+    expect run_command("", input: """
+      stock red water
+      blend pink 2 drops red 60%rel water rest within 1%
+      """)
+      == refusal(1, "line 2: 60%rel {reason}")
+    expect run_command("", input: """
+      stock red water
+
+      blend pink 2 drops red 60% water 40%rel within 1%
+      """)
+      == refusal(1, "line 3: 40%rel {reason}")
+  })
+}
+
 test "a blend that no fractions fit refuses the whole order, for a true reason" with scenarios {
   with_tool(() => {
     expect run_command("", input: """

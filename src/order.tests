@@ -118,7 +118,7 @@ test "a wrong number is refused" {
   expect mistake_in("blend x 1 drop a 1 within 101%rel")
     == "expected 0% to 100%, with at most 16 decimal places, but found 101%rel"
   expect mistake_in("blend x 1 drop a 100%rel within 1%")
-    == "expected a whole number of parts from 1 to 10^18, but found 100%rel"
+    == "100%rel can't be an amount, since %rel is only for a tolerance"
   expect mistake_in("blend x 1 drop a 1.5 within 1%")
     == "expected a whole number of parts from 1 to 10^18, but found 1.5"
 }
