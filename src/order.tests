@@ -123,6 +123,30 @@ test "a wrong number is refused" {
     == "expected a whole number of parts from 1 to 10^18, but found 1.5"
 }
 
+test "any amount that ends in %rel is named as such, in any kind of blend" {
+  var amounts: List<Text> = each(
+    ["20%", "30%", "50%"],
+    ["rest", "30%", "50%"],
+    ["20%", "rest", "50%"],
+    ["20%", "30%", "rest"],
+    ["2", "3", "5"],
+  )
+
+  // A second slip may follow, and the first is the one that's named.
+  (first, slip) = (each(0..3), "{each("20", "0.5", "0", "101", "x", "")}%rel")
+  amounts[each(first..3)] = "7%rel"
+  amounts[first] = slip
+  line = "blend x 1 drop a {amounts[0]} b {amounts[1]} c {amounts[2]} within 1%rel"
+  expect parse("stock a b c\n{line}{each("", " except a 5%rel")}") fails Mistake {
+    line: 2,
+    message: "{slip} can't be an amount, since %rel is only for a tolerance",
+  }
+}
+
+test "a dye's name may end in %rel" {
+  expect target_in("5%rel", "5%rel 1 within 0%") == target([1], 0)
+}
+
 test "amounts that don't make a whole are refused" {
   expect mistake_in("blend x 1 drop a 30% b 69.9% within 1%") == "the amounts add up to only 99.9%"
   expect mistake_in("blend x 1 drop a 30% b 71% within 1%")
