@@ -74,6 +74,8 @@ fewer would do, but the plan would need a step that says when.
   nearest fractions instead, and the rest's error counts like any other.
 - These are mistakes: two rests, a rest with parts, nothing left for the rest, `except` with no
   pair, and after `except` a dye that's named twice, isn't in the blend or is its rest.
+- An amount that ends in `%rel` is told that it's only for a tolerance, whatever comes before the
+  `%rel`, unless a mistake earlier in the line is reported first.
 - A dye may be called `rest`, `within` or `except`. The `except` that starts the exceptions is the
   last one that comes after `within` and a word, and has only pairs of words after it.
 - The report shows a tolerance beside each dye that's named after `except`, even if it's the same as

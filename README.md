@@ -83,7 +83,8 @@ So the tray needs at least one well for each line under "Waste".
 - `blend NAME COUNT drops DYE AMOUNT... within TOLERANCE` asks for a blend. Its amounts are either
   percentages that add up to 100%, or whole numbers of parts. The tolerance applies to each dye.
 - A tolerance such as `2%` is in percentage points. One such as `5%rel` is that much of the dye's
-  own wanted strength, so 0.5% may be 0.475% to 0.525%. Both ends are included.
+  own wanted strength, so 0.5% may be 0.475% to 0.525%. Both ends are included. An amount can't be
+  in `%rel`.
 - `except DYE TOLERANCE...` may follow. Each pair replaces the blend's tolerance for that dye,
   whether it's tighter or looser.
 - Among percentages, one dye's amount may be `rest`. It's wanted at 100% less the others, and has no

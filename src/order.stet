@@ -202,6 +202,10 @@ fn Parser.with_exceptions(self, target: Target, pairs: [Str]) -> Target {
 }
 
 fn read_weight(word: Str, in_percent: Bool) -> Int {
+  if word.ends_with("%rel") {
+    fail Problem { message: "{word} can't be an amount, since %rel is only for a tolerance" }
+  }
+
   if word.ends_with("%") != in_percent {
     fail Problem { message: "a blend can't have both percentages and parts" }
   }
