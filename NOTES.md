@@ -1,19 +1,7 @@
 # Notes
 
 ## Open questions about the spec
-**Can `--reuse-wells` reuse a well that still holds waste?** Today it doesn't. The ticket says that
-the plan has finished with a well after the last step that takes from it, but a spare drop may be
-left there, and no step empties a well. For example:
-
-    stock red blue water
-    blend pink 1 drop red 1 water 1 within 0%
-    blend sky 2 drops blue 1 water 1 within 0%
-
-By the ticket's words, sky is mixed in #1, on top of pink's spare drop, and so gets red in it. That
-breaks rules 2 and 3, so a well with waste in it stays taken, and this order needs 2 wells, not 1.
-That's so even for a mix of the same composition, which only a blend that's made separately can
-have, since it would then draw on an earlier blend's spare. If wells can be emptied along the way,
-fewer would do, but the plan would need a step that says when.
+None.
 
 ## Rules that must always hold
 1. Every blend that I ordered is delivered, in the quantity that I asked for.
@@ -61,8 +49,11 @@ fewer would do, but the plan would need a step that says when.
 - With `--reuse-wells`, a mix that would start a new well takes the lowest-numbered one whose last
   drop an earlier step took, and that isn't waiting to be topped up, or else the next new one. That
   goes for a blend that's made separately too, whose "new wells" may be emptied ones.
+- A well that holds waste is never reused, even for the same composition. No step empties a well.
 - The waste is then listed by the new numbers, and "Needs 2 wells." comes last, even after the
   warnings. It counts the different wells that the report names.
+- Wells have no capacity.
+- Ordering fewer drops can take more stock.
 - A tolerance is in percentage points, or with `%rel` a percentage of the dye's own wanted strength.
   Both ends are included. The blend's applies to each dye but its rest and those after `except`.
 - The rest is wanted at 100% less the others, and may get any strength, even none.
@@ -88,8 +79,8 @@ fewer would do, but the plan would need a step that says when.
   that's done once.
 - Spare drops are waste, even if they're of a blend that was ordered.
 - One mistake, or one blend that can't be made, refuses the whole order, and no plan is printed.
-- Lines end with LF or CR LF. Any other line break inside a line, such as a bare CR, is a mistake,
-  even in a comment.
+- Lines end with LF or CR LF, and the last needs no line ending. Any other line break inside a line,
+  such as a bare CR, is a mistake, even in a comment.
 - Names are words with no control characters, and are compared byte for byte, even if they look
   alike. No two dyes or two blends may have the same name, and a blend may not list a dye twice or
   ask for none of it.

@@ -75,8 +75,8 @@ That takes two wells, where it would have taken three:
 The steps and the stock are the same. The whole report uses the new numbers, the waste is listed in
 their order, and it ends with one more line, such as `Needs 2 wells.`
 
-**A well that's left with waste is never reused,** since its spare drop would get into the next mix.
-So the tray needs at least one well for each line under "Waste".
+**A well that's left with waste is never reused,** even for the same composition, and no step
+empties a well. So the tray needs at least one well for each line under "Waste".
 
 ## Orders
 - `stock DYE...` names pure dyes, above the blends that use them. Water is a dye like any other.
@@ -111,19 +111,27 @@ line for each blend that gets none of a dye that it lists, even if that's its re
 To hold a faint dye, use `%rel`, as in `except red 10%rel`. One that's held to less than 100%rel is
 never left out.
 
+The exit code is 1 for an order that's wrong or can't be made, 2 for a bad command line or an
+unreadable file, and 3 if the output couldn't be written. If its reader stops early, as `head` does,
+it's 141.
+
+## Limits
 Names are compared byte for byte, even if they look alike. So `café` with its accent encoded in two
 ways, or `red` with and without a zero-width space, are different names.
+
+The last line needs no line ending. So an order that's been cut short, say just before `except`, may
+still be valid, and is planned as it stands.
+
+Wells have no capacity. A million drops of one composition go in one well.
+
+The plans are good, but not always the cheapest possible, and ordering fewer drops can take more
+stock. One drop each of `a 5 b 3` and `a 21 b 11`, within 0%, takes 8 drops, and two of each takes
+only 6.
 
 A percentage has at most 16 decimal places. A blend's parts, and an order's drops, add up to at most
 10^18. A fraction's denominator is at most 2^60, and if no such fractions fit a blend, the whole
 order is refused. That can happen with a tolerance of 0%, or with a tight `%rel` on a faint dye. It
 never does if all of a blend's tolerances are in points and above 0%.
-
-The exit code is 1 for an order that's wrong or can't be made, 2 for a bad command line or an
-unreadable file, and 3 if the output couldn't be written. If its reader stops early, as `head` does,
-it's 141.
-
-The plans are good, but not always the cheapest possible.
 
 ## Time and memory
 **Memory** follows the size of the order and of the printed plan, in which a step counts for each

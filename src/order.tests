@@ -23,6 +23,15 @@ test "an order with every kind of line" {
 
 test "an order may be empty" { expect parse("") == Order { dyes: [], blends: [] } }
 
+test "names that look alike are different" {
+  expect parse("stock caf\u{e9} cafe\u{301} red red\u{200b}").dyes.size == 4
+}
+
+test "the last line needs no line ending" {
+  text = "stock a\nblend x 1 drop a 1 within 1%"
+  expect parse(text).blends.size == 1 and parse(text) == parse("{text}\n")
+}
+
 test "a dye may have the name of a keyword" {
   expect parse("stock within\nblend blend 1 drop within 1 within 1%").blends.size == 1
 }

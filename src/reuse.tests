@@ -367,3 +367,8 @@ test "a blend that's made separately isn't mixed with an earlier spare, even of 
 test "an empty order needs no wells" {
   expect report_for("").ends_with("Sharing saves 0 drops.\nNeeds 0 wells.\n")
 }
+
+test "a well has no capacity" {
+  expect report_for("stock a b\nblend x 1000000 drops a 1 b 1 within 0%")
+    .ends_with("Needs 1 well.\n")
+}

@@ -107,3 +107,13 @@ test "the deepest fractions are planned, in the largest quantity" {
     Blend { name: "even", drops, target: target([1, 1, 1, 4, 2, 3, 5], 1) },
   ])
 }
+
+test "ordering fewer drops can take more stock" {
+  (drops, stock) = each((1, 8), (2, 6))
+  schedule = schedule_for("""
+    blend p {drops} drops red 5 blue 3 within 0%
+    blend q {drops} drops red 21 blue 11 within 0%
+    """)
+
+  expect schedule.outcome.stock_used.sum() == stock
+}
