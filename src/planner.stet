@@ -95,10 +95,11 @@ pub fn partly_shared(requests: [Request]) -> PartlyShared {
   var planner = Planner { requests: proof_only(requests) }
   var saved = Savings.new(), made_separately = List<Size>()
   for blend, request in requests {
-    // The steps so far are right, and `saved` is how far they are below the limit.
     invariant planner.requests == requests and planner.has_delivered(blend)
-    invariant planner.has_saved(saved, blend) and planner.spares.are_committed()
     invariant are_positions(made_separately, blend)
+
+    // `saved` is how far the steps so far are below the limit.
+    invariant planner.has_saved(saved, blend) and planner.spares.are_committed()
     invariant planner.is_between_blends() and passes_over_no_spare(planner.steps, made_separately)
 
     planner.share_or_separate(blend, request, edit saved, edit made_separately)
@@ -208,6 +209,14 @@ fn Planner.append(edit self, blend: Size, own: Planner) {
   }
 
   @well_count += own.well_count
+
+  // The earlier wells are as they were, so each spare is still in its own.
+  prove every well: Well { @set_aside(well) >= before.set_aside(well) }
+  prove every contents: Composition {
+    every well: Well {
+      if @spares.lists(contents, well) { @offers(:well(well), contents) }
+    }
+  }
 }
 
 // The same, and later blends can use the spares that it leaves.
@@ -238,9 +247,7 @@ fn Planner.deliver(edit self, blend: Size, request: Request) {
   }
 
   prove @has_passed_none_over() by {
-    prove every well: Well { taken(@steps, :well(well)) >= 0 } by {
-      plan.taken_is_bounded(@steps, :well(well))
-    }
+    prove every well: Well { taken(@steps, :well(well)) >= 0 }
   }
 
   from = @obtain(request.contents, request.drops)

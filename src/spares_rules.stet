@@ -96,21 +96,8 @@ pub proof fn same_spares(a: Spares, b: Spares) {
   claim a.are_left_of(b, none)
 }
 
+// Every spare that's counted is listed.
 pub proof fn none_in(spares: Spares, well: Well) {
   require every contents: Composition { not spares.lists(contents, well) }
   claim spares.count_in(well) == 0
-
-  prove every _, spare in spares.by_fingerprint.entries { spare.well != well } by {
-    prove spares.lists(spare.contents, spare.well)
-  }
-
-  prove every contents, pile in spares.displaced.entries { not pile.wells().has(well) } by {
-    prove not spares.lists(contents, well)
-  }
-
-  prove every pile in spares.displaced.entries.values() {
-    pile.wells().count(held_in => held_in == well) == 0
-  }
-
-  prove count_in_piles(spares.displaced.entries.values(), well) == 0
 }

@@ -213,12 +213,6 @@ proof fn mix_is_right(after: Planner, before: Planner, mix: Mix, contents: Compo
 
   stays_on_course(before.steps, :mix(mix), before.requests)
   prove after.offers(:well(mix.into), contents)
-  prove every well in 0..before.well_count {
-    every dye: Dye {
-      plan.share_after(after.steps, :well(well), dye)
-        == plan.share_after(before.steps, :well(well), dye)
-    }
-  }
 }
 
 proof fn delivery_is_right(after: Planner, before: Planner, delivery: Delivery) {
@@ -266,6 +260,7 @@ proof fn move_is_right(
   stays_on_course(steps, moved, requests)
 }
 
+// A well that holds what the mix makes has no spares, unless one with those contents is listed.
 proof fn none_is_waiting(planner: Planner, mix: Mix, contents: Composition, well: Well) {
   require planner.is_consistent(), planner.offers_sides(mix.left, mix.right, contents)
   require not planner.spares.lists(contents, well)
@@ -297,9 +292,4 @@ proof fn one_more_blend(
   claim plan.passes_over_no_spare(steps, now_excused)
 
   prove plan.delivery_count(steps[before.size..steps.size - 1]) == 0
-  prove every at in before.size..steps.size - 1 { steps[at] is not :deliver(_) }
-  prove plan.can_come_next(steps[..steps.size - 1], steps[steps.size - 1], requests)
-  prove every at in 0..before.size {
-    steps[..at] == before[..at] and steps[..at + 1] == before[..at + 1] and steps[at] == before[at]
-  }
 }
