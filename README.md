@@ -45,9 +45,12 @@ That prints:
 `mix 3 x (a + b)` is done three times, so it takes three drops from each side and makes six. `#1` is
 a well, where drops wait until they're used. Here, rose is made entirely from pink's spare drops.
 
-A plan never takes more of any dye than making the blends separately would. If sharing throughout
-would, each blend in turn shares only if the blends so far then stay within that limit. Any other is
-made as an order for just that blend would be, and is named at the end of the report:
+The blends are made in the order that they're listed, and each may use the spare drops of those
+before it. A plan never takes more of any dye than making the blends separately would. Each dye is
+counted by itself, so a saving of red can pay for an extra drop of red, but a saving of water can't.
+If sharing throughout would take more, each blend in turn shares only if the blends so far then stay
+within that limit. Any other is made as an order for just that blend would be, and is named at the
+end of the report:
 
     Made separately, since sharing would take more of some dye: mauve moss
 
@@ -80,6 +83,7 @@ empties a well. So the tray needs at least one well for each line under "Waste".
 
 ## Orders
 - `stock DYE...` names pure dyes, above the blends that use them. Water is a dye like any other.
+  The stock never runs out.
 - `blend NAME COUNT drops DYE AMOUNT... within TOLERANCE` asks for a blend. Its amounts are either
   percentages that add up to 100%, or whole numbers of parts. The tolerance applies to each dye.
 - A tolerance such as `2%` is in percentage points. One such as `5%rel` is that much of the dye's
@@ -218,8 +222,6 @@ These are **only tested**:
   mix, and finds an exact match however old it is.
 - A tie for the nearest fractions gives more to the dye that's first in the stock. The fractions for
   up to five dyes are compared with a search of all those with denominators up to 32.
-- Reports don't change from one version to the next, except as NOTES.md says. Some whole reports and
-  the five plates are pinned.
 
 ## The code
 An order goes through these modules in src/:
