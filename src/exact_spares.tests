@@ -1,14 +1,5 @@
 // Whole reports, as the owner gave them, for orders that leave three spares of one composition.
-import ./order
-import ./report
-import ./schedule
-
-fn report_for(text: Str, reuse_wells: Bool = false) -> Text {
-  wanted = order.parse(text)
-  var bytes = List<u8>()
-  report.write(schedule.make(wanted), piece => bytes.extend(piece), reuse_wells)
-  bytes.into_text() else panic("a report is text")
-}
+import ./report_helpers { report_for }
 
 test "a blend tops up the oldest spare's well, once the newer spares are gone" {
   printed = report_for("""

@@ -4,6 +4,7 @@ import random
 import tasks
 import ./order
 import ./report
+import ./samples { plum_and_mauve }
 import ./schedule
 
 // Does all that the command does, and returns how many bytes it would print.
@@ -31,13 +32,6 @@ test "repeated blends take under 4 KB each, however fine their tolerance" {
   run_within(2000 * 4000, repeated(2000, each("5%", "0.001%")))
 }
 
-// Sharing throughout would cost mauve a drop of red, so each blend of the order is decided in turn.
-const plum_and_mauve = """
-  stock red blue water
-  blend plum 2 drops red 2 blue 1 water 1 within 0%
-  blend mauve 1 drop red 3 blue 3 water 2 within 0%
-  """
-
 test "memory is in proportion to the order and the report, however well the blends share" {
   (dye_count, recipe_count) = (each(2, 8), each(1, 5, 400))
   tolerance = each("1%", "1e-12%")
@@ -46,7 +40,8 @@ test "memory is in proportion to the order and the report, however well the blen
     List.filled_by(dye_count, dye => "d{dye} {1 + rng.below(1000)}").join(" ")
   })
 
-  var text = "{each("", plum_and_mauve)}\n"
+  // With mauve, sharing throughout takes too much red, so each blend is decided in turn.
+  var text = "{each("", "stock red blue water\n{plum_and_mauve}")}\n"
   for dye in 0..dye_count { text.add("stock d{dye}\n") }
   for i in 0..400 {
     text.add("blend {i} 1 drop {recipes[i % recipe_count]} within {tolerance}\n")

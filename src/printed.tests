@@ -2,8 +2,7 @@
 // steps one drop at a time, in its own arithmetic, and uses nothing of the planner or dispenser.
 import big { Integer }
 import random
-import ./order
-import ./report
+import ./report_helpers { report_for }
 import ./samples { pieces }
 import ./schedule
 
@@ -92,7 +91,7 @@ fn Wish.remark(self, dye: Int) -> Text {
   if @exception(dye) is some(limit) { " within {limit.word()}" } else { "" }
 }
 
-fn report_for(wishes: [Wish], reuse_wells: Bool = false) -> Text {
+fn order_text(wishes: [Wish]) -> Text {
   var text = "stock {dyes.join(" ")}\n"
   for i, wish in wishes {
     text.add("blend {i} {wish.drops} drops")
@@ -107,10 +106,7 @@ fn report_for(wishes: [Wish], reuse_wells: Bool = false) -> Text {
     text.add(if exceptions.is_empty() { "\n" } else { " except{exceptions}\n" })
   }
 
-  wanted = order.parse(text)
-  var bytes = List<u8>()
-  report.write(schedule.make(wanted), piece => bytes.extend(piece), reuse_wells)
-  bytes.into_text() else panic("a report is text")
+  text
 }
 
 // The lines under a heading, as words without punctuation.
@@ -370,10 +366,10 @@ fn renumbered_by_hand(printed: Str) -> Text {
 }
 
 fn check_report(wishes: [Wish]) {
-  printed = report_for(wishes)
+  printed = report_for(order_text(wishes))
   follow_report(wishes, printed).check_verdict(wishes, printed)
 
-  reused = report_for(wishes, reuse_wells: true)
+  reused = report_for(order_text(wishes), reuse_wells: true)
   _ = follow_report(wishes, reused)
   expect reused == renumbered_by_hand(printed)
 }
@@ -391,7 +387,7 @@ fn Wish.is_too_fine(self) -> Bool {
 // Leaves out the blends that are refused, once it has checked that they may be.
 fn possible(wishes: [Wish]) -> List<Wish> {
   wishes.filter(wish => {
-    _ = report_for([wish]) catch schedule.Impossible(_) {
+    _ = report_for(order_text([wish])) catch schedule.Impossible(_) {
       expect wish.is_too_fine()
       return false
     }
@@ -442,7 +438,7 @@ test "it also does for short orders, in which some blends are made separately" {
     })
 
     check_report(wishes)
-    if report_for(wishes).contains("Made separately") { partly_shared += 1 }
+    if report_for(order_text(wishes)).contains("Made separately") { partly_shared += 1 }
   }
 
   expect partly_shared >= 10
@@ -478,8 +474,8 @@ test "it also does with every dye, the longest amounts and the finest tolerance"
 
 test "the last column is what an order for each blend would use" (drawn: List<Wish>) {
   wishes = possible(drawn)
-  alone = wishes.map(wish => stock_rows(report_for([wish])))
-  for dye, row in stock_rows(report_for(wishes)) {
+  alone = wishes.map(wish => stock_rows(report_for(order_text([wish]))))
+  for dye, row in stock_rows(report_for(order_text(wishes))) {
     expect number(row[row.size - 1]) == alone.sum(rows => number(rows[dye][1]))
   }
 }

@@ -1,9 +1,4 @@
-fn report_for(text: Str) -> Text {
-  wanted = order.parse(text)
-  var bytes = List<u8>()
-  write(schedule.make(wanted), piece => bytes.extend(piece))
-  bytes.into_text() else panic("a report is text")
-}
+import ./report_helpers { report_for }
 
 test "a report, worked by hand" {
   expect report_for("""

@@ -1,20 +1,14 @@
 // Whole reports with --reuse-wells, as the owner gave them, and then some with waste in the way.
-import ./order
-import ./report
-import ./schedule
-
-fn report_for(text: Str, reuse_wells: Bool = true) -> Text {
-  wanted = order.parse(text)
-  var bytes = List<u8>()
-  report.write(schedule.make(wanted), piece => bytes.extend(piece), reuse_wells)
-  bytes.into_text() else panic("a report is text")
-}
+import ./report_helpers { report_for }
 
 test "a chain of mixes takes turns in two wells" {
-  printed = report_for("""
-    stock red water
-    blend pink 8 drops red 1 water 7 within 0%
-    """)
+  printed = report_for(
+    """
+      stock red water
+      blend pink 8 drops red 1 water 7 within 0%
+      """,
+    reuse_wells: true,
+  )
 
   expect printed == """
     Steps
@@ -44,13 +38,10 @@ test "a chain of mixes takes turns in two wells" {
 }
 
 test "without the option, it takes three" {
-  printed = report_for(
-    """
-      stock red water
-      blend pink 8 drops red 1 water 7 within 0%
-      """,
-    reuse_wells: false,
-  )
+  printed = report_for("""
+    stock red water
+    blend pink 8 drops red 1 water 7 within 0%
+    """)
 
   expect printed == """
     Steps
@@ -79,12 +70,15 @@ test "without the option, it takes three" {
 }
 
 test "a spare keeps its well until a later blend takes it" {
-  printed = report_for("""
-    stock red blue water
-    blend pink 1 drop red 1 water 1 within 0%
-    blend plum 8 drops red 31% blue 25% water rest within 2%rel
-    blend sky 2 drops blue 1 water 1 within 0%
-    """)
+  printed = report_for(
+    """
+      stock red blue water
+      blend pink 1 drop red 1 water 1 within 0%
+      blend plum 8 drops red 31% blue 25% water rest within 2%rel
+      blend sky 2 drops blue 1 water 1 within 0%
+      """,
+    reuse_wells: true,
+  )
 
   expect printed == """
     Steps
@@ -127,11 +121,14 @@ test "a spare keeps its well until a later blend takes it" {
 }
 
 test "a mix that tops up a well still does" {
-  printed = report_for("""
-    stock red blue water
-    blend pink 1 drop red 1 blue 1 water 2 within 0%
-    blend slate 6 drops red 1 blue 5 water 2 within 0%
-    """)
+  printed = report_for(
+    """
+      stock red blue water
+      blend pink 1 drop red 1 blue 1 water 2 within 0%
+      blend slate 6 drops red 1 blue 5 water 2 within 0%
+      """,
+    reuse_wells: true,
+  )
 
   expect printed == """
     Steps
@@ -169,11 +166,14 @@ test "a mix that tops up a well still does" {
 }
 
 test "the waste is listed by the new numbers" {
-  printed = report_for("""
-    stock red blue water
-    blend sky 3 drops blue 50% water 50% within 1%
-    blend mist 1 drop blue 12% water 88% within 1%
-    """)
+  printed = report_for(
+    """
+      stock red blue water
+      blend sky 3 drops blue 50% water 50% within 1%
+      blend mist 1 drop blue 12% water 88% within 1%
+      """,
+    reuse_wells: true,
+  )
 
   expect printed == """
     Steps
@@ -209,12 +209,15 @@ test "the waste is listed by the new numbers" {
 }
 
 test "the count comes after the blends that were made separately" {
-  printed = report_for("""
-    stock red blue water
-    blend plum 2 drops red 2 blue 1 water 1 within 0%
-    blend mauve 2 drops red 3 blue 3 water 2 within 0%
-    blend sky 6 drops blue 1 water 1 within 0%
-    """)
+  printed = report_for(
+    """
+      stock red blue water
+      blend plum 2 drops red 2 blue 1 water 1 within 0%
+      blend mauve 2 drops red 3 blue 3 water 2 within 0%
+      blend sky 6 drops blue 1 water 1 within 0%
+      """,
+    reuse_wells: true,
+  )
 
   expect printed == """
     Steps
@@ -260,12 +263,15 @@ test "the count comes after the blends that were made separately" {
 }
 
 test "one well can do for several blends" {
-  printed = report_for("""
-    stock red blue water
-    blend pink 2 drops red 1 water 1 within 0%
-    blend sky 4 drops blue 1 water 1 within 0%
-    blend violet 1 drop red 1 blue 1 within 0%
-    """)
+  printed = report_for(
+    """
+      stock red blue water
+      blend pink 2 drops red 1 water 1 within 0%
+      blend sky 4 drops blue 1 water 1 within 0%
+      blend violet 1 drop red 1 blue 1 within 0%
+      """,
+    reuse_wells: true,
+  )
 
   expect printed == """
     Steps
@@ -304,10 +310,13 @@ test "one well can do for several blends" {
 }
 
 test "a plan with no mixes needs no wells" {
-  printed = report_for("""
-    stock red blue water
-    blend blank 3 drops water 100% within 0%
-    """)
+  printed = report_for(
+    """
+      stock red blue water
+      blend blank 3 drops water 100% within 0%
+      """,
+    reuse_wells: true,
+  )
 
   expect printed == """
     Steps
@@ -334,11 +343,14 @@ test "a plan with no mixes needs no wells" {
 }
 
 test "a spare drop that's never used doesn't get into a later blend" {
-  printed = report_for("""
-    stock red blue water
-    blend pink 1 drop red 1 water 1 within 0%
-    blend sky 2 drops blue 1 water 1 within 0%
-    """)
+  printed = report_for(
+    """
+      stock red blue water
+      blend pink 1 drop red 1 water 1 within 0%
+      blend sky 2 drops blue 1 water 1 within 0%
+      """,
+    reuse_wells: true,
+  )
 
   expect printed.starts_with("""
     Steps
@@ -353,11 +365,14 @@ test "a spare drop that's never used doesn't get into a later blend" {
 }
 
 test "a blend that's made separately isn't mixed with an earlier spare, even of the same dyes" {
-  printed = report_for("""
-    stock red blue water
-    blend sky 2 drops blue 5 water 3 within 0%
-    blend mauve 1 drop red 6 blue 3 water 7 within 0%
-    """)
+  printed = report_for(
+    """
+      stock red blue water
+      blend sky 2 drops blue 5 water 3 within 0%
+      blend mauve 1 drop red 6 blue 3 water 7 within 0%
+      """,
+    reuse_wells: true,
+  )
 
   expect printed.contains("6. mix 1 x (blue + water) -> 2 in #4: blue 1/2, water 1/2\n")
   expect printed.contains("Waste\n  1 in #1: blue 1/2, water 1/2\n")
@@ -365,10 +380,10 @@ test "a blend that's made separately isn't mixed with an earlier spare, even of 
 }
 
 test "an empty order needs no wells" {
-  expect report_for("").ends_with("Sharing saves 0 drops.\nNeeds 0 wells.\n")
+  expect report_for("", reuse_wells: true).ends_with("Sharing saves 0 drops.\nNeeds 0 wells.\n")
 }
 
 test "a well has no capacity" {
-  expect report_for("stock a b\nblend x 1000000 drops a 1 b 1 within 0%")
+  expect report_for("stock a b\nblend x 1000000 drops a 1 b 1 within 0%", reuse_wells: true)
     .ends_with("Needs 1 well.\n")
 }

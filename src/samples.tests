@@ -1,6 +1,7 @@
 // Short ways to write and generate values, for the other tests.
 import ./blend { Ingredient, Leeway, Target, hundred_percent }
 import ./composition { Composition, Part, whole }
+import ./plan { Delivery, Mix, Source, Step, Well }
 
 // Has one number for each dye. They have to add up to a power of two.
 pub fn ratio(numbers: [Int]) -> Composition {
@@ -51,3 +52,17 @@ pub fn with_leeways(usual: Target, leeways: [Leeway]) -> Target {
 
   Target { ..usual, ingredients }
 }
+
+pub fn mix_step(left: Source, right: Source, into: Well, times: Int = 1) -> Step {
+  :mix(Mix { left, right, times, into })
+}
+
+pub fn deliver_step(from: Source, drops: Int, blend: Size = 0) -> Step {
+  :deliver(Delivery { blend, from, drops })
+}
+
+// Sharing would cost mauve one more drop of red, and save it one of water.
+pub const plum_and_mauve = """
+  blend plum 2 drops red 2 blue 1 water 1 within 0%
+  blend mauve 1 drop red 3 blue 3 water 2 within 0%
+  """

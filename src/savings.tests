@@ -1,12 +1,10 @@
 import ./blend { max_drops }
-import ./plan { Delivery, Mix }
+import ./samples { deliver_step, mix_step }
 
 const red = 0
 const water = 1
 
-fn drawing(dye: Dye, drops: Int) -> List<Step> {
-  [:deliver(Delivery { blend: 0, from: :stock(dye), drops })]
-}
+fn drawing(dye: Dye, drops: Int) -> List<Step> { [deliver_step(:stock(dye), drops)] }
 
 test "an earlier saving of red pays for extra red, once" {
   var savings = Savings.new()
@@ -26,8 +24,8 @@ test "a saving of water doesn't pay for red, and isn't kept if it's refused" {
 test "both sides of a mix count, and a well doesn't" {
   var savings = Savings.new()
   expect savings.try_add(
-    [:mix(Mix { left: :stock(red), right: :stock(water), times: max_drops, into: 0 })],
-    [:mix(Mix { left: :well(red), right: :well(water), times: 1, into: 2 })],
+    [mix_step(:stock(red), :stock(water), into: 0, times: max_drops)],
+    [mix_step(:well(red), :well(water), into: 2)],
   )
 
   for dye in [red, water] {

@@ -1,7 +1,7 @@
 import random
 import ./blend { Blend, Weight, max_drops }
 import ./composition
-import ./samples { pieces, target }
+import ./samples { pieces, plum_and_mauve, target }
 
 test "two blends share a half" {
   schedule = make(order.parse("""
@@ -20,12 +20,6 @@ test "a blend that can't be exact is named" {
     must_be_exact: true,
   }
 }
-
-// Sharing would cost mauve one more drop of red, and save it one of water.
-const plum_and_mauve = """
-  blend plum 2 drops red 2 blue 1 water 1 within 0%
-  blend mauve 1 drop red 3 blue 3 water 2 within 0%
-  """
 
 fn gradient() -> Text {
   List

@@ -1,14 +1,5 @@
 // Whole reports, as the owner gave them, for orders in which sharing isn't best for every blend.
-import ./order
-import ./report
-import ./schedule
-
-fn report_for(text: Str) -> Text {
-  wanted = order.parse(text)
-  var bytes = List<u8>()
-  report.write(schedule.make(wanted), piece => bytes.extend(piece))
-  bytes.into_text() else panic("a report is text")
-}
+import ./report_helpers { report_for }
 
 test "a blend that shares badly is made separately, and named" {
   printed = report_for("""

@@ -1,14 +1,5 @@
 // Whole reports, as the owner gave them, for orders whose dyes have different tolerances.
-import ./order
-import ./report
-import ./schedule
-
-fn report_for(text: Str) -> Text {
-  wanted = order.parse(text)
-  var bytes = List<u8>()
-  report.write(schedule.make(wanted), piece => bytes.extend(piece))
-  bytes.into_text() else panic("a report is text")
-}
+import ./report_helpers { report_for }
 
 test "a relative tolerance holds a faint dye as well as a strong one" {
   printed = report_for("""

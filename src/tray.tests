@@ -1,18 +1,10 @@
 import random
 import ./composition
-import ./plan { Delivery, Mix }
+import ./samples { deliver_step, mix_step }
 
 const water = Source.stock(0)
 
-fn mix_step(left: Source, right: Source, into: Well, times: Int = 1) -> Step {
-  :mix(Mix { left, right, times, into })
-}
-
-fn fill(well: Well) -> Step { mix_step(water, water, well) }
-
-fn deliver_step(well: Well, drops: Int) -> Step {
-  :deliver(Delivery { blend: 0, from: :well(well), drops })
-}
+fn fill(well: Well) -> Step { mix_step(water, water, into: well) }
 
 // How many drops are in each well after these steps.
 fn counts_after(steps: [Step]) -> List<Int> {
@@ -37,34 +29,35 @@ fn tray_for(steps: [Step]) -> Tray {
 }
 
 test "a place is free after a delivery or a mix takes its last drop, but not for that mix" {
-  expect tray_for([fill(0), deliver_step(0, 2), fill(1)]).places == [0, 0]
-  expect tray_for([fill(0), mix_step(:well(0), water, 1, times: 2), fill(2)]).places == [0, 1, 0]
+  expect tray_for([fill(0), deliver_step(:well(0), 2), fill(1)]).places == [0, 0]
+  expect tray_for([fill(0), mix_step(:well(0), water, into: 1, times: 2), fill(2)]).places
+    == [0, 1, 0]
 }
 
 test "the lowest free place is taken, whenever it was freed" {
-  freed = each([0, 1, 2], [2, 1, 0], [1, 0, 2]).map(well => deliver_step(well, 2))
+  freed = each([0, 1, 2], [2, 1, 0], [1, 0, 2]).map(well => deliver_step(:well(well), 2))
   tray = tray_for([fill(0), fill(1), fill(2)] + freed + [fill(3), fill(4)])
   expect tray.places == [0, 1, 2, 0, 1] and tray.occupants == [3, 4, 2]
 }
 
 test "a well with waste in it keeps its place" {
-  expect tray_for([fill(0), deliver_step(0, 1), fill(1)]).places == [0, 1]
+  expect tray_for([fill(0), deliver_step(:well(0), 1), fill(1)]).places == [0, 1]
   expect tray_for([fill(0), fill(1)]).places == [0, 1]
 }
 
 test "a well that will be topped up keeps its place, even while it's empty" {
   expect tray_for([
     fill(0),
-    deliver_step(0, 2),
+    deliver_step(:well(0), 2),
     fill(1),
     fill(0),
-    deliver_step(0, 2),
+    deliver_step(:well(0), 2),
     fill(2),
   ]).places == [0, 1, 0]
 }
 
 test "a well that's both sides of a mix is freed once" {
-  expect tray_for([fill(0), mix_step(:well(0), :well(0), 1), fill(2), fill(3)]).places
+  expect tray_for([fill(0), mix_step(:well(0), :well(0), into: 1), fill(2), fill(3)]).places
     == [0, 1, 0, 2]
 }
 
@@ -110,9 +103,9 @@ test "any plan gets the places that a plain search finds" (seed: u32) {
     (left, right) = (any_source(edit rng, steps), any_source(edit rng, steps))
     well_count = counts_after(steps).size
     steps.push(match rng.below(4) {
-      0 => :deliver(Delivery { blend: 0, from: left, drops: 1 + rng.below(2) })
-      1 => mix_step(left, right, rng.below(well_count + 1))
-      else => mix_step(left, right, well_count)
+      0 => deliver_step(left, 1 + rng.below(2))
+      1 => mix_step(left, right, into: rng.below(well_count + 1))
+      else => mix_step(left, right, into: well_count)
     })
 
     if counts_after(steps).any(count => count < 0) { _ = steps.pop() }

@@ -1,5 +1,5 @@
-// Compares the fractions with a slow model, which is written from the rules in NOTES.md and tries
-// every way to divide a drop.
+// Compares the fractions with a slow model, which is written from the rules in README.md and
+// NOTES.md, and tries every way to divide a drop.
 import random
 import ./blend { Leeway, Target, Tolerance }
 import ./fractions
