@@ -1,4 +1,4 @@
-import ./report_helpers { report_for }
+import ./report_helpers { pinned, report_for }
 
 test "a report, worked by hand" {
   expect report_for("""
@@ -84,16 +84,19 @@ test "the totals, worked by hand" {
 test "a small saving is exact, however large the totals are" {
   // Alone, each blend would mix one drop too many. Sharing gives the first one's to the second.
   drops = each(1_000_001, 4_294_967_297, 499_999_999_999_999_999)
-  expect report_for("""
+  printed = report_for("""
     stock gold water
     blend straw {drops} drops gold 1 water 1 within 0%
     blend sand {drops} drops gold 1 water 1 within 0%
     """)
-    .ends_with("""
-      Used {2 * drops} drops of stock: {2 * drops} delivered and 0 wasted.
-      Sharing saves 2 drops.
 
-      """)
+  expect printed.ends_with("""
+    Used {2 * drops} drops of stock: {2 * drops} delivered and 0 wasted.
+    Sharing saves 2 drops.
+
+    """)
+
+  if drops == 1_000_001 { expect printed == pinned("million_drops") }
 }
 
 test "10^18 parts are shown as percentages, which say the same" {
@@ -125,4 +128,19 @@ test "the largest quantity is reported to its last digit" {
     Sharing saves 0 drops.
 
     """
+}
+
+test "two blends that are made separately are named on one line" {
+  printed = report_for("""
+    stock red blue water cyan lime gold
+    blend plum 2 drops red 2 blue 1 water 1 within 0%
+    blend mauve 1 drop red 3 blue 3 water 2 within 0%
+    blend teal 2 drops cyan 2 lime 1 gold 1 within 0%
+    blend moss 1 drop cyan 3 lime 3 gold 2 within 0%
+    """)
+
+  expect printed.ends_with(
+    "Made separately, since sharing would take more of some dye: mauve moss\n"
+  )
+  expect printed == pinned("two_made_separately")
 }

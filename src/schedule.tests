@@ -1,6 +1,7 @@
 import random
 import ./blend { Blend, Weight, max_drops }
 import ./composition
+import ./report_helpers { pinned, report_for }
 import ./samples { pieces, plum_and_mauve, target }
 
 test "two blends share a half" {
@@ -110,4 +111,88 @@ test "ordering fewer drops can take more stock" {
     """)
 
   expect schedule.outcome.stock_used.sum() == stock
+}
+
+test "a blend that shares badly is made separately, and named" {
+  printed = report_for("""
+    stock red blue water
+    blend plum 2 drops red 2 blue 1 water 1 within 0%
+    blend mauve 1 drop red 3 blue 3 water 2 within 0%
+    """)
+
+  expect printed.ends_with("Made separately, since sharing would take more of some dye: mauve\n")
+  expect printed == pinned("mauve_made_separately")
+}
+
+test "the blends after it still share" {
+  printed = report_for("""
+    stock red blue water gold
+    blend plum 2 drops red 2 blue 1 water 1 within 0%
+    blend mauve 1 drop red 3 blue 3 water 2 within 0%
+    blend straw 1 drop gold 1 water 1 within 0%
+    blend sand 1 drop gold 1 water 1 within 0%
+    """)
+
+  expect printed.contains("deliver 1 from #6 as straw\n  10. deliver 1 from #6 as sand\n")
+  expect printed.ends_with("Made separately, since sharing would take more of some dye: mauve\n")
+  expect printed == pinned("sharing_resumes")
+}
+
+test "a later saving pays for it, if sharing throughout then takes no more of any dye" {
+  printed = report_for("""
+    stock red blue water gold
+    blend straw 1 drop gold 1 water 1 within 0%
+    blend plum 2 drops red 2 blue 1 water 1 within 0%
+    blend mauve 1 drop red 3 blue 3 water 2 within 0%
+    blend sand 1 drop gold 1 water 1 within 0%
+    blend lilac 1 drop red 3 blue 3 water 2 within 0%
+    """)
+
+  expect not printed.contains("Made separately")
+  expect printed == pinned("later_saving_pays")
+}
+
+test "a blend that reuses its spare can make sharing throughout pay" {
+  printed = report_for("""
+    stock red blue water
+    blend plum 2 drops red 2 blue 1 water 1 within 0%
+    blend mauve 1 drop red 3 blue 3 water 2 within 0%
+    blend lilac 1 drop red 3 blue 3 water 2 within 0%
+    """)
+
+  expect printed.contains("deliver 1 from #5 as mauve\n  8. deliver 1 from #5 as lilac\n")
+  expect not printed.contains("Made separately")
+  expect printed == pinned("reused_spare_pays")
+}
+
+test "an earlier saving pays for extra drops of its own dye, and of no other" {
+  printed = report_for("""
+    stock red blue water cyan lime gold
+    blend amber 1 drop red 1 gold 1 within 0%
+    blend ochre 1 drop red 1 gold 1 within 0%
+    blend plum 2 drops red 2 blue 1 water 1 within 0%
+    blend mauve 1 drop red 3 blue 3 water 2 within 0%
+    blend teal 2 drops cyan 2 lime 1 gold 1 within 0%
+    blend moss 1 drop cyan 3 lime 3 gold 2 within 0%
+    """)
+
+  // Ochre saves red, which mauve needs, and gold, which is no help to moss.
+  expect printed.ends_with("Made separately, since sharing would take more of some dye: moss\n")
+  expect printed == pinned("earlier_saving_pays")
+}
+
+test "later blends use the spares that it passed over, and those that it left" {
+  printed = report_for("""
+    stock red blue water cyan lime gold
+    blend teal 2 drops cyan 2 lime 1 gold 1 within 0%
+    blend moss 1 drop cyan 3 lime 3 gold 2 within 0%
+    blend plum 2 drops red 2 blue 1 water 1 within 0%
+    blend mauve 1 drop red 3 blue 3 water 2 within 0%
+    blend sky 1 drop blue 1 water 1 within 0%
+    blend lilac 1 drop red 3 blue 3 water 2 within 0%
+    """)
+
+  // Plum left #6, and mauve left #10.
+  expect printed.contains("deliver 1 from #6 as sky\n  16. deliver 1 from #10 as lilac\n")
+  expect printed == pinned("spares_of_separate_blends")
 }
