@@ -144,3 +144,46 @@ test "two blends that are made separately are named on one line" {
   )
   expect printed == pinned("two_made_separately")
 }
+
+test "a dye that's left out gets a warning" {
+  printed = report_for("""
+    stock red water
+    blend pink 2 drops red 1% water 99% within 1%
+    """)
+
+  expect printed.ends_with("Warning: left out of pink: red\n")
+  expect printed == pinned("one_warning")
+}
+
+test "a blend has one warning, which names its dyes in the stock's order, even the rest" {
+  printed = report_for("""
+    stock red blue gold water
+    blend sky 2 drops blue 25% red 0.5% water rest within 2%
+    blend leaf 2 drops blue 1 gold 1 within 0%
+    blend mud 1 drop water rest gold 49% blue 49% red 1% within 2%
+    """)
+
+  expect printed.ends_with("Warning: left out of sky: red\nWarning: left out of mud: red water\n")
+  expect printed == pinned("two_warnings")
+}
+
+test "the warnings come after the blends that were made separately, and before the wells" {
+  printed = report_for(
+    """
+      stock a b c
+      blend p 2 drops a 3 b 5 c 8 within 0%
+      blend q 1 drop a 3 b 7 c 6 within 0%
+      blend r 2 drops a 5 b 15 c 12 within 0%
+      blend tint 1 drop c 1 a 50 b 49 within 1%
+      """,
+    reuse_wells: true,
+  )
+
+  expect printed.ends_with("""
+    Made separately, since sharing would take more of some dye: q r
+    Warning: left out of tint: c
+    Needs 13 wells.
+
+    """)
+  expect printed == pinned("every_closing_line")
+}

@@ -196,3 +196,44 @@ test "later blends use the spares that it passed over, and those that it left" {
   expect printed.contains("deliver 1 from #6 as sky\n  16. deliver 1 from #10 as lilac\n")
   expect printed == pinned("spares_of_separate_blends")
 }
+
+test "a blend tops up the oldest spare's well, once the newer spares are gone" {
+  printed = report_for("""
+    stock a b c
+    blend p 2 drops a 3 b 5 c 8 within 0%
+    blend q 1 drop a 3 b 7 c 6 within 0%
+    blend r 2 drops a 5 b 15 c 12 within 0%
+    blend h0 1 drop a 1 b 1 within 0%
+    blend h1 1 drop a 1 b 1 within 0%
+    blend h2 3 drops a 1 b 1 within 0%
+    """)
+
+  // Each of p, q and r leaves a half and half, in #1, #6 and #11.
+  expect printed.contains("mix 1 x (#13 + #3) -> 2 in #1: a 1/2, b 1/2\n")
+  expect printed.contains("deliver 3 from #1 as h2\n")
+  expect printed == pinned("oldest_spare_topped_up")
+}
+
+test "the spares are used newest first, and none is passed over" {
+  printed = report_for(
+    """
+      stock a b c
+      blend p 2 drops a 3 b 5 c 8 within 0%
+      blend q 1 drop a 3 b 7 c 6 within 0%
+      blend r 2 drops a 5 b 15 c 12 within 0%
+      blend h0 1 drop a 1 b 1 within 0%
+      blend h1 1 drop a 1 b 1 within 0%
+      blend h2 1 drop a 1 b 1 within 0%
+      blend h3 1 drop a 1 b 1 within 0%
+      """,
+    reuse_wells: true,
+  )
+
+  // Each of p, q and r leaves a half and half, in #1, #5 and #9.
+  expect printed.contains("""
+    deliver 1 from #9 as h0
+      20. deliver 1 from #5 as h1
+      21. deliver 1 from #1 as h2
+    """)
+  expect printed == pinned("newest_spare_first")
+}

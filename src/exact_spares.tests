@@ -1,172 +1,0 @@
-// Whole reports, as the owner gave them, for orders that leave three spares of one composition.
-import ./report_helpers { report_for }
-
-test "a blend tops up the oldest spare's well, once the newer spares are gone" {
-  printed = report_for("""
-    stock a b c
-    blend p 2 drops a 3 b 5 c 8 within 0%
-    blend q 1 drop a 3 b 7 c 6 within 0%
-    blend r 2 drops a 5 b 15 c 12 within 0%
-    blend h0 1 drop a 1 b 1 within 0%
-    blend h1 1 drop a 1 b 1 within 0%
-    blend h2 3 drops a 1 b 1 within 0%
-    """)
-
-  expect printed == """
-    Steps
-      1. mix 1 x (a + b) -> 2 in #1: a 1/2, b 1/2
-      2. mix 1 x (a + #1) -> 2 in #2: a 3/4, b 1/4
-      3. mix 1 x (b + #2) -> 2 in #3: a 3/8, b 5/8
-      4. mix 1 x (c + #3) -> 2 in #4: a 3/16, b 5/16, c 1/2
-      5. deliver 2 from #4 as p
-      6. mix 1 x (b + c) -> 2 in #5: b 1/2, c 1/2
-      7. mix 1 x (a + b) -> 2 in #6: a 1/2, b 1/2
-      8. mix 1 x (a + #6) -> 2 in #7: a 3/4, b 1/4
-      9. mix 1 x (#5 + #7) -> 2 in #8: a 3/8, b 3/8, c 1/4
-      10. mix 1 x (#5 + #8) -> 2 in #9: a 3/16, b 7/16, c 3/8
-      11. deliver 1 from #9 as q
-      12. mix 1 x (b + c) -> 2 in #10: b 1/2, c 1/2
-      13. mix 1 x (a + b) -> 2 in #11: a 1/2, b 1/2
-      14. mix 1 x (b + #11) -> 2 in #12: a 1/4, b 3/4
-      15. mix 1 x (a + #12) -> 2 in #13: a 5/8, b 3/8
-      16. mix 1 x (#10 + #13) -> 2 in #14: a 5/16, b 7/16, c 1/4
-      17. mix 1 x (#10 + #14) -> 2 in #15: a 5/32, b 15/32, c 3/8
-      18. deliver 2 from #15 as r
-      19. deliver 1 from #11 as h0
-      20. deliver 1 from #6 as h1
-      21. mix 1 x (#13 + #3) -> 2 in #1: a 1/2, b 1/2
-      22. deliver 3 from #1 as h2
-
-    Delivered
-      p: 2 drops, within 0%
-        a 3/16 = 18.75% (wanted 3 in 16)
-        b 5/16 = 31.25% (wanted 5 in 16)
-        c 1/2 = 50% (wanted 8 in 16)
-      q: 1 drop, within 0%
-        a 3/16 = 18.75% (wanted 3 in 16)
-        b 7/16 = 43.75% (wanted 7 in 16)
-        c 3/8 = 37.5% (wanted 6 in 16)
-      r: 2 drops, within 0%
-        a 5/32 = 15.625% (wanted 5 in 32)
-        b 15/32 = 46.875% (wanted 15 in 32)
-        c 3/8 = 37.5% (wanted 12 in 32)
-      h0: 1 drop, within 0%
-        a 1/2 = 50% (wanted 1 in 2)
-        b 1/2 = 50% (wanted 1 in 2)
-      h1: 1 drop, within 0%
-        a 1/2 = 50% (wanted 1 in 2)
-        b 1/2 = 50% (wanted 1 in 2)
-      h2: 3 drops, within 0%
-        a 1/2 = 50% (wanted 1 in 2)
-        b 1/2 = 50% (wanted 1 in 2)
-
-    Waste
-      1 in #2: a 3/4, b 1/4
-      1 in #7: a 3/4, b 1/4
-      1 in #8: a 3/8, b 3/8, c 1/4
-      1 in #9: a 3/16, b 7/16, c 3/8
-      1 in #12: a 1/4, b 3/4
-      1 in #14: a 5/16, b 7/16, c 1/4
-
-    Stock, in drops
-      dye  used  delivered  wasted  if separate
-      a       6      3 3/8   2 5/8           10
-      b       7      4 1/2   2 1/2           11
-      c       3      2 1/8     7/8            3
-
-    Used 16 drops of stock: 10 delivered and 6 wasted.
-    Sharing saves 8 drops.
-    Made separately, since sharing would take more of some dye: q r
-
-    """
-}
-
-test "the spares are used newest first, and none is passed over" {
-  printed = report_for(
-    """
-      stock a b c
-      blend p 2 drops a 3 b 5 c 8 within 0%
-      blend q 1 drop a 3 b 7 c 6 within 0%
-      blend r 2 drops a 5 b 15 c 12 within 0%
-      blend h0 1 drop a 1 b 1 within 0%
-      blend h1 1 drop a 1 b 1 within 0%
-      blend h2 1 drop a 1 b 1 within 0%
-      blend h3 1 drop a 1 b 1 within 0%
-      """,
-    reuse_wells: true,
-  )
-
-  expect printed == """
-    Steps
-      1. mix 1 x (a + b) -> 2 in #1: a 1/2, b 1/2
-      2. mix 1 x (a + #1) -> 2 in #2: a 3/4, b 1/4
-      3. mix 1 x (b + #2) -> 2 in #3: a 3/8, b 5/8
-      4. mix 1 x (c + #3) -> 2 in #4: a 3/16, b 5/16, c 1/2
-      5. deliver 2 from #4 as p
-      6. mix 1 x (b + c) -> 2 in #4: b 1/2, c 1/2
-      7. mix 1 x (a + b) -> 2 in #5: a 1/2, b 1/2
-      8. mix 1 x (a + #5) -> 2 in #6: a 3/4, b 1/4
-      9. mix 1 x (#4 + #6) -> 2 in #7: a 3/8, b 3/8, c 1/4
-      10. mix 1 x (#4 + #7) -> 2 in #8: a 3/16, b 7/16, c 3/8
-      11. deliver 1 from #8 as q
-      12. mix 1 x (b + c) -> 2 in #4: b 1/2, c 1/2
-      13. mix 1 x (a + b) -> 2 in #9: a 1/2, b 1/2
-      14. mix 1 x (b + #9) -> 2 in #10: a 1/4, b 3/4
-      15. mix 1 x (a + #10) -> 2 in #11: a 5/8, b 3/8
-      16. mix 1 x (#4 + #11) -> 2 in #12: a 5/16, b 7/16, c 1/4
-      17. mix 1 x (#4 + #12) -> 2 in #13: a 5/32, b 15/32, c 3/8
-      18. deliver 2 from #13 as r
-      19. deliver 1 from #9 as h0
-      20. deliver 1 from #5 as h1
-      21. deliver 1 from #1 as h2
-      22. mix 1 x (#11 + #3) -> 2 in #1: a 1/2, b 1/2
-      23. deliver 1 from #1 as h3
-
-    Delivered
-      p: 2 drops, within 0%
-        a 3/16 = 18.75% (wanted 3 in 16)
-        b 5/16 = 31.25% (wanted 5 in 16)
-        c 1/2 = 50% (wanted 8 in 16)
-      q: 1 drop, within 0%
-        a 3/16 = 18.75% (wanted 3 in 16)
-        b 7/16 = 43.75% (wanted 7 in 16)
-        c 3/8 = 37.5% (wanted 6 in 16)
-      r: 2 drops, within 0%
-        a 5/32 = 15.625% (wanted 5 in 32)
-        b 15/32 = 46.875% (wanted 15 in 32)
-        c 3/8 = 37.5% (wanted 12 in 32)
-      h0: 1 drop, within 0%
-        a 1/2 = 50% (wanted 1 in 2)
-        b 1/2 = 50% (wanted 1 in 2)
-      h1: 1 drop, within 0%
-        a 1/2 = 50% (wanted 1 in 2)
-        b 1/2 = 50% (wanted 1 in 2)
-      h2: 1 drop, within 0%
-        a 1/2 = 50% (wanted 1 in 2)
-        b 1/2 = 50% (wanted 1 in 2)
-      h3: 1 drop, within 0%
-        a 1/2 = 50% (wanted 1 in 2)
-        b 1/2 = 50% (wanted 1 in 2)
-
-    Waste
-      1 in #1: a 1/2, b 1/2
-      1 in #2: a 3/4, b 1/4
-      1 in #6: a 3/4, b 1/4
-      1 in #7: a 3/8, b 3/8, c 1/4
-      1 in #8: a 3/16, b 7/16, c 3/8
-      1 in #10: a 1/4, b 3/4
-      1 in #12: a 5/16, b 7/16, c 1/4
-
-    Stock, in drops
-      dye  used  delivered  wasted  if separate
-      a       6      2 7/8   3 1/8           10
-      b       7          4       3           11
-      c       3      2 1/8     7/8            3
-
-    Used 16 drops of stock: 9 delivered and 7 wasted.
-    Sharing saves 8 drops.
-    Made separately, since sharing would take more of some dye: q r
-    Needs 13 wells.
-
-    """
-}
