@@ -1,5 +1,6 @@
 import big { Integer }
 import ./blend { Percentage, Weight, hundred_percent }
+import ./report_helpers { pinned, report_for }
 import ./samples { percent, pieces, ratio, relative_target, target, with_leeways }
 
 test "a tighter tolerance takes more bits" {
@@ -149,4 +150,53 @@ test "with up to eight dyes, each depth is used down to its tightest tolerance, 
     numerators = List.filled_by(weights.size, dye => drop.share(dye) / (whole / size))
     expect wide_error(numerators, size, weights) == least_rounding_error(size, weights)
   }
+}
+
+test "a relative tolerance holds a faint dye as well as a strong one" {
+  printed = report_for("""
+    stock dye water
+    blend tenth 2 drops dye 1 water 9 within 10%rel
+    blend hundredth 2 drops dye 1 water 99 within 10%rel
+    blend edge 1 drop dye 1 water 4 within 25.0%rel
+    """)
+
+  expect printed.contains("dye 3/32 = 9.375% (wanted 1 in 10)")
+  expect printed.contains("dye 5/512 = 0.9765625% (wanted 1 in 100)")
+  expect printed == pinned("relative_tolerance")
+}
+
+test "a dye's own tolerance may be looser or tighter than the blend's" {
+  printed = report_for("""
+    stock red blue gold water
+    blend tint 2 drops red 1 blue 1 gold 1 water 47 within 60%rel except water 10%
+    blend dusk 2 drops water 37.5% blue 37.5% red 25% within 20% except red 0%
+    """)
+
+  expect printed.contains("water 29/32 = 90.625% (wanted 47 in 50, within 10%)")
+  expect printed.contains("red 1/4 = 25% (wanted 25%, within 0%)")
+  expect printed == pinned("own_tolerances")
+}
+
+test "jade holds its gold closely, and is made up with water" {
+  printed = report_for("""
+    stock blue gold water
+    blend jade 2 drops blue 30% gold 0.5% water rest within 2% except gold 5%rel
+    """)
+
+  expect printed.contains("gold 5/1024 = 0.48828125% (wanted 0.5%, within 5%rel)")
+  expect printed.contains("water 699/1024 = 68.26171875% (wanted 69.5%, the rest)")
+  expect printed == pinned("jade")
+}
+
+test "the rest may get nothing, or everything" {
+  printed = report_for("""
+    stock red blue gold water
+    blend full 2 drops red 49% blue 45% gold 5% water rest within 6% except gold 25%rel
+    blend bold 1 drop water rest red 50% within 50%
+    blend clear 1 drop water rest within 0%
+    """)
+
+  expect printed.contains("water 0 = 0% (wanted 50%, the rest)")
+  expect printed.contains("water 1 = 100% (wanted 100%, the rest)")
+  expect printed == pinned("rest_gets_nothing_or_all")
 }

@@ -1,3 +1,4 @@
+import ./report_helpers { pinned, report_for }
 import ./samples { percent, target, with_leeways }
 
 test "an order with every kind of line" {
@@ -188,4 +189,16 @@ test "a wrong rest is refused" {
   expect mistake_in("blend x 1 drop a rest b 100% within 1%") == "nothing is left for the rest"
   expect mistake_in("blend x 1 drop a 30% b rest within 1% except b 1%")
     == "b is the rest, so it can't have a tolerance"
+}
+
+test "dyes may be called rest, within and except" {
+  printed = report_for("""
+    stock within except rest
+    blend odd 2 drops rest rest within 25% except 25% within 0% except within 1%rel except 1%
+    """)
+
+  expect printed.contains("within 1/4 = 25% (wanted 25%, within 1%rel)")
+  expect printed.contains("except 1/4 = 25% (wanted 25%, within 1%)")
+  expect printed.contains("rest 1/2 = 50% (wanted 50%, the rest)")
+  expect printed == pinned("keywords_as_dyes")
 }

@@ -237,3 +237,16 @@ test "the spares are used newest first, and none is passed over" {
     """)
   expect printed == pinned("newest_spare_first")
 }
+
+test "blends with a rest share, and are made separately, like any others" {
+  printed = report_for("""
+    stock red blue water
+    blend plum 2 drops red 50% blue 25% water rest within 1%rel
+    blend mauve 1 drop red 37% blue 38% water rest within 5%rel
+    blend sky 1 drop blue 48% water rest within 5%rel
+    """)
+
+  expect printed.contains("deliver 1 from #1 as sky\n")
+  expect printed.ends_with("Made separately, since sharing would take more of some dye: mauve\n")
+  expect printed == pinned("rests_share")
+}
