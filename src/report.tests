@@ -187,3 +187,49 @@ test "the warnings come after the blends that were made separately, and before t
     """)
   expect printed == pinned("every_closing_line")
 }
+
+test "with wells reused, the waste is listed by the new numbers" {
+  printed = report_for(
+    """
+      stock red blue water
+      blend sky 3 drops blue 50% water 50% within 1%
+      blend mist 1 drop blue 12% water 88% within 1%
+      """,
+    reuse_wells: true,
+  )
+
+  expect printed.contains("Waste\n  1 in #1: blue 1/8, water 7/8\n  1 in #2: blue 1/4, water 3/4\n")
+  expect printed == pinned("waste_by_new_numbers")
+}
+
+test "the count of wells comes after the blends that were made separately" {
+  printed = report_for(
+    """
+      stock red blue water
+      blend plum 2 drops red 2 blue 1 water 1 within 0%
+      blend mauve 2 drops red 3 blue 3 water 2 within 0%
+      blend sky 6 drops blue 1 water 1 within 0%
+      """,
+    reuse_wells: true,
+  )
+
+  expect printed.ends_with("of some dye: mauve\nNeeds 4 wells.\n")
+  expect printed == pinned("well_count_comes_last")
+}
+
+test "a plan with no mixes needs no wells" {
+  printed = report_for(
+    """
+      stock red blue water
+      blend blank 3 drops water 100% within 0%
+      """,
+    reuse_wells: true,
+  )
+
+  expect printed.ends_with("Needs 0 wells.\n")
+  expect printed == pinned("no_wells")
+}
+
+test "an empty order needs no wells" {
+  expect report_for("", reuse_wells: true).ends_with("Sharing saves 0 drops.\nNeeds 0 wells.\n")
+}

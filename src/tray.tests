@@ -1,5 +1,6 @@
 import random
 import ./composition
+import ./report_helpers { pinned, report_for }
 import ./samples { deliver_step, mix_step }
 
 const water = Source.stock(0)
@@ -112,4 +113,117 @@ test "any plan gets the places that a plain search finds" (seed: u32) {
   }
 
   expect tray_for(steps).places == plain_places(steps)
+}
+
+test "a chain of mixes takes turns in two wells" {
+  printed = report_for(
+    """
+      stock red water
+      blend pink 8 drops red 1 water 7 within 0%
+      """,
+    reuse_wells: true,
+  )
+
+  expect printed.contains("mix 4 x (water + #2) -> 8 in #1:")
+  expect printed.ends_with("Needs 2 wells.\n")
+  expect printed == pinned("chain_in_two_wells")
+}
+
+test "without the option, it takes three" {
+  printed = report_for("""
+    stock red water
+    blend pink 8 drops red 1 water 7 within 0%
+    """)
+
+  expect printed.contains("mix 4 x (water + #2) -> 8 in #3:")
+  expect not printed.contains("Needs")
+  expect printed == pinned("chain_in_three_wells")
+}
+
+test "a spare keeps its well until a later blend takes it" {
+  printed = report_for(
+    """
+      stock red blue water
+      blend pink 1 drop red 1 water 1 within 0%
+      blend plum 8 drops red 31% blue 25% water rest within 2%rel
+      blend sky 2 drops blue 1 water 1 within 0%
+      """,
+    reuse_wells: true,
+  )
+
+  // Pink's spare is in #1 until step 4.
+  expect printed.contains("3. mix 2 x (red + blue) -> 4 in #2:")
+  expect printed.contains("5. mix 2 x (water + #3) -> 4 in #1:")
+  expect printed == pinned("spare_keeps_its_well")
+}
+
+test "a mix that tops up a well still does" {
+  printed = report_for(
+    """
+      stock red blue water
+      blend pink 1 drop red 1 blue 1 water 2 within 0%
+      blend slate 6 drops red 1 blue 5 water 2 within 0%
+      """,
+    reuse_wells: true,
+  )
+
+  expect printed.contains("deliver 1 from #2 as pink\n  4. mix 1 x (#1 + water) -> 2 in #2:")
+  expect printed == pinned("top_up_keeps_its_well")
+}
+
+test "one well can do for several blends" {
+  printed = report_for(
+    """
+      stock red blue water
+      blend pink 2 drops red 1 water 1 within 0%
+      blend sky 4 drops blue 1 water 1 within 0%
+      blend violet 1 drop red 1 blue 1 within 0%
+      """,
+    reuse_wells: true,
+  )
+
+  expect printed.ends_with("Needs 1 well.\n")
+  expect printed == pinned("one_well")
+}
+
+test "a spare drop that's never used doesn't get into a later blend" {
+  printed = report_for(
+    """
+      stock red blue water
+      blend pink 1 drop red 1 water 1 within 0%
+      blend sky 2 drops blue 1 water 1 within 0%
+      """,
+    reuse_wells: true,
+  )
+
+  expect printed.starts_with("""
+    Steps
+      1. mix 1 x (red + water) -> 2 in #1: red 1/2, water 1/2
+      2. deliver 1 from #1 as pink
+      3. mix 1 x (blue + water) -> 2 in #2: blue 1/2, water 1/2
+      4. deliver 2 from #2 as sky
+    """)
+
+  expect printed.contains("Waste\n  1 in #1: red 1/2, water 1/2\n\n")
+  expect printed.ends_with("Needs 2 wells.\n")
+}
+
+test "a blend that's made separately isn't mixed with an earlier spare, even of the same dyes" {
+  printed = report_for(
+    """
+      stock red blue water
+      blend sky 2 drops blue 5 water 3 within 0%
+      blend mauve 1 drop red 6 blue 3 water 7 within 0%
+      """,
+    reuse_wells: true,
+  )
+
+  expect printed.contains("6. mix 1 x (blue + water) -> 2 in #4: blue 1/2, water 1/2\n")
+  expect printed.contains("Waste\n  1 in #1: blue 1/2, water 1/2\n")
+  expect printed.ends_with("of some dye: mauve\nNeeds 7 wells.\n")
+}
+
+test "a well has no capacity" {
+  expect report_for("stock a b\nblend x 1000000 drops a 1 b 1 within 0%", reuse_wells: true)
+    .ends_with("Needs 1 well.\n")
 }
