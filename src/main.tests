@@ -1,5 +1,6 @@
 // These tests run the real main on a simulated machine.
 import server/scenarios { CommandResult, run_command, start_command }
+import ./report_helpers { pinned }
 
 const sample_order = """
   # Every part of the format is here, since this is what the fuzzer damages.
@@ -96,12 +97,30 @@ test "a blend that no fractions fit refuses the whole order, for a true reason" 
       blend whisper 1 drop gold 1 water 999999999999999999 within 1%rel
       """)
       == refusal(1, no_fractions_for("whisper"))
+    expect run_command("", input: """
+      stock red water
+      blend pink 1 drop red 1 water 1 within 0%
+      blend third 1 drop red 1 water 2 within 0%
+      """)
+      == refusal(1, "equal mixes can't make third exactly, so it needs a tolerance above 0%")
     expect run_command("", input: "stock a b\nblend third 1 drop a 1 b 2 within 0% except a 9%")
       == refusal(1, no_fractions_for("third"))
     expect run_command("", input: "stock a b\nblend pink 1 drop a 30% b rest within 0%")
       == refusal(1, "equal mixes can't make pink exactly, so it needs a tolerance above 0%")
     expect run_command("", input: "stock a b\nblend third 1 drop a 1 b 2 within 0%rel")
       == refusal(1, "equal mixes can't make third exactly, so it needs a tolerance above 0%")
+  })
+}
+
+test "a file may have CR LF, comments, two stock lines and no last line ending" with scenarios {
+  with_tool(() => {
+    scenarios.write_file(
+      "order.txt",
+      "# Greys\r\nstock red blue\r\n\r\nstock gold  # a second line\r\n"
+        + "blend grey 3 drops gold 1 blue 1 red 1 within 5%",
+    )
+
+    expect run_command("order.txt") == CommandResult { exit_code: 0, stdout: pinned("grey") }
   })
 }
 

@@ -202,3 +202,33 @@ test "dyes may be called rest, within and except" {
   expect printed.contains("rest 1/2 = 50% (wanted 50%, the rest)")
   expect printed == pinned("keywords_as_dyes")
 }
+
+fn mistake_in_recipe(recipe: Str) -> Text {
+  _ = parse("stock red water\nblend pink 1 drop {recipe}\n") catch mistake {
+    expect mistake.line == 2
+    return mistake.message
+  }
+
+  "no mistake"
+}
+
+test "of several mistakes in the pairs, the first is reported, unless an amount is missing" {
+  expect mistake_in_recipe("gold 0% red within 1%") == "each dye needs one amount"
+  expect mistake_in_recipe("gold 0% within 1%") == "gold isn't in the stock above"
+  expect mistake_in_recipe("red rest water rest gold 1 within 1%") == "only one dye can be the rest"
+  expect mistake_in_recipe("red 60% water 60% gold 1% within 1%")
+    == "the amounts add up to more than 100%"
+  expect mistake_in_recipe("red rest water 3 gold 1 within 1%") == "gold isn't in the stock above"
+}
+
+test "then come the rest and the total, a repeated dye, the tolerance and the exceptions" {
+  expect mistake_in_recipe("water rest red 3 within 1%") == "a blend of parts can't have a rest"
+  expect mistake_in_recipe("red rest red 3 within 200%") == "a blend of parts can't have a rest"
+  expect mistake_in_recipe("red rest red 100% within 200%") == "nothing is left for the rest"
+  expect mistake_in_recipe("red 30% red 60% within 200% except water 1%")
+    == "the amounts add up to only 90%"
+  expect mistake_in_recipe("water 1 water 1 red 1 red 1 within 200%")
+    == "red is in this blend twice"
+  expect mistake_in_recipe("red 1 within 200% except water 1%")
+    == "expected 0% to 100%, with at most 16 decimal places, but found 200%"
+}

@@ -104,6 +104,18 @@ test "10^18 parts are shown as percentages, which say the same" {
     .contains("a 0 = 0% (wanted 0.0000000000000001%)\n    b 1 = 100% (wanted 99.9999999999999999%)")
 }
 
+test "10^18 parts are shown so even beside other parts in the same proportion" {
+  printed = report_for("""
+    stock red water
+    blend pink 2 drops red 250000000000000000 water 750000000000000000 within 0%
+    blend rose 2 drops red 25 water 75 within 0%
+    """)
+
+  expect printed.contains("pink: 2 drops, within 0%\n    red 1/4 = 25% (wanted 25%)\n")
+  expect printed.contains("rose: 2 drops, within 0%\n    red 1/4 = 25% (wanted 25 in 100)\n")
+  expect printed == pinned("parts_as_percentages")
+}
+
 test "the largest quantity is reported to its last digit" {
   expect report_for("stock a b\nblend x 999999999999999999 drops a 1 b 3 within 0%") == """
     Steps
@@ -231,5 +243,7 @@ test "a plan with no mixes needs no wells" {
 }
 
 test "an empty order needs no wells" {
-  expect report_for("", reuse_wells: true).ends_with("Sharing saves 0 drops.\nNeeds 0 wells.\n")
+  printed = report_for("", reuse_wells: true)
+  expect printed.ends_with("Sharing saves 0 drops.\nNeeds 0 wells.\n")
+  expect printed == pinned("empty_order")
 }

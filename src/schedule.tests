@@ -15,6 +15,17 @@ test "two blends share a half" {
   expect schedule.outcome.stock_used == [2, 2] and schedule.stock_if_separate == [3, 3]
 }
 
+test "a blend can be made entirely from another's spare drops" {
+  printed = report_for("""
+    stock red water
+    blend pink  2 drops  red 30% water 70%  within 2%
+    blend rose  2 drops  red 4 water 5      within 1%
+    """)
+
+  expect printed.contains("deliver 2 from #4 as pink\n  6. mix 1 x (#3 + #2) -> 2 in #5:")
+  expect printed == pinned("pink_and_rose")
+}
+
 test "a blend that can't be exact is named" {
   expect make(order.parse("stock a b\nblend third 1 drop a 1 b 2 within 0%")) fails Impossible {
     blend: "third",
@@ -195,6 +206,20 @@ test "later blends use the spares that it passed over, and those that it left" {
   // Plum left #6, and mauve left #10.
   expect printed.contains("deliver 1 from #6 as sky\n  16. deliver 1 from #10 as lilac\n")
   expect printed == pinned("spares_of_separate_blends")
+}
+
+test "a blend takes only the newest of several spares, and tops up its well" {
+  printed = report_for("""
+    stock a b c
+    blend p 2 drops a 3 b 5 c 8 within 0%
+    blend q 1 drop a 3 b 7 c 6 within 0%
+    blend r 2 drops a 5 b 15 c 12 within 0%
+    blend x0 2 drops a 1 b 1 within 0%
+    """)
+
+  // Each of p, q and r leaves a half and half, in #1, #6 and #11.
+  expect printed.contains("-> 2 in #11: a 1/2, b 1/2\n  20. deliver 2 from #11 as x0\n")
+  expect printed == pinned("newest_spare_topped_up")
 }
 
 test "a blend tops up the oldest spare's well, once the newer spares are gone" {
