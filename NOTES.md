@@ -64,6 +64,7 @@ These are the ones that SPEC.md and README.md don't give.
 ### The report
 - It shows a tolerance beside each dye that's named after `except`, even if it's the same as the
   blend's.
+- It shows a blend of exactly 10^18 parts in percentages.
 - It always has a "Sharing saves" line, even for 0 drops, and that's exact at any size. Then come
   the "Made separately" line, the warnings and the "Needs 2 wells." line, if it has them. Blends are
   named in the order listed, and dyes in the stock's order.

@@ -2,53 +2,50 @@
 import unicode
 import ./blend { Blend, Leeway, Target, hundred_percent }
 import ./composition { Composition, whole }
-import ./dispenser { Drops }
+import ./dispenser { Dispenser, Drops }
+import ./numbering { AsPlanned, Numbering }
 import ./numbers
 import ./order { Order }
-import ./plan { Source, Step, Well }
+import ./plan { Source, Step }
 import ./schedule { Schedule }
-import ./tray { Tray }
+import ./tray
 
 // Passes the report to `print` a piece at a time, since it can be far longer than the order.
 pub fn write<E>(schedule: Schedule, print: fn([u8]) fails E, reuse_wells: Bool = false) {
+  wells = schedule.outcome.wells
+  if reuse_wells {
+    fitted = tray.fit(schedule.steps, wells)
+    write_numbered(schedule, fitted, print)
+    print(wells_line(fitted.count()))
+  } else {
+    write_numbered(schedule, AsPlanned { well_count: wells.size }, print)
+  }
+}
+
+fn write_numbered<E>(schedule: Schedule, numbering: any Numbering, print: fn([u8]) fails E) {
   order = schedule.order
   outcome = schedule.outcome
-  reused: Tray? = if reuse_wells { tray.fit(schedule.steps, outcome.wells) } else { none }
   write_section("Steps", schedule.steps.size, print, (edit out, at) => {
     out.add("  {at + 1}. ")
-    add_step(edit out, schedule.steps[at], order, outcome.wells, reused)
+    add_step(edit out, schedule.steps[at], order, outcome.wells, numbering)
   })
 
   write_section("\nDelivered", order.blends.size, print, (edit out, at) => {
     add_blend(edit out, order.blends[at], outcome.delivered[at], order.dyes)
   })
 
-  place_count = reused?.occupants.size else outcome.wells.size
-  write_section("\nWaste", place_count, print, (edit out, place) => {
-    well = if reused is some(fitted) { fitted.occupants[place] } else { place }
-    add_waste(edit out, well_number(well, reused), outcome.wells[well], order.dyes)
+  write_section("\nWaste", numbering.count(), print, (edit out, at) => {
+    number = at + 1
+    add_waste(edit out, number, outcome.wells[numbering.last_well(number)], order.dyes)
   })
 
-  print("\nStock, in drops\n{stock_table(schedule)}\n{verdict(schedule)}\n")
-  if not schedule.made_separately.is_empty() {
-    names = schedule.made_separately.map(at => order.blends[at].name).join(" ")
-    print("Made separately, since sharing would take more of some dye: {names}\n")
-  }
-
+  print("\nStock, in drops\n{stock_table(schedule)}\n")
+  print(totals_line(outcome))
+  print(saving_line(schedule))
+  if made_separately_line(schedule) is some(line) { print(line) }
   for at, blend in order.blends {
-    left_out = blend.target.left_out_of(outcome.delivered[at].contents)
-    if left_out.is_empty() { continue }
-    print("Warning: left out of {blend.name}: {left_out.map(dye => order.dyes[dye]).join(" ")}\n")
+    if warning_line(blend, outcome.delivered[at].contents, order.dyes) is some(line) { print(line) }
   }
-
-  if reuse_wells {
-    print("Needs {place_count} {if place_count == 1 { "well" } else { "wells" }}.\n")
-  }
-}
-
-// The number that the user sees. Unless wells are reused, each has a place to itself.
-fn well_number(well: Well, reused: Tray?) -> Int {
-  if reused is some(fitted) { fitted.places[well] + 1 } else { well + 1 }
 }
 
 // Prints a heading, and then the lines that `add_item` adds for each item, if there are any.
@@ -70,19 +67,19 @@ fn write_section<E>(
   if is_empty { print("  none\n") }
 }
 
-fn add_step(edit out: Text, step: Step, order: Order, wells: [Drops], reused: Tray?) {
+fn add_step(edit out: Text, step: Step, order: Order, wells: [Drops], numbering: any Numbering) {
   match step {
     :mix(mix) => {
       out.add("mix {mix.times} x (")
-      add_source(edit out, mix.left, order.dyes, reused)
+      add_source(edit out, mix.left, order.dyes, numbering)
       out.add(" + ")
-      add_source(edit out, mix.right, order.dyes, reused)
-      out.add(") -> {2 * mix.times} in #{well_number(mix.into, reused)}: ")
+      add_source(edit out, mix.right, order.dyes, numbering)
+      out.add(") -> {2 * mix.times} in #{numbering.number_of(mix.into)}: ")
       add_composition(edit out, wells[mix.into].contents, order.dyes)
     }
     :deliver(delivery) => {
       out.add("deliver {delivery.drops} from ")
-      add_source(edit out, delivery.from, order.dyes, reused)
+      add_source(edit out, delivery.from, order.dyes, numbering)
       out.add(" as {order.blends[delivery.blend].name}")
     }
   }
@@ -91,10 +88,10 @@ fn add_step(edit out: Text, step: Step, order: Order, wells: [Drops], reused: Tr
 }
 
 // A well can't be mistaken for a dye, since no name has a #.
-fn add_source(edit out: Text, source: Source, dyes: [Text], reused: Tray?) {
+fn add_source(edit out: Text, source: Source, dyes: [Text], numbering: any Numbering) {
   match source {
     :stock(dye) => out.add(dyes[dye])
-    :well(well) => out.add("#{well_number(well, reused)}")
+    :well(well) => out.add("#{numbering.number_of(well)}")
   }
 }
 
@@ -119,6 +116,8 @@ fn add_blend(edit out: Text, blend: Blend, drops: Drops, dyes: [Text]) {
   }
 }
 
+// A Target doesn't record how its amounts were written, but percentages always add up to
+// `hundred_percent`. Parts only do if there are 10^18, and then the percentages say just the same.
 fn weight_text(weight: Int, target: Target) -> Text {
   if target.total == hundred_percent { return numbers.percent_text(weight) }
   "{weight} in {target.total}"
@@ -159,16 +158,35 @@ fn stock_table(schedule: Schedule) -> Text {
   unicode.format_table(rows, [:left, :right, :right, :right, :right])
 }
 
-fn verdict(schedule: Schedule) -> Text {
-  spec saving = schedule.stock_if_separate.sum() - schedule.outcome.stock_used.sum()
-  claim result.ends_with("\nSharing saves {count_text(saving)}.")
-
-  outcome = schedule.outcome
+fn totals_line(outcome: Dispenser) -> Text {
   used = outcome.stock_used.sum()
   delivered = outcome.delivered.sum(drops => drops.count)
   wasted = outcome.wells.sum(drops => drops.count)
-  totals = "Used {count_text(used)} of stock: {delivered} delivered and {wasted} wasted."
-  "{totals}\nSharing saves {count_text(schedule.stock_if_separate.sum() - used)}."
+  "Used {count_text(used)} of stock: {delivered} delivered and {wasted} wasted.\n"
+}
+
+fn saving_line(schedule: Schedule) -> Text {
+  spec saving = schedule.stock_if_separate.sum() - schedule.outcome.stock_used.sum()
+  claim result == "Sharing saves {count_text(saving)}.\n"
+
+  used = schedule.outcome.stock_used.sum()
+  "Sharing saves {count_text(schedule.stock_if_separate.sum() - used)}.\n"
+}
+
+fn made_separately_line(schedule: Schedule) -> Text? {
+  if schedule.made_separately.is_empty() { return none }
+  names = schedule.made_separately.map(at => schedule.order.blends[at].name).join(" ")
+  "Made separately, since sharing would take more of some dye: {names}\n"
+}
+
+fn warning_line(blend: Blend, delivered: Composition, dyes: [Text]) -> Text? {
+  left_out = blend.target.left_out_of(delivered)
+  if left_out.is_empty() { return none }
+  "Warning: left out of {blend.name}: {left_out.map(dye => dyes[dye]).join(" ")}\n"
+}
+
+fn wells_line(count: Size) -> Text {
+  if count == 1 { "Needs 1 well.\n" } else { "Needs {count} wells.\n" }
 }
 
 fn count_text(drops: i128) -> Text {
