@@ -39,7 +39,9 @@ These are the ones that SPEC.md and README.md don't give.
   pair, and after `except` a dye that's named twice, isn't in the blend or is its rest.
 - An amount that ends in `%rel` is told that it's only for a tolerance, whatever comes before the
   `%rel`, unless a mistake earlier in the line is reported first.
-- One mistake refuses the whole order, and no plan is printed.
+- One mistake refuses the whole order, and no plan is printed. Only the first that's found is
+  reported. A blend's pairs are checked from the left, and then its rest, its total, any repeated
+  dye, its tolerance and its exceptions.
 - An order with no blends gives an empty plan.
 
 ### Choosing fractions

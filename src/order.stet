@@ -33,6 +33,21 @@ type Parser {
     every wanted in blend.target.ingredients { wanted.dye < @dyes.size }
   }
 
+// A blend's amounts, while they're being read. They're in the order that they were written.
+type Amounts {
+  in_percent: Bool,
+  ingredients: List<Ingredient> = [],
+  total: Int = 0,
+  rest: Dye? = none,
+}
+  claim @total == @ingredients.sum(ingredient => ingredient.weight) and @total <= hundred_percent
+
+// Each dye is in the stock, and the rest hasn't been worked out.
+spec fn Amounts.are_as_written(self, dye_count: Size) -> Bool {
+  (every wanted in @ingredients { wanted.dye < dye_count and wanted.leeway is :usual })
+    and if @rest is some(dye) { dye < dye_count }
+}
+
 pub fn parse(text: Str) -> Order {
   claim never panics
 
@@ -109,70 +124,104 @@ fn find_except(words: [Str]) -> Size? {
   none
 }
 
-// `amounts` has each dye's name, followed by its amount.
-fn Parser.read_target(self, amounts: [Str], tolerance: Str) -> Target {
-  require amounts.size > 0
+// `pairs` has each dye's name, followed by its amount. The order of these steps decides which of
+// several mistakes is reported.
+fn Parser.read_target(self, pairs: [Str], tolerance: Str) -> Target {
+  require pairs.size > 0
   claim never panics
   claim if succeeds {
     every wanted in result.ingredients { wanted.dye < @dyes.size }
   }
 
-  if amounts.size % 2 != 0 { fail Problem { message: "each dye needs one amount" } }
+  var amounts = @read_amounts(pairs)
+  amounts.work_out_rest()
+  amounts.check_total()
 
-  // The first number says which kind they all are. A rest that's alone is 100%.
-  first_number = if amounts[1] == "rest" { 3 } else { 1 }
-  in_percent = first_number > amounts.size or amounts[first_number].ends_with("%")
-  var ingredients = List<Ingredient>(), total = 0, rest: Dye? = none
-  for at in 0..amounts.size by 2 {
-    invariant total == ingredients.sum(ingredient => ingredient.weight) and total <= hundred_percent
-    invariant at == 0 or total > 0 or rest is not none
-    invariant every wanted in ingredients { wanted.dye < @dyes.size and wanted.leeway is :usual }
-    invariant if rest is some(dye) { dye < @dyes.size }
-
-    name = amounts[at]
-    dye = @dyes.get(name) else fail Problem { message: "{name} isn't in the stock above" }
-    if amounts[at + 1] == "rest" {
-      if rest is not none { fail Problem { message: "only one dye can be the rest" } }
-      rest = dye
-      continue
-    }
-
-    weight = read_weight(amounts[at + 1], in_percent)
-    ingredients.push(Ingredient { dye, weight })
-    total += weight
-    if total > hundred_percent {
-      limit = if in_percent { "100%" } else { "10^18 parts" }
-      fail Problem { message: "the amounts add up to more than {limit}" }
-    }
-  }
-
-  if rest is some(dye) {
-    if not in_percent {
-      fail Problem { message: "a blend of parts can't have a rest" }
-    }
-
-    if total == hundred_percent { fail Problem { message: "nothing is left for the rest" } }
-    ingredients.push(Ingredient { dye, weight: hundred_percent - total, leeway: :rest })
-    total = hundred_percent
-  }
-
-  if in_percent and total < hundred_percent {
-    fail Problem { message: "the amounts add up to only {numbers.percent_text(total)}" }
-  }
-
+  total = amounts.total
+  var ingredients = take amounts.ingredients
   prove ingredients.count(ingredient => ingredient.leeway is :rest) <= 1
   ingredients.sort_by(ingredient => ingredient.dye)
-  prove ingredients.sum(ingredient => ingredient.weight) == total and 1 <= total <= hundred_percent
-  for i in 1..ingredients.size {
-    invariant every k in 1..i { ingredients[k - 1].dye < ingredients[k].dye }
+  @check_no_repeats(ingredients)
+  Target { ingredients, total, tolerance: read_tolerance(tolerance) }
+}
 
-    dye = ingredients[i].dye
-    if dye == ingredients[i - 1].dye {
+fn Parser.read_amounts(self, pairs: [Str]) -> Amounts {
+  require pairs.size > 0
+  claim never panics
+  claim if succeeds {
+    result.are_as_written(@dyes.size) and (result.total > 0 or result.rest is not none)
+  }
+
+  if pairs.size % 2 != 0 { fail Problem { message: "each dye needs one amount" } }
+
+  var amounts = Amounts { in_percent: are_percentages(pairs) }
+  for at in 0..pairs.size by 2 {
+    invariant amounts.are_as_written(@dyes.size)
+    invariant at == 0 or amounts.total > 0 or amounts.rest is not none
+
+    name = pairs[at]
+    dye = @dyes.get(name) else fail Problem { message: "{name} isn't in the stock above" }
+    amounts.add(dye, pairs[at + 1])
+  }
+
+  amounts
+}
+
+// The first number says which kind they all are. A rest that's alone is 100%.
+fn are_percentages(pairs: [Str]) -> Bool {
+  for at in 1..pairs.size by 2 {
+    if pairs[at] != "rest" { return pairs[at].ends_with("%") }
+  }
+
+  true
+}
+
+fn Amounts.add(edit self, dye: Dye, word: Str) {
+  if word == "rest" {
+    if @rest is not none { fail Problem { message: "only one dye can be the rest" } }
+    @rest = dye
+    return
+  }
+
+  weight = read_weight(word, @in_percent)
+  if @total + weight > hundred_percent {
+    limit = if @in_percent { "100%" } else { "10^18 parts" }
+    fail Problem { message: "the amounts add up to more than {limit}" }
+  }
+
+  @ingredients.push(Ingredient { dye, weight })
+  @total += weight
+}
+
+// If there's a rest, it becomes an ingredient with what the others leave.
+fn Amounts.work_out_rest(edit self) {
+  dye = @rest else return
+  if not @in_percent {
+    fail Problem { message: "a blend of parts can't have a rest" }
+  }
+
+  if @total == hundred_percent { fail Problem { message: "nothing is left for the rest" } }
+  @ingredients.push(Ingredient { dye, weight: hundred_percent - @total, leeway: :rest })
+  @total = hundred_percent
+}
+
+fn Amounts.check_total(self) {
+  if @in_percent and @total < hundred_percent {
+    fail Problem { message: "the amounts add up to only {numbers.percent_text(@total)}" }
+  }
+}
+
+fn Parser.check_no_repeats(self, sorted: [Ingredient]) {
+  claim if succeeds {
+    every i in 1..sorted.size { sorted[i - 1].dye != sorted[i].dye }
+  }
+
+  for i in 1..sorted.size {
+    dye = sorted[i].dye
+    if dye == sorted[i - 1].dye {
       fail Problem { message: "{@dyes.key_at(dye)} is in this blend twice" }
     }
   }
-
-  Target { ingredients, total, tolerance: read_tolerance(tolerance) }
 }
 
 // `pairs` has each dye's name, followed by its own tolerance.
