@@ -124,7 +124,7 @@ fn dye_at(parts: [Part], at: Size) -> Int {
 // Returns the two compositions that this one is mixed from, in the tree that its bits describe.
 //
 // A bit that's worth 2^-n of a drop stands for a drop of stock that goes in n mixes before the end.
-// So any bits that are worth half a drop make up one side of the last mix, and the rest the other.
+// So any bits worth half a drop make up one side of the last mix, and those left make the other.
 pub fn Composition.halves(self) -> (Composition, Composition) {
   require @parts.size > 1
   claim never panics
@@ -202,12 +202,16 @@ pub spec fn Composition.has_room_for(self, other: Composition) -> Bool {
 pub fn Composition.complement(self, other: Composition) -> Composition? {
   claim never panics
   claim (result is not none) == @has_room_for(other)
-  claim if result is some(rest) { is_mix_of(self, other, rest) }
-  claim if result is some(rest) and other.depth() < @depth() { rest.depth() < @depth() } by {
-    if result is some(rest) and other.depth() < @depth() { rest_is_shallower(self, other, rest) }
+  claim if result is some(other_side) { is_mix_of(self, other, other_side) }
+  claim if result is some(other_side) and other.depth() < @depth() {
+    other_side.depth() < @depth()
+  } by {
+    if result is some(other_side) and other.depth() < @depth() {
+      complement_is_shallower(self, other, other_side)
+    }
   }
 
-  proof rest_fits(self, other)
+  proof complement_fits(self, other)
   var parts = List<Part>(), j = 0
   for at, part in @parts {
     invariant j <= other.parts.size and are_in_order(parts)

@@ -43,11 +43,11 @@ pub fn add_share_percent(edit out: Text, share: Int) {
 
   hundredfold = i128(share) * 100
   out.add_int(Int(hundredfold / whole))
-  var rest = u64(hundredfold % whole)
-  if rest > 0 { out.push('.') }
-  while rest > 0 {
-    out.add_int(Int(rest * 10 / whole))
-    rest = rest * 10 % whole
+  var remainder = u64(hundredfold % whole)
+  if remainder > 0 { out.push('.') }
+  while remainder > 0 {
+    out.add_int(Int(remainder * 10 / whole))
+    remainder = remainder * 10 % whole
   }
 
   out.push('%')
@@ -56,10 +56,10 @@ pub fn add_share_percent(edit out: Text, share: Int) {
 // Writes a number of shares as drops, such as 3 5/16.
 pub fn drops_text(shares: i128) -> Text {
   full_drops = shares / whole
-  rest = Int(shares % whole)
-  if rest == 0 { return "{full_drops}" }
+  remainder = Int(shares % whole)
+  if remainder == 0 { return "{full_drops}" }
 
   var text = if full_drops == 0 { "" } else { "{full_drops} " }
-  add_fraction(edit text, rest)
+  add_fraction(edit text, remainder)
   text
 }

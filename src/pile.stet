@@ -6,7 +6,7 @@ pub data Pile { top: Well, below: Frozen<Pile>? }
 
 // From the bottom up.
 pub spec fn Pile.wells(self) -> [Well] {
-  if @below is some(rest) { rest.wells() + [@top] } else { [@top] }
+  if @below is some(lower) { lower.wells() + [@top] } else { [@top] }
 }
 
 pub fn Pile.list(self) -> List<Well> {
@@ -15,12 +15,12 @@ pub fn Pile.list(self) -> List<Well> {
   claim result == @wells()
 
   var wells: List<Well> = [@top], next = @below
-  while next is some(rest) {
+  while next is some(lower) {
     invariant @wells() == (if next is some(left) { left.wells() } else { [] }) + wells.reversed()
     decreases if next is some(left) { left.wells().size } else { 0 }
 
-    wells.push(rest.top)
-    next = rest.below
+    wells.push(lower.top)
+    next = lower.below
   }
 
   wells.reverse()

@@ -214,7 +214,7 @@ fn Planner.append(edit self, blend: Size, own: Planner) {
   prove every well: Well { @set_aside(well) >= before.set_aside(well) }
   prove every contents: Composition {
     every well: Well {
-      if @spares.lists(contents, well) { @offers(:well(well), contents) }
+      if @spares.has_in_well(contents, well) { @offers(:well(well), contents) }
     }
   }
 }
@@ -262,13 +262,13 @@ fn Planner.deliver(edit self, blend: Size, request: Request) {
 // within about 60 levels.
 fn Planner.obtain(edit self, wanted: Composition, count: Quantity) -> Source {
   proved require @is_consistent() and @has_dyes_for(wanted) and @has_passed_none_over()
-  decreases if count == 1 and @spares.finds(wanted) { 0 } else { 2 * wanted.depth() + 2 }
+  decreases if count == 1 and @spares.has_undisplaced(wanted) { 0 } else { 2 * wanted.depth() + 2 }
   claim never panics except ["deep recursion"]
   claim terminates
   claim @extends(old self) and @offers(result, wanted) and @has_passed_none_over()
   claim @has_new_spares_below(
     old self,
-    if count == 1 and (old @spares).finds(wanted) { 0 } else { wanted.depth() + 1 },
+    if count == 1 and (old @spares).has_undisplaced(wanted) { 0 } else { wanted.depth() + 1 },
   )
   claim every well: Well {
     @set_aside(well) == (old self).set_aside(well) + from_well(result, well, count)
@@ -294,7 +294,7 @@ fn Planner.obtain(edit self, wanted: Composition, count: Quantity) -> Source {
 
 fn Planner.obtain_inputs(edit self, wanted: Composition, times: Quantity) -> (Source, Source) {
   proved require @is_consistent() and @has_dyes_for(wanted) and @has_passed_none_over()
-  proved require wanted.parts.size > 1 and not @spares.finds(wanted)
+  proved require wanted.parts.size > 1 and not @spares.has_undisplaced(wanted)
   decreases 2 * wanted.depth() + 1
   claim never panics except ["deep recursion"]
   claim terminates
@@ -314,14 +314,14 @@ fn Planner.obtain_inputs(edit self, wanted: Composition, times: Quantity) -> (So
 
   // A spare is a single drop, so it can only replace the tree if there's a single mix to do.
   if times == 1 and @spares.remove_best_side(wanted) is some(shortcut) {
-    rest_source = @obtain(shortcut.rest, 1)
+    other_source = @obtain(shortcut.other_side, 1)
     prove every side: Composition {
-      if start.spares.lists(side, shortcut.well) { @offers(:well(shortcut.well), side) }
+      if start.spares.has_in_well(side, shortcut.well) { @offers(:well(shortcut.well), side) }
     } by {
       still_offers(self, start, :well(shortcut.well), side)
     }
 
-    return (:well(shortcut.well), rest_source)
+    return (:well(shortcut.well), other_source)
   }
 
   prove @extends(start)
@@ -339,7 +339,8 @@ fn Planner.add_mix(edit self, mix: Mix, contents: ProofOnly<Composition>) {
   proved require @is_consistent() and @offers_sides(mix.left, mix.right, contents)
   proved require mix.into == @well_count or @offers(:well(mix.into), contents)
   proved require @has_passed_none_over()
-  proved require mix.into != @well_count or every well: Well { not @spares.lists(contents, well) }
+  proved require mix.into != @well_count
+    or every well: Well { not @spares.has_in_well(contents, well) }
   proved require every well: Well { plan.taken_by(:mix(mix), :well(well)) <= @set_aside(well) }
   claim never panics
   claim @extends(old self)

@@ -111,8 +111,8 @@ fn order_text(wishes: [Wish]) -> Text {
 
 // The lines under a heading, as words without punctuation.
 fn section(printed: Str, heading: Str) -> List<List<Text>> {
-  rest = printed.cut_text("{heading}\n").1 else panic("there's no {heading}")
-  lines = rest.cut_text("\n\n").0.lines().filter(line => line != "  none")
+  below = printed.cut_text("{heading}\n").1 else panic("there's no {heading}")
+  lines = below.cut_text("\n\n").0.lines().filter(line => line != "  none")
   lines.map(line => line.words().map(word => Text(word.trim_chars(punctuation))))
 }
 
@@ -246,8 +246,8 @@ fn total_words(groups: [List<Drop>], dye: Int) -> List<Text> {
 
   if total % full == 0 { return ["{total / full}"] }
   divisor = Int(total % full).gcd(full)
-  rest = "{total % full / divisor}/{full / divisor}"
-  if total < full { [rest] } else { ["{total / full}", rest] }
+  remainder = "{total % full / divisor}/{full / divisor}"
+  if total < full { [remainder] } else { ["{total / full}", remainder] }
 }
 
 fn Bench.check_stock(self, rows: [List<Text>]) {
@@ -357,7 +357,7 @@ fn renumbered_by_hand(printed: Str) -> Text {
 
   waste = (text.cut_text("Waste\n").1 else panic("it has no such section")).cut_text("\n\n").0
   in_order = waste.lines().sorted_by(line => {
-    if line.cut('#').1 is some(rest) { number(rest.cut(':').0) } else { 0 }
+    if line.cut('#').1 is some(after) { number(after.cut(':').0) } else { 0 }
   })
 
   count = Set.of(numbers.values()).size

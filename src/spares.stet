@@ -12,8 +12,8 @@ import ./undo_map { UndoMap }
 // time in proportion to the order. A spare that's an exact match is found however old it is.
 const search_window = 256
 
-// Mixing the spare drop in `well` with a drop of `rest` gives what was wanted.
-pub data Shortcut { well: Well, rest: Composition }
+// Mixing the spare drop in `well` with a drop of `other_side` gives what was wanted.
+pub data Shortcut { well: Well, other_side: Composition }
 
 data Spare { summary: Summary, contents: Composition, well: Well }
 
@@ -55,7 +55,7 @@ pub fn Spares.roll_back(edit self) {
 
 pub fn Spares.add(edit self, take contents: Composition, well: Well) {
   claim never panics
-  claim @lists(old contents, well) and @have_commit_of(old self)
+  claim @has_in_well(old contents, well) and @have_commit_of(old self)
 
   // No spare is lost.
   claim every other: Well {
@@ -64,8 +64,8 @@ pub fn Spares.add(edit self, take contents: Composition, well: Well) {
 
   claim every drop: Composition {
     every other: Well {
-      if @lists(drop, other) {
-        (old self).lists(drop, other) or drop == old contents and other == well
+      if @has_in_well(drop, other) {
+        (old self).has_in_well(drop, other) or drop == old contents and other == well
       }
     }
   }
@@ -92,19 +92,19 @@ fn pile_up(edit piles: UndoMap<Composition, Pile>, contents: Composition, well: 
 pub fn Spares.add_all(edit self, other: Spares, first_well: Well) {
   proved require every contents: Composition {
     every well: Well {
-      if other.lists(contents, well) { first_well + well < 1 << 56 }
+      if other.has_in_well(contents, well) { first_well + well < 1 << 56 }
     }
   }
 
   claim never panics
   claim terminates
-  claim @list_only(old self, other, first_well)
+  claim @are_all_from(old self, other, first_well)
   claim every well: Well {
     @count_in(well) == (old self).count_in(well) + other.count_in(well - first_well)
   }
 
   for at in 0..other.displaced.entries.size {
-    invariant @list_only(old self, other, first_well)
+    invariant @are_all_from(old self, other, first_well)
     invariant every well: Well {
       @count_in(well)
         == (old self).count_in(well)
@@ -115,20 +115,20 @@ pub fn Spares.add_all(edit self, other: Spares, first_well: Well) {
     contents = other.displaced.entries.key_at(at)
     wells = other.displaced.entries.value_at(at).list()
     for i, well in wells {
-      invariant @list_only(old self, other, first_well)
+      invariant @are_all_from(old self, other, first_well)
       invariant every counted: Well {
         @count_in(counted)
           == before.count_in(counted) + wells[..i].count(held_in => held_in == counted - first_well)
       }
 
-      prove other.lists(contents, well)
+      prove other.has_in_well(contents, well)
       @add(contents, first_well + well)
     }
   }
 
   spec between = self
   for at in 0..other.by_fingerprint.entries.size {
-    invariant @list_only(old self, other, first_well)
+    invariant @are_all_from(old self, other, first_well)
     invariant every well: Well {
       @count_in(well)
         == between.count_in(well) + other.by_fingerprint.entries.values()[..at]
@@ -136,7 +136,7 @@ pub fn Spares.add_all(edit self, other: Spares, first_well: Well) {
     }
 
     spare = other.by_fingerprint.entries.value_at(at)
-    prove other.lists(spare.contents, spare.well)
+    prove other.has_in_well(spare.contents, spare.well)
     @add(spare.contents, first_well + spare.well)
   }
 }
@@ -145,11 +145,13 @@ pub fn Spares.add_all(edit self, other: Spares, first_well: Well) {
 // spare.
 pub fn Spares.remove(edit self, contents: Composition) -> Well? {
   claim never panics
-  claim @are_left_of(old self, result) and not @finds(contents) and @have_commit_of(old self)
+  claim @are_left_of(old self, result)
+    and not @has_undisplaced(contents)
+    and @have_commit_of(old self)
   claim if result is some(well) {
-    (old self).lists(contents, well)
+    (old self).has_in_well(contents, well)
   } else {
-    every well: Well { not (old self).lists(contents, well) }
+    every well: Well { not (old self).has_in_well(contents, well) }
   }
 
   fingerprint = Summary(contents).fingerprint
@@ -161,8 +163,8 @@ pub fn Spares.remove(edit self, contents: Composition) -> Well? {
 
   if @displaced.entries.is_empty() { return none }
   Pile { top, below } = try @displaced.entries.get(contents)
-  if below is some(rest) {
-    @displaced.put(contents, rest.value)
+  if below is some(lower) {
+    @displaced.put(contents, lower.value)
   } else {
     @displaced.swap_remove(contents)
   }
@@ -178,22 +180,24 @@ pub fn Spares.remove_best_side(edit self, wanted: Composition) -> Shortcut? {
   claim @are_left_of(old self, result?.well) and @have_commit_of(old self)
   claim if result is some(shortcut) {
     any side: Composition {
-      (old self).lists(side, shortcut.well) and is_mix_of(wanted, side, shortcut.rest)
+      (old self).has_in_well(side, shortcut.well) and is_mix_of(wanted, side, shortcut.other_side)
     }
   }
 
   // What's left to obtain is shallower or is a spare too, so the planner can't go round in circles.
-  claim if result is some(shortcut) and not (old self).finds(wanted) {
-    shortcut.rest.depth() < wanted.depth() or @finds(shortcut.rest)
+  claim if result is some(shortcut) and not (old self).has_undisplaced(wanted) {
+    shortcut.other_side.depth() < wanted.depth() or @has_undisplaced(shortcut.other_side)
   }
 
   spec before = self
   best = try @find_best_side(wanted)
   spare = @by_fingerprint.entries.get(best) else panic("it's one of the spares")
-  rest = wanted.complement(spare.contents) else panic("the search found that it has a complement")
-  prove before.lists(spare.contents, spare.well) and is_mix_of(wanted, spare.contents, rest)
-  proof if rest == spare.contents { composition.same_shares(wanted.parts, rest.parts) }
-  shortcut = Shortcut { well: spare.well, rest }
+  other_side =
+    wanted.complement(spare.contents) else panic("the search found that it has a complement")
+  prove before.has_in_well(spare.contents, spare.well)
+    and is_mix_of(wanted, spare.contents, other_side)
+  proof if other_side == spare.contents { composition.same_shares(wanted.parts, other_side.parts) }
+  shortcut = Shortcut { well: spare.well, other_side }
   @by_fingerprint.swap_remove(best)
   shortcut
 }
@@ -242,9 +246,9 @@ fn stock_saved(wanted: Composition, side: Composition) -> Int? {
   var total = 0
   for part in side.parts {
     share = wanted.share(part.dye)
-    rest = 2 * share - part.share
-    if rest < 0 { return none }
-    saved = u64(share).count_ones() - u64(rest).count_ones()
+    other_share = 2 * share - part.share
+    if other_share < 0 { return none }
+    saved = u64(share).count_ones() - u64(other_share).count_ones()
     if saved < 0 { return none }
     total += saved
   }

@@ -18,11 +18,11 @@ fn PlainSpares.remove(edit self, contents: Composition) -> Well? {
 fn PlainSpares.remove_best_side(edit self, wanted: Composition) -> Shortcut? {
   var best: (Int, Shortcut)? = none, best_cost = tree_cost(wanted)
   for at in reverse max(@drops.size - promised_window, 0)..@drops.size {
-    rest = wanted.complement(@drops[at].0) else continue
-    is_spare = @position(rest) is not none
-    cost = if is_spare { 0 } else { tree_cost(rest) }
-    if (is_spare or is_simpler(rest, wanted)) and cost < best_cost {
-      best = (at, Shortcut { well: @drops[at].1, rest })
+    other_side = wanted.complement(@drops[at].0) else continue
+    is_spare = @position(other_side) is not none
+    cost = if is_spare { 0 } else { tree_cost(other_side) }
+    if (is_spare or is_simpler(other_side, wanted)) and cost < best_cost {
+      best = (at, Shortcut { well: @drops[at].1, other_side })
       best_cost = cost
     }
   }
@@ -36,9 +36,9 @@ fn bits(share: Int) -> Int { u64(share).count_ones() }
 
 fn tree_cost(contents: Composition) -> Int { contents.parts.sum(part => bits(part.share)) }
 
-fn is_simpler(rest: Composition, wanted: Composition) -> Bool {
-  rest.depth() < wanted.depth()
-    and rest.parts.all(part => bits(part.share) <= bits(wanted.share(part.dye)))
+fn is_simpler(other_side: Composition, wanted: Composition) -> Bool {
+  other_side.depth() < wanted.depth()
+    and other_side.parts.all(part => bits(part.share) <= bits(wanted.share(part.dye)))
 }
 
 // Asks both versions for random drops, as the planner would, and returns how many are left spare.
@@ -82,7 +82,7 @@ fn useful_spare_before(others: Int) -> Spares {
 test "one side of a mix is looked for among the latest 256 spares, and no more" {
   var within_reach = useful_spare_before(255), too_old = useful_spare_before(256)
   expect within_reach.remove_best_side(ratio([1, 3, 4]))
-    == Shortcut { well: 0, rest: ratio([0, 0, 1]) }
+    == Shortcut { well: 0, other_side: ratio([0, 0, 1]) }
   expect too_old.remove_best_side(ratio([1, 3, 4])) is none
 }
 

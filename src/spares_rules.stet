@@ -9,8 +9,8 @@ spec fn are_summarized(entries: [MapEntry<Fingerprint, Spare>]) -> Bool {
   }
 }
 
-// One of the spares has these contents, and is in this well.
-pub spec fn Spares.lists(self, contents: Composition, well: Well) -> Bool {
+// One of the spares, displaced or not, has these contents and is in this well.
+pub spec fn Spares.has_in_well(self, contents: Composition, well: Well) -> Bool {
   @displaced.entries.get(contents) is some(pile) and pile.wells().has(well)
     or @by_fingerprint.entries.get(Summary(contents).fingerprint) is some(spare)
       and spare.contents == contents
@@ -18,7 +18,7 @@ pub spec fn Spares.lists(self, contents: Composition, well: Well) -> Bool {
 }
 
 // One of the spares has these contents, and hasn't been displaced.
-pub spec fn Spares.finds(self, contents: Composition) -> Bool {
+pub spec fn Spares.has_undisplaced(self, contents: Composition) -> Bool {
   @by_fingerprint.entries.get(Summary(contents).fingerprint) is some(spare)
     and spare.contents == contents
 }
@@ -39,18 +39,18 @@ pub spec fn Spares.are_left_of(self, before: Spares, taken_from: Well?) -> Bool 
   })
     and every contents: Composition {
       every well: Well {
-        if @lists(contents, well) { before.lists(contents, well) }
+        if @has_in_well(contents, well) { before.has_in_well(contents, well) }
       }
     }
 }
 
 // Each spare is one of `before`, or one of `added` that has moved up by `first_well`.
-pub spec fn Spares.list_only(self, before: Spares, added: Spares, first_well: Well) -> Bool {
+pub spec fn Spares.are_all_from(self, before: Spares, added: Spares, first_well: Well) -> Bool {
   every contents: Composition {
     every well: Well {
-      if @lists(contents, well) {
-        before.lists(contents, well)
-          or well >= first_well and added.lists(contents, well - first_well)
+      if @has_in_well(contents, well) {
+        before.has_in_well(contents, well)
+          or well >= first_well and added.has_in_well(contents, well - first_well)
       }
     }
   }
@@ -78,7 +78,7 @@ pub spec fn Spares.have_commit_of(self, other: Spares) -> Bool {
 
 pub spec fn Spares.are_none(self) -> Bool {
   (every well: Well { @count_in(well) == 0 }) and every contents: Composition {
-    every well: Well { not @lists(contents, well) }
+    every well: Well { not @has_in_well(contents, well) }
   }
 }
 
@@ -87,8 +87,8 @@ spec fn Spares.is_side(self, key: Fingerprint, wanted: Composition) -> Bool {
   opaque
 
   spare = @by_fingerprint.entries.get(key) else return false
-  rest = wanted.complement(spare.contents) else return false
-  rest.depth() < wanted.depth() or @finds(rest)
+  other_side = wanted.complement(spare.contents) else return false
+  other_side.depth() < wanted.depth() or @has_undisplaced(other_side)
 }
 
 pub proof fn same_spares(a: Spares, b: Spares) {
@@ -96,8 +96,8 @@ pub proof fn same_spares(a: Spares, b: Spares) {
   claim a.are_left_of(b, none)
 }
 
-// Every spare that's counted is listed.
+// Every spare that's counted has some contents.
 pub proof fn none_in(spares: Spares, well: Well) {
-  require every contents: Composition { not spares.lists(contents, well) }
+  require every contents: Composition { not spares.has_in_well(contents, well) }
   claim spares.count_in(well) == 0
 }

@@ -49,7 +49,7 @@ pub proof fn total_by_dyes<T: Exact>(parts: [Part], items: [T], dye_of: fn(T) ->
 }
 
 // The shares of a complement add up to a drop, so none of them is more than that.
-proof fn rest_fits(mixed: Composition, other: Composition) {
+proof fn complement_fits(mixed: Composition, other: Composition) {
   claim if mixed.has_room_for(other) {
     every part in mixed.parts {
       0 <= 2 * part.share - share_in(other.parts, part.dye) <= whole
@@ -125,14 +125,16 @@ proof fn halves_fit(parts: [Part], taken: [Int], at: Int) {
   claim taken[at] <= whole / 2 and parts[at].share - taken[at] <= whole / 2
 }
 
-proof fn rest_is_shallower(mixed: Composition, other: Composition, rest: Composition) {
-  require is_mix_of(mixed, other, rest), other.depth() < mixed.depth()
-  claim rest.depth() < mixed.depth()
+proof fn complement_is_shallower(mixed: Composition, other: Composition, other_side: Composition) {
+  require is_mix_of(mixed, other, other_side), other.depth() < mixed.depth()
+  claim other_side.depth() < mixed.depth()
 
   spec depth = mixed.depth()
   prove fits(mixed.parts, depth) and fits(other.parts, depth - 1)
-  prove every at, part in rest.parts { part.share % (1 << (max_depth - (depth - 1))) == 0 } by {
-    listed_share(rest.parts, at)
+  prove every at, part in other_side.parts {
+    part.share % (1 << (max_depth - (depth - 1))) == 0
+  } by {
+    listed_share(other_side.parts, at)
     found_share(mixed.parts, part.dye)
     found_share(other.parts, part.dye)
   }

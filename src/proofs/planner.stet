@@ -8,7 +8,7 @@ spec fn Planner.is_consistent(self) -> Bool {
     and (every well: Well { @set_aside(well) >= 0 })
     and every contents: Composition {
       every well: Well {
-        if @spares.lists(contents, well) { @offers(:well(well), contents) }
+        if @spares.has_in_well(contents, well) { @offers(:well(well), contents) }
       }
     }
 }
@@ -40,8 +40,8 @@ spec fn ends_a_blend(steps: [Step]) -> Bool {
 spec fn Planner.has_new_spares_below(self, before: Planner, depth: Int) -> Bool {
   every contents: Composition {
     every well: Well {
-      if @spares.lists(contents, well) {
-        before.spares.lists(contents, well) or contents.depth() < depth
+      if @spares.has_in_well(contents, well) {
+        before.spares.has_in_well(contents, well) or contents.depth() < depth
       }
     }
   }
@@ -260,15 +260,17 @@ proof fn move_is_right(
   stays_on_course(steps, moved, requests)
 }
 
-// A well that holds what the mix makes has no spares, unless one with those contents is listed.
+// A well that holds what the mix makes has no spares, unless one with those contents is in it.
 proof fn none_is_waiting(planner: Planner, mix: Mix, contents: Composition, well: Well) {
   require planner.is_consistent(), planner.offers_sides(mix.left, mix.right, contents)
-  require not planner.spares.lists(contents, well)
+  require not planner.spares.has_in_well(contents, well)
   require plan.starts_well_like(planner.steps, mix, well)
   claim planner.spares.count_in(well) == 0
 
-  prove every other: Composition { not planner.spares.lists(other, well) } by {
-    if planner.spares.lists(other, well) { composition.same_shares(other.parts, contents.parts) }
+  prove every other: Composition { not planner.spares.has_in_well(other, well) } by {
+    if planner.spares.has_in_well(other, well) {
+      composition.same_shares(other.parts, contents.parts)
+    }
   }
 
   spares.none_in(planner.spares, well)
