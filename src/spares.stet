@@ -8,8 +8,10 @@ import ./plan { Well }
 import ./summary { Fingerprint, Summary }
 import ./undo_map { UndoMap }
 
-// A search for one side of a mix tries only this many of the latest spares, so that planning takes
-// time in proportion to the order. A spare that's an exact match is found however old it is.
+// A search for one side of a mix tries only this many spares, so that planning takes time in
+// proportion to the order. They're the last in `by_fingerprint`, which are mostly the latest but
+// not all: a removal moves the last entry into the gap, and a spare that displaces another takes
+// its position. A spare that's an exact match is found wherever it is.
 const search_window = 256
 
 // Mixing the spare drop in `well` with a drop of `other_side` gives what was wanted.
@@ -17,9 +19,12 @@ pub data Shortcut { well: Well, other_side: Composition }
 
 data Spare { summary: Summary, contents: Composition, well: Well }
 
-// A fingerprint only finds a spare, and its contents are always compared too. If two drops do have
-// the same fingerprint, the older one is displaced, and only an exact match finds it. It goes
-// on top of any others of its composition that were displaced before it.
+// `by_fingerprint` holds one spare for each composition, and only these can be one side of a mix. A
+// newer spare of the same composition displaces it, and it goes on top of that composition's pile
+// in `displaced`. Only an exact match takes one from there, and it never moves back.
+//
+// Very rarely, two compositions have the same fingerprint. The newer then displaces the older in
+// the same way, so a spare's contents are always compared too.
 pub type Spares {
   by_fingerprint: UndoMap<Fingerprint, Spare>,
   displaced: UndoMap<Composition, Pile>,
@@ -90,12 +95,7 @@ fn pile_up(edit piles: UndoMap<Composition, Pile>, contents: Composition, well: 
 
 // Adds the spares of another plan, whose wells start at `first_well` in this one.
 pub fn Spares.add_all(edit self, other: Spares, first_well: Well) {
-  proved require every contents: Composition {
-    every well: Well {
-      if other.has_in_well(contents, well) { first_well + well < 1 << 56 }
-    }
-  }
-
+  proved require other.can_move_up(first_well)
   claim never panics
   claim terminates
   claim @are_all_from(old self, other, first_well)
@@ -103,36 +103,60 @@ pub fn Spares.add_all(edit self, other: Spares, first_well: Well) {
     @count_in(well) == (old self).count_in(well) + other.count_in(well - first_well)
   }
 
+  // Whichever is added last is used first, so the older ones, which were displaced, have to go
+  // first.
+  @add_displaced(other, first_well)
+  @add_undisplaced(other, first_well)
+}
+
+// Each pile is added from the bottom up, so that its top is still the newest.
+fn Spares.add_displaced(edit self, other: Spares, first_well: Well) {
+  proved require other.can_move_up(first_well)
+  spec piles = other.displaced.entries.values()
+  claim never panics
+  claim terminates
+  claim @are_all_from(old self, other, first_well)
+  claim every well: Well {
+    @count_in(well) == (old self).count_in(well) + count_in_piles(piles, well - first_well)
+  }
+
   for at in 0..other.displaced.entries.size {
     invariant @are_all_from(old self, other, first_well)
     invariant every well: Well {
-      @count_in(well)
-        == (old self).count_in(well)
-          + count_in_piles(other.displaced.entries.values()[..at], well - first_well)
+      @count_in(well) == (old self).count_in(well) + count_in_piles(piles[..at], well - first_well)
     }
 
     spec before = self
     contents = other.displaced.entries.key_at(at)
-    wells = other.displaced.entries.value_at(at).list()
-    for i, well in wells {
+    oldest_first = other.displaced.entries.value_at(at).list()
+    for i, well in oldest_first {
       invariant @are_all_from(old self, other, first_well)
       invariant every counted: Well {
         @count_in(counted)
-          == before.count_in(counted) + wells[..i].count(held_in => held_in == counted - first_well)
+          == before.count_in(counted) + count_in_wells(oldest_first[..i], counted - first_well)
       }
 
       prove other.has_in_well(contents, well)
       @add(contents, first_well + well)
     }
   }
+}
 
-  spec between = self
+// These keep their order too, which decides what a search tries first.
+fn Spares.add_undisplaced(edit self, other: Spares, first_well: Well) {
+  proved require other.can_move_up(first_well)
+  spec added = other.by_fingerprint.entries.values()
+  claim never panics
+  claim terminates
+  claim @are_all_from(old self, other, first_well)
+  claim every well: Well {
+    @count_in(well) == (old self).count_in(well) + count_in_spares(added, well - first_well)
+  }
+
   for at in 0..other.by_fingerprint.entries.size {
     invariant @are_all_from(old self, other, first_well)
     invariant every well: Well {
-      @count_in(well)
-        == between.count_in(well) + other.by_fingerprint.entries.values()[..at]
-          .count(spare => spare.well == well - first_well)
+      @count_in(well) == (old self).count_in(well) + count_in_spares(added[..at], well - first_well)
     }
 
     spare = other.by_fingerprint.entries.value_at(at)

@@ -79,7 +79,7 @@ fn useful_spare_before(others: Int) -> Spares {
   spares
 }
 
-test "one side of a mix is looked for among the latest 256 spares, and no more" {
+test "one side of a mix is looked for among the last 256 spares, and no more" {
   var within_reach = useful_spare_before(255), too_old = useful_spare_before(256)
   expect within_reach.remove_best_side(ratio([1, 3, 4]))
     == Shortcut { well: 0, other_side: ratio([0, 0, 1]) }

@@ -24,12 +24,27 @@ pub spec fn Spares.has_undisplaced(self, contents: Composition) -> Bool {
 }
 
 pub spec fn Spares.count_in(self, well: Int) -> Int {
-  @by_fingerprint.entries.values().count(spare => spare.well == well)
+  count_in_spares(@by_fingerprint.entries.values(), well)
     + count_in_piles(@displaced.entries.values(), well)
 }
 
+spec fn count_in_spares(spares: [Spare], well: Int) -> Int {
+  spares.count(spare => spare.well == well)
+}
+
 spec fn count_in_piles(piles: [Pile], well: Int) -> Int {
-  piles.sum(pile => pile.wells().count(held_in => held_in == well))
+  piles.sum(pile => count_in_wells(pile.wells(), well))
+}
+
+spec fn count_in_wells(wells: [Well], well: Int) -> Int { wells.count(held_in => held_in == well) }
+
+// Each spare's well is still a Well, which is at most 2^56, when `first_well` is added to it.
+pub spec fn Spares.can_move_up(self, first_well: Well) -> Bool {
+  every contents: Composition {
+    every well: Well {
+      if @has_in_well(contents, well) { first_well + well < 1 << 56 }
+    }
+  }
 }
 
 // These are the spares of `before`, less one from the well if there is one.
