@@ -8,8 +8,14 @@ import ./plan {
   Delivery, Mix, Request, Source, Step, Well, gives, makes, passes_over_no_spare, stock_taken,
   taken,
 }
-import ./savings { Savings, Tally, drops_of }
+import ./savings { Savings }
 import ./spares { Spares }
+import ./tally { Tally, add_stock, drops_of }
+
+// No request takes more stock than this by itself. It's for under 2^60 drops, and each of its at
+// most 2^56 steps wastes at most one. An order has at most 2^56 requests, so their total is within
+// `tally.max_count`.
+const max_request_stock = 1 << 62
 
 type Planner {
   requests: ProofOnly<List<Request>>,
@@ -42,17 +48,17 @@ pub fn stock_if_separate(requests: [Request], dye_count: Size) -> List<i128> {
   claim result.size == dye_count
   claim every dye, drops in result { drops == stock_if_alone(requests, dye) }
 
-  var tally = Tally()
+  var totals = Tally()
   for at, request in requests {
-    invariant every dye: Dye { drops_of(tally, dye) == stock_if_alone(requests[..at], dye) }
-    invariant every dye: Dye { 0 <= drops_of(tally, dye) <= at * (1 << 62) }
+    invariant every dye: Dye { drops_of(totals, dye) == stock_if_alone(requests[..at], dye) }
+    invariant every dye: Dye { 0 <= drops_of(totals, dye) <= at * max_request_stock }
 
     own = alone(request)
     prove every dye: Dye { 0 <= own.used(dye) <= stock_taken(own.steps) }
-    savings.add_stock(edit tally, own.steps, 1)
+    add_stock(edit totals, own.steps)
   }
 
-  List.filled_by(dye_count, dye => drops_of(tally, dye))
+  List.filled_by(dye_count, dye => drops_of(totals, dye))
 }
 
 // Lets each request use the drops that those before it left over.

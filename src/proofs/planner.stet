@@ -131,7 +131,7 @@ spec fn Planner.is_within_limit(self, count: Int) -> Bool {
 spec fn Planner.has_saved(self, saved: Savings, count: Int) -> Bool {
   0 <= count <= @requests.size and every dye: Dye {
     limit = stock_if_alone(@requests[..count], dye)
-    @used(dye) + saved.of(dye) == limit and limit <= count * (1 << 62)
+    @used(dye) + saved.of(dye) == limit and limit <= count * max_request_stock
   }
 }
 
