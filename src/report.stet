@@ -15,14 +15,17 @@ pub fn write<E>(schedule: Schedule, print: fn([u8]) fails E, reuse_wells: Bool =
   wells = schedule.outcome.wells
   if reuse_wells {
     fitted = tray.fit(schedule.steps, wells)
-    write_numbered(schedule, fitted, print)
-    print(wells_line(fitted.count()))
+    needed = fitted.count()  // Reading this now frees the tray before the stock's table is built.
+    write_plan(schedule, fitted, print)
+    write_summary(schedule, print)
+    print(wells_line(needed))
   } else {
-    write_numbered(schedule, AsPlanned { well_count: wells.size }, print)
+    write_plan(schedule, AsPlanned { well_count: wells.size }, print)
+    write_summary(schedule, print)
   }
 }
 
-fn write_numbered<E>(schedule: Schedule, numbering: any Numbering, print: fn([u8]) fails E) {
+fn write_plan<E>(schedule: Schedule, numbering: any Numbering, print: fn([u8]) fails E) {
   order = schedule.order
   outcome = schedule.outcome
   write_section("Steps", schedule.steps.size, print, (edit out, at) => {
@@ -38,7 +41,11 @@ fn write_numbered<E>(schedule: Schedule, numbering: any Numbering, print: fn([u8
     number = at + 1
     add_waste(edit out, number, outcome.wells[numbering.last_well(number)], order.dyes)
   })
+}
 
+fn write_summary<E>(schedule: Schedule, print: fn([u8]) fails E) {
+  order = schedule.order
+  outcome = schedule.outcome
   print("\nStock, in drops\n{stock_table(schedule)}\n")
   print(totals_line(outcome))
   print(saving_line(schedule))
