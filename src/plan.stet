@@ -19,8 +19,8 @@ pub data Delivery { blend: Size, from: Source, drops: Quantity }
 
 pub type Step = mix(Mix) | deliver(Delivery)
 
-// Where a step of one blend's own plan goes in a longer plan, in which that blend has this position
-// and its wells start at `first_well`.
+// Where a step of one blend's separate plan goes in a longer plan, in which that blend has this
+// position and its wells start at `first_well`.
 pub fn moved(step: Step, blend: Size, first_well: Well) -> Step {
   match step {
     :mix(mix) => :mix(Mix {

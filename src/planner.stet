@@ -1,6 +1,6 @@
 // Plans the mixes that make some compositions. Every plan is proved to be right, and the dispenser
 // checks it as well.
-part proofs/planner
+part separately, proofs/planner
 
 import ./blend { Quantity, max_drops }
 import ./composition { Composition, Dye, share_in }
@@ -11,11 +11,6 @@ import ./plan {
 import ./savings { Savings }
 import ./spares { Spares }
 import ./tally { Tally, add_stock, drops_of }
-
-// No request takes more stock than this by itself. It's for under 2^60 drops, and each of its at
-// most 2^56 steps wastes at most one. An order has at most 2^56 requests, so their total is within
-// `tally.max_count`.
-const max_request_stock = 1 << 62
 
 type Planner {
   requests: ProofOnly<List<Request>>,
@@ -29,36 +24,15 @@ pub spec fn are_few_enough(requests: [Request]) -> Bool {
   requests.sum(request => request.drops) <= max_drops
 }
 
-// How much of a dye these would take if each were ordered by itself.
-pub spec fn stock_if_alone(requests: [Request], dye: Dye) -> Int {
-  requests.sum(request => own_stock(request, dye))
+// How much of a dye these would take if each were made separately.
+pub spec fn separate_stock(requests: [Request], dye: Dye) -> Int {
+  requests.sum(request => separate_stock_of(request, dye))
 }
 
 // These are some of the first `count` positions, in order.
 pub spec fn are_positions(positions: [Size], count: Int) -> Bool {
   (every at in positions { at < count })
     and every i in 1..positions.size { positions[i - 1] < positions[i] }
-}
-
-// How much of each dye the requests would take separately. The plan for that can be far longer than
-// one that shares, so this keeps only one request's steps at a time.
-pub fn stock_if_separate(requests: [Request], dye_count: Size) -> List<i128> {
-  claim never panics except ["deep recursion"]
-  claim terminates
-  claim result.size == dye_count
-  claim every dye, drops in result { drops == stock_if_alone(requests, dye) }
-
-  var totals = Tally()
-  for at, request in requests {
-    invariant every dye: Dye { drops_of(totals, dye) == stock_if_alone(requests[..at], dye) }
-    invariant every dye: Dye { 0 <= drops_of(totals, dye) <= at * max_request_stock }
-
-    own = alone(request)
-    prove every dye: Dye { 0 <= own.used(dye) <= stock_taken(own.steps) }
-    add_stock(edit totals, own.steps)
-  }
-
-  List.filled_by(dye_count, dye => drops_of(totals, dye))
 }
 
 // Lets each request use the drops that those before it left over.
@@ -92,7 +66,7 @@ pub fn partly_shared(requests: [Request]) -> PartlyShared {
   claim terminates
   claim if are_few_enough(requests) { makes(result.steps, requests) }
   claim every dye: Dye {
-    taken(result.steps, :stock(dye)) <= stock_if_alone(requests, dye)
+    taken(result.steps, :stock(dye)) <= separate_stock(requests, dye)
   }
 
   claim are_positions(result.made_separately, requests.size)
@@ -131,24 +105,27 @@ fn Planner.share_or_separate(
   claim @has_delivered(blend + 1) and @requests == old @requests and @has_saved(saved, blend + 1)
 
   // It's made separately, and listed, exactly when sharing would take the blends so far over the
-  // limit. The steps are then those from before and its own, with nothing left of the attempt.
+  // limit. The steps are then those from before and the separate ones, with nothing left of the
+  // attempt.
   claim if (old self).after_sharing(blend, request).is_within_limit(blend + 1) {
     @steps == (old self).after_sharing(blend, request).steps
       and made_separately == old made_separately
   } else {
-    is_appended(@steps, old @steps, alone(request).steps)
+    is_appended(@steps, old @steps, plan_separately(request).steps)
       and made_separately == old made_separately + [blend]
   }
 
   spec before = self
-  own = alone(request)
-  prove every dye: Dye { @used(dye) >= 0 and own.used(dye) <= stock_taken(own.steps) } by {
+  separate = plan_separately(request)
+  prove every dye: Dye {
+    @used(dye) >= 0 and separate.used(dye) <= stock_taken(separate.steps)
+  } by {
     plan.taken_is_bounded(@steps, :stock(dye))
   }
 
   prove every dye: Dye {
-    stock_if_alone(@requests[..blend + 1], dye)
-      == stock_if_alone(@requests[..blend], dye) + own.used(dye)
+    separate_stock(@requests[..blend + 1], dye)
+      == separate_stock(@requests[..blend], dye) + separate.used(dye)
   }
 
   step_count = @steps.size
@@ -160,7 +137,7 @@ fn Planner.share_or_separate(
     @used(dye) == before.used(dye) + taken(@steps[step_count..], :stock(dye))
   }
 
-  if saved.try_add(own.steps, @steps[step_count..]) { return }
+  if saved.try_add(separate.steps, @steps[step_count..]) { return }
 
   prove not @is_within_limit(blend + 1)
   @steps.truncate(step_count)
@@ -169,77 +146,9 @@ fn Planner.share_or_separate(
   prove @steps == before.steps and @spares.are_same_as(before.spares)
   proof spares.same_spares(@spares, before.spares)
 
-  @append_with_spares(blend, own)
+  @append_with_spares(blend, separate)
   made_separately.push(blend)
   proof one_more_blend(@steps, before.steps, old made_separately, made_separately, @requests)
-}
-
-// Plans an order for just this request.
-fn alone(request: Request) -> Planner {
-  claim never panics except ["deep recursion"]
-  claim terminates
-  claim result.requests == [request] and result.has_delivered(1) and result.is_between_blends()
-
-  // This runs for every blend, so it starts with room for a small tree of that depth.
-  room = 2 * request.contents.depth() + 1
-  var planner = Planner { requests: proof_only([request]), spares: Spares.new(room) }
-  planner.steps.reserve(room)
-  planner.deliver(0, request)
-  planner
-}
-
-// Adds the steps of a blend's own plan, in new wells.
-fn Planner.append(edit self, blend: Size, own: Planner) {
-  proved require @can_append(blend, own)
-  claim never panics
-  claim terminates
-  claim @has_delivered(blend + 1) and is_appended(@steps, old @steps, own.steps)
-  claim @requests == old @requests and identical(@spares, old @spares)
-  claim (old @steps).is_prefix_of(@steps) and if ends_a_blend(own.steps) { ends_a_blend(@steps) }
-
-  spec before = self
-  for at, step in own.steps {
-    invariant @requests == before.requests
-      and identical(@spares, before.spares)
-      and @well_count == before.well_count
-    invariant plan.is_on_course(@steps, @requests)
-      and is_appended(@steps, before.steps, own.steps[..at])
-    invariant before.steps.is_prefix_of(@steps)
-    invariant if at > 0 and own.steps[at - 1] is :deliver(_) { ends_a_blend(@steps) }
-
-    prove plan.can_come_next(own.steps[..at], step, own.requests)
-    spec so_far = @steps
-    moved = plan.moved(step, blend, @well_count)
-    @steps.push(moved)
-    proof move_is_right(so_far, before.steps, own.steps[..at], step, moved, @requests, blend)
-  }
-
-  @well_count += own.well_count
-
-  // The earlier wells are as they were, so each spare is still in its own.
-  prove every well: Well { @set_aside(well) >= before.set_aside(well) }
-  prove every contents: Composition {
-    every well: Well {
-      if @spares.has_in_well(contents, well) { @offers(:well(well), contents) }
-    }
-  }
-}
-
-// The same, and later blends can use the spares that it leaves.
-fn Planner.append_with_spares(edit self, blend: Size, own: Planner) {
-  proved require @can_append(blend, own) and @is_between_blends() and own.is_between_blends()
-  claim never panics
-  claim terminates
-  claim @has_delivered(blend + 1) and is_appended(@steps, old @steps, own.steps)
-  claim @requests == old @requests and (old @steps).is_prefix_of(@steps) and @is_between_blends()
-
-  first_well = @well_count
-  @append(blend, own)
-  prove every well: Well { @set_aside(well) == own.spares.count_in(well - first_well) } by {
-    if well < first_well { prove own.spares.count_in(well - first_well) == 0 }
-  }
-
-  @spares.add_all(own.spares, first_well)
 }
 
 fn Planner.deliver(edit self, blend: Size, request: Request) {

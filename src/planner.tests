@@ -22,8 +22,8 @@ fn carry_out(requests: [Request], steps: [Step]) -> Dispenser {
   dispenser.run(Order { dyes: List.filled(dye_count, "dye"), blends }, steps)
 }
 
-fn stock_alone(requests: [Request]) -> List<Int> {
-  carry_out(requests, separate(requests)).stock_used.map(count => Int(count))
+fn stock_separately(requests: [Request]) -> List<Int> {
+  carry_out(requests, all_separately(requests)).stock_used.map(count => Int(count))
 }
 
 fn stock_shared(requests: [Request]) -> List<Int> {
@@ -36,17 +36,20 @@ fn stock_partly_shared(requests: [Request]) -> List<Int> {
 
 test "a tree, worked by hand" {
   // 5/16 is 0.0101 in binary, and 11/16 is 0.1011.
-  expect separate([request([5, 11], 1)]) == [
+  wanted = request([5, 11], 1)
+  tree: List<Step> = [
     :mix(Mix { left: :stock(0), right: :stock(1), times: 1, into: 0 }),
     :mix(Mix { left: :stock(1), right: :well(0), times: 1, into: 1 }),
     :mix(Mix { left: :stock(0), right: :well(1), times: 1, into: 2 }),
     :mix(Mix { left: :stock(1), right: :well(2), times: 1, into: 3 }),
     :deliver(Delivery { blend: 0, from: :well(3), drops: 1 }),
   ]
+
+  expect shared([wanted]) == tree and plan_separately(wanted).steps == tree
 }
 
 test "a separate plan gives each request new wells" {
-  expect separate([request([1, 1], 1), request([0, 1], 2), request([1, 3], 1)]) == [
+  expect all_separately([request([1, 1], 1), request([0, 1], 2), request([1, 3], 1)]) == [
     :mix(Mix { left: :stock(0), right: :stock(1), times: 1, into: 0 }),
     :deliver(Delivery { blend: 0, from: :well(0), drops: 1 }),
     :deliver(Delivery { blend: 1, from: :stock(1), drops: 2 }),
@@ -63,13 +66,13 @@ test "a pure dye comes straight from the stock" {
 
 test "a large quantity takes no more steps, and a round one wastes nothing" {
   requests = [request([5, 11], 16_000_000_000)]
-  expect separate(requests).size == 5
-  expect stock_alone(requests) == [5_000_000_000, 11_000_000_000, 0, 0]
+  expect all_separately(requests).size == 5
+  expect stock_separately(requests) == [5_000_000_000, 11_000_000_000, 0, 0]
 }
 
 test "only a shared plan uses another blend's spare drops" {
   requests = [request([1, 3], 1), request([3, 1], 1), request([1, 3], 1)]
-  expect stock_alone(requests) == [4, 5, 0, 0]
+  expect stock_separately(requests) == [4, 5, 0, 0]
   expect stock_shared(requests) == [2, 2, 0, 0]
 }
 
@@ -86,7 +89,7 @@ test "two spare drops make a new blend with no stock" {
 test "a spare drop replaces part of a tree" {
   // The first leaves a 1:1:0 and a 1:1:2. That and a new 0:1:0:1 give the second.
   requests = [request([1, 1, 2], 1), request([1, 3, 2, 2], 1)]
-  expect stock_shared(requests) == [1, 2, 1, 1] and stock_alone(requests) == [2, 3, 2, 1]
+  expect stock_shared(requests) == [1, 2, 1, 1] and stock_separately(requests) == [2, 3, 2, 1]
 }
 
 test "a spare drop is still used after another has been made with the same fingerprint" {
@@ -124,14 +127,14 @@ test "each plan can be carried out, and takes no more than the plain trees" (
   samples: List<Sample>,
 ) {
   requests = requests_of(samples)
-  for stock in [stock_alone(requests), stock_shared(requests), stock_partly_shared(requests)] {
+  for stock in [stock_separately(requests), stock_shared(requests), stock_partly_shared(requests)] {
     for dye, used in stock { expect used <= stock_of_plain_trees(requests, dye) }
   }
 }
 
 test "the separate plan takes what each request takes by itself" (samples: List<Sample>) {
   requests = requests_of(samples)
-  for dye, used in stock_alone(requests) {
+  for dye, used in stock_separately(requests) {
     expect used == requests.sum(wanted => stock_shared([wanted])[dye])
   }
 }
@@ -140,10 +143,11 @@ test "the separate plan takes what each request takes by itself" (samples: List<
 const plum = request([2, 1, 1], 2)
 const mauve = request([3, 3, 2], 1)
 
-test "a request that shares badly is made as if alone, and the attempt leaves nothing" {
-  expect stock_shared([plum, mauve]) == [3, 2, 1, 0] and stock_alone([plum, mauve]) == [2, 2, 2, 0]
+test "a request that shares badly is made separately, and the attempt leaves nothing" {
+  expect stock_shared([plum, mauve]) == [3, 2, 1, 0]
+    and stock_separately([plum, mauve]) == [2, 2, 2, 0]
   expect partly_shared([plum, mauve])
-    == PartlyShared { steps: separate([plum, mauve]), made_separately: [1] }
+    == PartlyShared { steps: all_separately([plum, mauve]), made_separately: [1] }
 }
 
 test "later requests use the spares that it passed over, and those that it left" {
@@ -167,7 +171,7 @@ fn plain_partly_shared(requests: [Request]) -> PartlyShared {
     var tried = copy planner
     tried.deliver(blend, wanted)
     used = carry_out(requests[..blend + 1], tried.steps).stock_used
-    limits = stock_alone(requests[..blend + 1])
+    limits = stock_separately(requests[..blend + 1])
     if dye_count.all_below(dye => used[dye] <= limits[dye]) {
       planner = tried
       continue

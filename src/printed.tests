@@ -474,8 +474,8 @@ test "it also does with every dye, the longest amounts and the finest tolerance"
 
 test "the last column is what an order for each blend would use" (drawn: List<Wish>) {
   wishes = possible(drawn)
-  alone = wishes.map(wish => stock_rows(report_for(order_text([wish]))))
+  separate = wishes.map(wish => stock_rows(report_for(order_text([wish]))))
   for dye, row in stock_rows(report_for(order_text(wishes))) {
-    expect number(row[row.size - 1]) == alone.sum(rows => number(rows[dye][1]))
+    expect number(row[row.size - 1]) == separate.sum(rows => number(rows[dye][1]))
   }
 }

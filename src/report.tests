@@ -75,14 +75,15 @@ test "the totals, worked by hand" {
   expect report_for("stock a b\nblend x {faint}\nblend y {faint}")
     .ends_with("Used 11 drops of stock: 2 delivered and 9 wasted.\nSharing saves 11 drops.\n")
 
-  // The three drops of y take one new mix and the spare of x, where they'd take two mixes alone.
+  // The three drops of y take one new mix and the spare of x, where they'd take two separately.
   expect report_for(
     "stock a b\nblend x 1 drop a 1 b 1 within 0%\nblend y 3 drops a 1 b 1 within 0%"
   ).ends_with("Used 4 drops of stock: 4 delivered and 0 wasted.\nSharing saves 2 drops.\n")
 }
 
 test "a small saving is exact, however large the totals are" {
-  // Alone, each blend would mix one drop too many. Sharing gives the first one's to the second.
+  // Separately, each blend would mix one drop too many. Sharing gives the first one's to the
+  // second.
   drops = each(1_000_001, 4_294_967_297, 499_999_999_999_999_999)
   printed = report_for("""
     stock gold water

@@ -3,7 +3,7 @@ import ./dispenser { Dispenser, are_as_requested, are_for }
 import ./fractions { is_impossible, is_shortest }
 import ./order { Order }
 import ./plan { Request, Step, makes, never_overdraws, taken }
-import ./planner { PartlyShared, are_positions, stock_if_alone }
+import ./planner { PartlyShared, are_positions, separate_stock }
 
 // The report is written from one of these, so it can only show a plan that keeps the rules.
 pub type Schedule {
@@ -74,13 +74,13 @@ fn choose(take order: Order, requests: [Request]) -> Schedule {
   claim succeeds and result.order == old order
   claim if succeeds { are_as_requested(result.outcome.delivered, requests) }
   claim if succeeds {
-    every dye, limit in result.stock_if_separate { limit == stock_if_alone(requests, dye) }
+    every dye, limit in result.stock_if_separate { limit == separate_stock(requests, dye) }
   }
 
   // Every blend shares if that takes no more of any dye. Otherwise it's decided for each.
   claim if succeeds {
     if every dye in 0..result.order.dyes.size {
-      taken(planner.shared(requests), :stock(dye)) <= stock_if_alone(requests, dye)
+      taken(planner.shared(requests), :stock(dye)) <= separate_stock(requests, dye)
     } {
       result.steps == planner.shared(requests) and result.made_separately.is_empty()
     } else {
@@ -89,7 +89,7 @@ fn choose(take order: Order, requests: [Request]) -> Schedule {
     }
   }
 
-  stock_if_separate = planner.stock_if_separate(requests, order.dyes.size)
+  stock_if_separate = planner.count_separate_stock(requests, order.dyes.size)
   shared = planner.shared(requests)
   outcome = dispenser.run(order, shared)
   if order.dyes.size.all_below(dye => outcome.stock_used[dye] <= stock_if_separate[dye]) {

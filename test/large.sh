@@ -58,7 +58,7 @@ awk 'BEGIN {
   }
 }' | "$PROGRAM" --reuse-wells | tail -n 1 | grep -qx 'Needs 100001 wells\.'
 
-# A saving of over a million drops. Each blend takes 51 alone, and together they take 30,040.
+# A saving of over a million drops. Each blend takes 51 separately, and together they take 30,040.
 awk 'BEGIN {
   print "stock gold water"
   for (b = 0; b < 30000; b++) print "blend b" b " 1 drop gold 1 water 1125899906842623 within 0%"

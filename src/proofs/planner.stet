@@ -96,41 +96,23 @@ spec fn Planner.can_go_back_to(self, before: Planner) -> Bool {
 
 spec fn Planner.used(self, dye: Dye) -> Int { taken(@steps, :stock(dye)) }
 
-// `alone` always returns unless memory or the stack runs out, but a sum needs a value even then.
-spec fn own_stock(request: Request, dye: Dye) -> Int {
-  is_planned = alone(request) returns _
-  if is_planned { alone(request).used(dye) } else { 0 }
-}
-
-// Makes each request as if it were the only one. This shows that a plan that's right takes just
-// `stock_if_alone`, and the tests compare with it.
-fn separate(requests: [Request]) -> List<Step> {
-  claim never panics except ["deep recursion"]
-  claim terminates
-  claim if are_few_enough(requests) { makes(result, requests) }
-  claim every dye: Dye { taken(result, :stock(dye)) == stock_if_alone(requests, dye) }
-
-  var planner = Planner { requests: proof_only(requests) }
-  for blend, request in requests {
-    invariant planner.requests == requests and planner.has_delivered(blend)
-    invariant every dye: Dye { planner.used(dye) == stock_if_alone(requests[..blend], dye) }
-
-    planner.append(blend, alone(request))
-  }
-
-  take planner.steps
+// `plan_separately` always returns unless memory or the stack runs out, but a sum needs a value
+// even then.
+spec fn separate_stock_of(request: Request, dye: Dye) -> Int {
+  is_planned = plan_separately(request) returns _
+  if is_planned { plan_separately(request).used(dye) } else { 0 }
 }
 
 // The steps take no more of any dye than the first `count` requests would separately.
 spec fn Planner.is_within_limit(self, count: Int) -> Bool {
   0 <= count <= @requests.size
-    and every dye: Dye { @used(dye) <= stock_if_alone(@requests[..count], dye) }
+    and every dye: Dye { @used(dye) <= separate_stock(@requests[..count], dye) }
 }
 
 // `saved` is just how far the steps are below that limit, which is small enough to count.
 spec fn Planner.has_saved(self, saved: Savings, count: Int) -> Bool {
   0 <= count <= @requests.size and every dye: Dye {
-    limit = stock_if_alone(@requests[..count], dye)
+    limit = separate_stock(@requests[..count], dye)
     @used(dye) + saved.of(dye) == limit and limit <= count * max_request_stock
   }
 }
@@ -151,27 +133,27 @@ spec fn Planner.is_due(self, blend: Size, request: Request) -> Bool {
     and @requests[blend] == request
 }
 
-spec fn Planner.can_append(self, blend: Size, own: Planner) -> Bool {
+spec fn Planner.can_append(self, blend: Size, separate: Planner) -> Bool {
   @has_delivered(blend)
     and blend < @requests.size
-    and own.requests == [@requests[blend]]
-    and own.has_delivered(1)
+    and separate.requests == [@requests[blend]]
+    and separate.has_delivered(1)
 }
 
-// `steps` does all that `base` does, and then does in new wells all that `own` does.
-spec fn is_appended(steps: [Step], base: [Step], own: [Step]) -> Bool {
+// `steps` does all that `base` does, and then does in new wells all that `separate` does.
+spec fn is_appended(steps: [Step], base: [Step], separate: [Step]) -> Bool {
   first_well = plan.well_count(base)
-  steps.size == base.size + own.size
-    and plan.well_count(steps) == first_well + plan.well_count(own)
-    and plan.delivery_count(steps) == plan.delivery_count(base) + plan.delivery_count(own)
-    and stock_taken(steps) == stock_taken(base) + stock_taken(own)
+  steps.size == base.size + separate.size
+    and plan.well_count(steps) == first_well + plan.well_count(separate)
+    and plan.delivery_count(steps) == plan.delivery_count(base) + plan.delivery_count(separate)
+    and stock_taken(steps) == stock_taken(base) + stock_taken(separate)
     and (every dye: Dye {
-      taken(steps, :stock(dye)) == taken(base, :stock(dye)) + taken(own, :stock(dye))
+      taken(steps, :stock(dye)) == taken(base, :stock(dye)) + taken(separate, :stock(dye))
     })
     and (every well: Well {
       plan.held(steps, well)
         == plan.held(base, well)
-          + if well < first_well { 0 } else { plan.held(own, well - first_well) }
+          + if well < first_well { 0 } else { plan.held(separate, well - first_well) }
     })
     and every well: Well {
       every dye: Dye {
@@ -180,7 +162,7 @@ spec fn is_appended(steps: [Step], base: [Step], own: [Step]) -> Bool {
             == if well < first_well {
               plan.share_after(base, :well(well), dye)
             } else {
-              plan.share_after(own, :well(well - first_well), dye)
+              plan.share_after(separate, :well(well - first_well), dye)
             }
         }
       }
@@ -240,20 +222,20 @@ proof fn still_offers(after: Planner, before: Planner, source: Source, contents:
 proof fn move_is_right(
   steps: [Step],
   base: [Step],
-  own: [Step],
+  separate: [Step],
   step: Step,
   moved: Step,
   requests: [Request],
   blend: Size,
 ) {
   require blend < requests.size, plan.delivery_count(base) == blend
-  require base.size <= 1 << 48, own.size <= 1 << 48
+  require base.size <= 1 << 48, separate.size <= 1 << 48
   require every well: Well { plan.held(base, well) >= 0 }
-  require plan.is_on_course(steps, requests), is_appended(steps, base, own)
-  require plan.can_come_next(own, step, [requests[blend]])
+  require plan.is_on_course(steps, requests), is_appended(steps, base, separate)
+  require plan.can_come_next(separate, step, [requests[blend]])
   require moved == plan.moved(step, blend, plan.well_count(base))
   claim plan.is_on_course(steps + [moved], requests)
-  claim is_appended(steps + [moved], base, own + [step])
+  claim is_appended(steps + [moved], base, separate + [step])
 
   prove plan.can_come_next(steps, moved, requests)
 
