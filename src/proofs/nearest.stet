@@ -1,33 +1,6 @@
 // Why rounding gives the nearest fractions of a depth. None of this runs.
 part of fractions
 
-// The smallest share that a fraction of this depth can have.
-spec fn unit(depth: Depth) -> Int { 1 << (max_depth - depth) }
-
-// A drop's share of each of the target's dyes.
-spec fn shares_of(drop: Composition, target: Target) -> [Int] {
-  target.ingredients.map(wanted => share_in(drop.parts, wanted.dye))
-}
-
-spec fn has_only_dyes_of(drop: Composition, target: Target) -> Bool {
-  every part in drop.parts {
-    any wanted in target.ingredients { wanted.dye == part.dye }
-  }
-}
-
-spec fn is_quota(
-  given: Quota,
-  wanted: Ingredient,
-  target: Target,
-  range: Allowed,
-  depth: Depth,
-) -> Bool {
-  given.floor * target.total + given.remainder == wanted.weight * (1 << depth)
-    and given.remainder < target.total
-    and given.low == lowest(range, depth)
-    and given.high == highest(range, depth)
-}
-
 spec fn are_quotas(quotas: [Quota], allowed: [Allowed], target: Target, depth: Depth) -> Bool {
   quotas.size == allowed.size == target.ingredients.size and every i, wanted in target.ingredients {
     is_quota(quotas[i], wanted, target, allowed[i], depth)

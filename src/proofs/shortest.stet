@@ -2,28 +2,6 @@
 // runs.
 part of fractions
 
-spec fn is_allowed(range: Allowed, wanted: Ingredient, target: Target) -> Bool {
-  every share in 0..=whole {
-    is_close(share, wanted, target) == (range.low <= share <= range.high)
-  }
-}
-
-spec fn are_allowed(allowed: [Allowed], target: Target) -> Bool {
-  allowed.size == target.ingredients.size
-    and every i, wanted in target.ingredients { is_allowed(allowed[i], wanted, target) }
-}
-
-// The least and the greatest numerator of this depth that are in the range.
-spec fn lowest(range: Allowed, depth: Depth) -> Int { (range.low + unit(depth) - 1) / unit(depth) }
-
-spec fn highest(range: Allowed, depth: Depth) -> Int { range.high / unit(depth) }
-
-spec fn can_fill(allowed: [Allowed], depth: Depth) -> Bool {
-  (every range in allowed { lowest(range, depth) <= highest(range, depth) })
-    and allowed.sum(range => lowest(range, depth)) <= 1 << depth
-    and allowed.sum(range => highest(range, depth)) >= 1 << depth
-}
-
 proof fn is_between_ends(share: Int, range: Allowed, depth: Depth) {
   require range.low <= share <= range.high, share % unit(depth) == 0
   claim lowest(range, depth) * unit(depth) <= share <= highest(range, depth) * unit(depth)
