@@ -1,6 +1,6 @@
 // Plans the mixes that make some compositions. Every plan is proved to be right, and the dispenser
 // checks it as well.
-part separately, proofs/planner
+part separately, planner_rules, proofs/planner
 
 import ./blend { Quantity, max_drops }
 import ./composition { Composition, Dye, share_in }
@@ -17,22 +17,6 @@ type Planner {
   steps: List<Step> = [],
   well_count: Size = 0,
   spares: Spares = Spares.new(),
-}
-
-// There are few enough drops that the stock can be counted.
-pub spec fn are_few_enough(requests: [Request]) -> Bool {
-  requests.sum(request => request.drops) <= max_drops
-}
-
-// How much of a dye these would take if each were made separately.
-pub spec fn separate_stock(requests: [Request], dye: Dye) -> Int {
-  requests.sum(request => separate_stock_of(request, dye))
-}
-
-// These are some of the first `count` positions, in order.
-pub spec fn are_positions(positions: [Size], count: Int) -> Bool {
-  (every at in positions { at < count })
-    and every i in 1..positions.size { positions[i - 1] < positions[i] }
 }
 
 // Lets each request use the drops that those before it left over.
