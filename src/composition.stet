@@ -1,5 +1,5 @@
 // What a drop is made of, as a sparse vector of integers.
-part proofs/composition
+part composition_rules, proofs/composition
 
 // Shares are counted in units of 2^-60 of a drop. That's finer than any tolerance in points that an
 // order can give, apart from 0, and still leaves room to add two shares.
@@ -21,11 +21,6 @@ pub data Composition { parts: List<Part> }
 
 pub fn pure(dye: Dye) -> Composition { Composition { parts: [Part { dye, share: whole }] } }
 
-// The dye's share, or 0 if it's absent.
-pub spec fn share_in(parts: [Part], dye: Int) -> Int {
-  parts.sum(part => if part.dye == dye { part.share } else { 0 })
-}
-
 pub fn Composition.share(self, dye: Dye) -> Int {
   claim result == share_in(@parts, dye)
 
@@ -36,11 +31,6 @@ pub fn Composition.share(self, dye: Dye) -> Int {
 pub fn Composition.pure_dye(self) -> Dye? {
   [only] = @parts else return none
   only.dye
-}
-
-// Each of these shares is a fraction with at most `depth` bits after its point.
-pub spec fn fits(parts: [Part], depth: Depth) -> Bool {
-  every part in parts { part.share % (1 << (max_depth - depth)) == 0 }
 }
 
 pub fn Composition.depth(self) -> Depth {
@@ -60,21 +50,8 @@ pub fn Composition.depth(self) -> Depth {
   max_depth - bits.trailing_zeros()
 }
 
-// Nothing is rounded, so the two drops that come out hold just what went in.
-pub spec fn is_mix_of(mixed: Composition, left: Composition, right: Composition) -> Bool {
-  every dye: Int {
-    2 * share_in(mixed.parts, dye) == share_in(left.parts, dye) + share_in(right.parts, dye)
-  }
-}
-
 // A mix would be deeper than a share can hold.
 pub data TooDeep {}
-
-pub spec fn can_mix(left: Composition, right: Composition) -> Bool {
-  every dye: Int {
-    (share_in(left.parts, dye) + share_in(right.parts, dye)) % 2 == 0
-  }
-}
 
 // What one drop of each becomes when they're merged and split in half.
 pub fn mix(left: Composition, right: Composition) -> Composition {
@@ -191,11 +168,6 @@ fn Composition.half_of_the_bits(self) -> List<Int> {
   }
 
   taken
-}
-
-// Two drops of this hold as much of each dye as one of `other` does.
-pub spec fn Composition.has_room_for(self, other: Composition) -> Bool {
-  every part in other.parts { part.share <= 2 * share_in(@parts, part.dye) }
 }
 
 // Returns what `other` has to be mixed with to give this, or none if it has too much of some dye.

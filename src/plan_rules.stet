@@ -111,6 +111,36 @@ pub spec fn starts_well_like(before: [Step], mix: Mix, well: Well) -> Bool {
   }
 }
 
+// No drop is used twice or before it exists: up to and including any step, no more drops have been
+// taken from a well than the steps before that one put there.
+pub spec fn never_overdraws(steps: [Step]) -> Bool {
+  every at in 0..steps.size {
+    every well: Well {
+      taken(steps[..at + 1], :well(well)) <= made(steps[..at], well)
+    }
+  }
+}
+
+// How many drops a step takes from a source.
+pub spec fn taken_by(step: Step, source: Source) -> Int {
+  match step {
+    :mix(mix) => (if mix.left == source { mix.times } else { 0 })
+      + (if mix.right == source { mix.times } else { 0 })
+    :deliver(delivery) => if delivery.from == source { delivery.drops } else { 0 }
+  }
+}
+
+// How many drops a step puts in a well.
+pub spec fn made_by(step: Step, well: Well) -> Int {
+  if step is :mix(mix) and mix.into == well { 2 * mix.times } else { 0 }
+}
+
+pub spec fn taken(steps: [Step], source: Source) -> Int {
+  steps.sum(step => taken_by(step, source))
+}
+
+pub spec fn made(steps: [Step], well: Well) -> Int { steps.sum(step => made_by(step, well)) }
+
 pub spec fn delivery_count(steps: [Step]) -> Int { steps.count(step => step is :deliver(_)) }
 
 pub spec fn held(steps: [Step], well: Well) -> Int { made(steps, well) - taken(steps, :well(well)) }

@@ -56,3 +56,55 @@ spec fn are_occupants(occupants: [Well], places: [Place]) -> Bool {
   (every place in places { place < occupants.size })
     and every place, well in occupants { well < places.size and places[well] == place }
 }
+
+spec fn is_freed(freed_by: [Size?], at: Int, well: Int) -> Bool {
+  0 <= well < freed_by.size and freed_by[well] is some(last) and last < at
+}
+
+// What `freeing_steps` has found for a well, once it has looked at the first `count` steps.
+spec fn is_last_draw(found: Size?, steps: [Step], count: Int, well: Well) -> Bool {
+  count <= steps.size
+    and if found is some(last) {
+      last < count
+        and draws_on(steps[last], well)
+        and every later in last + 1..count { not draws_on(steps[later], well) }
+    } else {
+      every at in 0..count { not draws_on(steps[at], well) }
+    }
+}
+
+spec fn are_freeing_steps(freed_by: [Size?], steps: [Step], count: Int, at_end: [Drops]) -> Bool {
+  freed_by.size == at_end.size and every well: Well {
+    well >= freed_by.size
+      or if at_end[well].count == 0 {
+        is_last_draw(freed_by[well], steps, count, well)
+      } else {
+        freed_by[well] is none
+      }
+  }
+}
+
+// Each well is the latest in its place, or has been freed.
+spec fn are_latest(occupants: [Well], places: [Place], freed_by: [Size?], at: Int) -> Bool {
+  are_occupants(occupants, places)
+    and every well, place in places { occupants[place] == well or is_freed(freed_by, at, well) }
+}
+
+// These are the places whose latest well has been freed, once each.
+spec fn are_free_places(free: [Place], occupants: [Well], freed_by: [Size?], at: Int) -> Bool {
+  every place: Place {
+    free.count(item => item == place)
+      == if place < occupants.size and is_freed(freed_by, at, occupants[place]) { 1 } else { 0 }
+  }
+}
+
+// The step only draws on wells that have a place, and only frees wells that it draws on.
+spec fn can_free(step: Step, at: Size, freed_by: [Size?], places: [Place]) -> Bool {
+  places.size <= freed_by.size
+    and (every well: Well {
+      if draws_on(step, well) { well < places.size }
+    })
+    and every well, last in freed_by {
+      if last == at { draws_on(step, well) }
+    }
+}

@@ -81,10 +81,6 @@ pub proof fn same_shares(a: [Part], b: [Part]) {
   same_members_sorted(a, b, (x, y) => x.dye < y.dye)
 }
 
-spec fn has_only_bits_of(some_bits: Int, share: Share) -> Bool {
-  0 <= some_bits <= share and (u64(some_bits) & u64(share)) == some_bits
-}
-
 // What the bits below this level are worth.
 spec fn low_bits(parts: [Part], level: Depth) -> Int {
   claim result >= 0

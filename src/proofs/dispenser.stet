@@ -14,87 +14,11 @@ spec fn Dispenser.mirrors(self, steps: [Step]) -> Bool {
     }
 }
 
-// The totals and sizes are those of `before`, changed by one step.
-spec fn Dispenser.has_grown_from(self, before: Dispenser, step: Step) -> Bool {
-  @stock_used.sum() == before.stock_used.sum() + plan.stock_taken_by(step)
-    and @conserves_drops() == before.conserves_drops()
-    and match step {
-      :mix(mix) => @delivered.size == before.delivered.size
-        and before.has(mix.left)
-        and before.has(mix.right)
-        and @wells.size == before.wells.size + if mix.into == before.wells.size { 1 } else { 0 }
-      :deliver(delivery) => @wells.size == before.wells.size
-        and delivery.blend == before.delivered.size
-        and @delivered.size == before.delivered.size + 1
-    }
-}
-
-spec fn Dispenser.has_drawn(self, before: Dispenser, source: Source, count: Int) -> Bool {
-  before.has(source)
-    and @wells.size == before.wells.size
-    and @stock_used.sum() == before.stock_used.sum() + plan.from_stock(source, count)
-    and drop_count(@wells) == drop_count(before.wells) - count + plan.from_stock(source, count)
-    and (every dye: Dye {
-      @used(dye) == before.used(dye) + if source == :stock(dye) { count } else { 0 }
-    })
-    and every well: Well {
-      @held(well) == before.held(well) - if source == :well(well) { count } else { 0 }
-    }
-}
-
-spec fn Dispenser.has_poured(self, before: Dispenser, into: Well, drops: Drops) -> Bool {
-  into < @wells.size
-    and @wells.size == before.wells.size + (if into == before.wells.size { 1 } else { 0 })
-    and @wells[into].contents == drops.contents
-    and drop_count(@wells) == drop_count(before.wells) + drops.count
-    and every well: Well {
-      @held(well) == before.held(well) + if well == into { drops.count } else { 0 }
-    }
-}
-
-spec fn Dispenser.can_draw(self, source: Source, count: Int) -> Bool {
-  @has(source) and match source {
-    :stock(_) => @stock_used.sum() + count <= Int.max_value()
-    :well(well) => count <= @held(well)
-  }
-}
-
-spec fn Dispenser.can_pour(self, well: Well, drops: Drops) -> Bool {
-  drop_count(@wells) + drops.count <= Int.max_value()
-    and (well == @wells.size or well < @wells.size and @wells[well].contents == drops.contents)
-}
-
 spec fn Dispenser.can_take(self, step: Step, blends: [Blend]) -> Bool {
   match step {
     :mix(mix) => @can_take_mix(mix)
     :deliver(delivery) => @can_take_delivery(delivery, blends)
   }
-}
-
-spec fn Dispenser.has_drops_for(self, step: Step) -> Bool {
-  @conserves_drops()
-    and @stock_used.sum() + plan.stock_taken_by(step) <= Int.max_value()
-    and every well: Well { taken_by(step, :well(well)) <= @held(well) }
-}
-
-spec fn Dispenser.can_take_mix(self, mix: Mix) -> Bool {
-  @has_drops_for(:mix(mix))
-    and @has(mix.left)
-    and @has(mix.right)
-    and mix.into <= @wells.size
-    and every dye: Dye {
-      both = @share_at(mix.left, dye) + @share_at(mix.right, dye)
-      both % 2 == 0 and (mix.into == @wells.size or 2 * @share_at(:well(mix.into), dye) == both)
-    }
-}
-
-spec fn Dispenser.can_take_delivery(self, delivery: Delivery, blends: [Blend]) -> Bool {
-  @has_drops_for(:deliver(delivery))
-    and @has(delivery.from)
-    and delivery.blend == @delivered.size
-    and delivery.blend < blends.size
-    and delivery.drops == blends[delivery.blend].drops
-    and is_within_tolerance(@contents(delivery.from), blends[delivery.blend].target)
 }
 
 proof fn right_step_is_taken(

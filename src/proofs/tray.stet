@@ -1,33 +1,6 @@
 // Why each well gets the lowest free place, and why that keeps the wells apart. None of this runs.
 part of tray
 
-spec fn is_freed(freed_by: [Size?], at: Int, well: Int) -> Bool {
-  0 <= well < freed_by.size and freed_by[well] is some(last) and last < at
-}
-
-// What `freeing_steps` has found for a well, once it has looked at the first `count` steps.
-spec fn is_last_draw(found: Size?, steps: [Step], count: Int, well: Well) -> Bool {
-  count <= steps.size
-    and if found is some(last) {
-      last < count
-        and draws_on(steps[last], well)
-        and every later in last + 1..count { not draws_on(steps[later], well) }
-    } else {
-      every at in 0..count { not draws_on(steps[at], well) }
-    }
-}
-
-spec fn are_freeing_steps(freed_by: [Size?], steps: [Step], count: Int, at_end: [Drops]) -> Bool {
-  freed_by.size == at_end.size and every well: Well {
-    well >= freed_by.size
-      or if at_end[well].count == 0 {
-        is_last_draw(freed_by[well], steps, count, well)
-      } else {
-        freed_by[well] is none
-      }
-  }
-}
-
 proof fn freed_is_finished(freed_by: [Size?], steps: [Step], at_end: [Drops], at: Size) {
   require is_end_of(at_end, steps), are_freeing_steps(freed_by, steps, steps.size, at_end)
   claim every well: Well {
@@ -35,21 +8,7 @@ proof fn freed_is_finished(freed_by: [Size?], steps: [Step], at_end: [Drops], at
   }
 }
 
-// Each well is the latest in its place, or has been freed.
-spec fn are_latest(occupants: [Well], places: [Place], freed_by: [Size?], at: Int) -> Bool {
-  are_occupants(occupants, places)
-    and every well, place in places { occupants[place] == well or is_freed(freed_by, at, well) }
-}
-
-// These are the places whose latest well has been freed, once each.
-spec fn are_free_places(free: [Place], occupants: [Well], freed_by: [Size?], at: Int) -> Bool {
-  every place: Place {
-    free.count(item => item == place)
-      == if place < occupants.size and is_freed(freed_by, at, occupants[place]) { 1 } else { 0 }
-  }
-}
-
-// The same partway through a step, when just these of its sources have been looked at.
+// `are_free_places` partway through a step, when just these of its sources have been looked at.
 spec fn are_free_during(
   free: [Place],
   occupants: [Well],
@@ -66,17 +25,6 @@ spec fn are_free_during(
       )
     free.count(item => item == place) == if is_listed { 1 } else { 0 }
   }
-}
-
-// The step only draws on wells that have a place, and only frees wells that it draws on.
-spec fn can_free(step: Step, at: Size, freed_by: [Size?], places: [Place]) -> Bool {
-  places.size <= freed_by.size
-    and (every well: Well {
-      if draws_on(step, well) { well < places.size }
-    })
-    and every well, last in freed_by {
-      if last == at { draws_on(step, well) }
-    }
 }
 
 proof fn lowest_is_free(
