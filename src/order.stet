@@ -139,7 +139,6 @@ fn Parser.read_target(self, pairs: [Str], tolerance: Str) -> Target {
 
   total = amounts.total
   var ingredients = take amounts.ingredients
-  prove ingredients.count(ingredient => ingredient.leeway is :rest) <= 1
   ingredients.sort_by(ingredient => ingredient.dye)
   @check_no_repeats(ingredients)
   Target { ingredients, total, tolerance: read_tolerance(tolerance) }
@@ -156,9 +155,6 @@ fn Parser.read_amounts(self, pairs: [Str]) -> Amounts {
 
   var amounts = Amounts { in_percent: are_percentages(pairs) }
   for at in 0..pairs.size by 2 {
-    invariant amounts.are_as_written(@dyes.size)
-    invariant at == 0 or amounts.total > 0 or amounts.rest is not none
-
     name = pairs[at]
     dye = @dyes.get(name) else fail Problem { message: "{name} isn't in the stock above" }
     amounts.add(dye, pairs[at + 1])

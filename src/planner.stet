@@ -214,6 +214,8 @@ fn Planner.obtain_inputs(edit self, wanted: Composition, times: Quantity) -> (So
   // A spare is a single drop, so it can only replace the tree if there's a single mix to do.
   if times == 1 and @spares.remove_best_side(wanted) is some(shortcut) {
     other_source = @obtain(shortcut.other_side, 1)
+
+    // Obtaining the other side didn't change what the spare's well holds.
     prove every side: Composition {
       if start.spares.has_in_well(side, shortcut.well) { @offers(:well(shortcut.well), side) }
     } by {

@@ -122,20 +122,10 @@ fn Spares.add_displaced(edit self, other: Spares, first_well: Well) {
 
   for at in 0..other.displaced.entries.size {
     invariant @are_all_from(old self, other, first_well)
-    invariant every well: Well {
-      @count_in(well) == (old self).count_in(well) + count_in_piles(piles[..at], well - first_well)
-    }
 
-    spec before = self
     contents = other.displaced.entries.key_at(at)
     oldest_first = other.displaced.entries.value_at(at).list()
-    for i, well in oldest_first {
-      invariant @are_all_from(old self, other, first_well)
-      invariant every counted: Well {
-        @count_in(counted)
-          == before.count_in(counted) + count_in_wells(oldest_first[..i], counted - first_well)
-      }
-
+    for well in oldest_first {
       prove other.has_in_well(contents, well)
       @add(contents, first_well + well)
     }

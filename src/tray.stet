@@ -31,6 +31,8 @@ pub fn fit(steps: [Step], at_end: [Drops]) -> Tray {
   var places = List<Place>(), occupants = List<Well>(), free = Heap<Place>()
   for at, step in steps {
     invariant places.size == well_count(steps[..at]) and occupants.size <= places.size
+
+    // Each well so far got the lowest place that was free at the time.
     invariant every i in 0..at { takes_lowest_free(steps, i, places) }
 
     // Only the latest well in each place can still be in use, and `free` has the places where it

@@ -60,6 +60,7 @@ proof fn rounding_is_balanced(
       and (shares[i] + unit(depth) <= range.high) == (numerators[i] < quotas[i].high)
       and (shares[i] - unit(depth) >= range.low) == (numerators[i] > quotas[i].low)
   } by {
+    // A share has room for another unit just when its numerator has room for 1 more.
     room_is_the_same(numerators[i], range, depth)
   }
 
