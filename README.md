@@ -198,7 +198,8 @@ been read:
   before it exists.
 - No plan takes more of any dye than the planner takes for the blends separately. Every blend shares
   if that keeps within this limit.
-- A blend that shares never starts a new well for a composition while a spare drop of it is waiting.
+- A blend that shares never passes over an exact spare. If it starts a new well for a composition,
+  every earlier drop of that has been used by the time the blend is delivered.
 - The dyes that are found for a blend's warning are exactly those that it lists and doesn't get.
 - The wells that are chosen for `--reuse-wells` are the lowest free ones, and unrelated drops never
   meet in one.
@@ -224,7 +225,7 @@ An order goes through these modules in src/:
 |-|-|
 | order, blend | Reads the order, and says when a drop is close enough to a blend |
 | fractions, rounding, composition | Chooses the fractions, and keeps them as integer vectors |
-| planner, with its part separately | Builds the mixing trees, for blends that share and those that don't |
+| planner, separately | Builds the mixing trees, for blends that share and those that don't |
 | spares, summary, pile, undo_map | Finds spare drops, and takes back an attempt to share |
 | tally, savings | Counts stock, and what sharing has saved |
 | plan, dispenser | Defines the steps, and carries them out, which checks each plan on every run |
